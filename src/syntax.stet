@@ -1,0 +1,125 @@
+// How a template language spells references and escapes.
+
+import ./names { name_part, name_start }
+
+// With `where_needed`, "${HOME}" may be shortened to "$HOME": the opening's first character and the
+// name.
+pub type Braces = always | where_needed
+
+// When a character is special: everywhere, or only before one of some characters. Either way, it's
+// also special wherever it would be taken for the start of a reference or an escape.
+pub type When = always | before(Text)
+
+// A special character, and what's written to get it literally.
+pub data Escape { char: Ascii, written: Text, when: When = :always }
+
+pub type Syntax {
+  pub readonly open: Text,
+  pub readonly close: Text,
+  pub readonly escapes: List<Escape>,
+  pub readonly braces: Braces,
+}
+
+// A syntax is refused if a template in it could be read in two ways.
+pub type SyntaxError = bad_opening | bad_closing | bad_escape(Text)
+
+pub SyntaxError is Shown {
+  fn text(self) -> Text {
+    match self {
+      :bad_opening => "the opening is empty, or has no brace that could be left out"
+      :bad_closing => "the closing is empty, or would be read as more of the name"
+      :bad_escape(written) =>
+        "the escape \"{written}\" is too short, or could be read as other markup"
+    }
+  }
+}
+
+// Makes a syntax in which a reference is `open`, a name and `close`.
+pub fn Syntax.new(open: Str, close: Str, escapes: [Escape] = [], braces: Braces = :always) -> Syntax
+    fails SyntaxError {
+  if not is_opening(open, braces) { fail :bad_opening }
+  if not is_closing(close) { fail :bad_closing }
+  if escapes.first_where(escape => not escape.is_distinct(open, braces, escapes)) is some(escape) {
+    fail :bad_escape(escape.written)
+  }
+
+  Syntax { open, close, escapes, braces }
+}
+
+fn is_opening(open: Str, braces: Braces) -> Bool {
+  match braces {
+    :always => open.size >= 1
+    :where_needed => open.size >= 2 and open[0] < 128 and not name_start.has(open[1])
+  }
+}
+
+fn is_closing(close: Str) -> Bool { close.size >= 1 and not name_part.has(close[0]) }
+
+// Whether a reader can tell this escape from plain text, from references and from the others.
+fn Escape.is_distinct(self, open: Str, braces: Braces, all: [Escape]) -> Bool {
+  @written.size >= 2
+    and not open.starts_with(@written)
+    and not (@written.starts_with(open) and starts_name(@written, open.size))
+    and not (braces is :where_needed and @written[0] == open.get(0) and starts_name(@written, 1))
+    and all.all(other => other == self or not @written.starts_with(other.written))
+}
+
+fn starts_name(text: Str, at: Size) -> Bool { at < text.size and name_start.has(text[at]) }
+
+// Whether `byte` means something other than itself when `next` follows it in a template.
+pub fn Syntax.is_special(self, byte: u8, next: u8) -> Bool {
+  @starts_reference(byte, next) or @escapes.any(escape => escape.makes_special(byte, next))
+}
+
+fn Syntax.starts_reference(self, byte: u8, next: u8) -> Bool {
+  name_may_follow = @open.size == 1 or @braces is :where_needed
+  byte == @open[0] and (@open.get(1) == next or (name_may_follow and name_start.has(next)))
+}
+
+fn Escape.makes_special(self, byte: u8, next: u8) -> Bool {
+  if byte == @written[0] and next == @written[1] { return true }
+  match @when {
+    :always => byte == @char
+    :before(followers) => byte == @char and followers.has(next)
+  }
+}
+
+// What counts as following a template's last byte, since callers tend to add a line end there.
+pub const after_end: u8 = '\n'
+
+// $NAME, ${NAME} and $$, as in Docker Compose and Python's string.Template.
+pub fn Syntax.dollar() -> Syntax { preset(`${`, `}`, [doubled('$')], :where_needed) }
+
+// $NAME and ${NAME} with backslash escapes, as in a POSIX shell's unquoted here-document.
+pub fn Syntax.shell() -> Syntax {
+  escapes = [
+    Escape { char: '$', written: `\$` },
+    Escape { char: '`', written: "\\`" },
+    Escape { char: '\\', written: `\\`, when: :before("\n") },
+  ]
+
+  preset(`${`, `}`, escapes, :where_needed)
+}
+
+// $NAME and ${NAME} with no escapes at all.
+pub fn Syntax.envsubst() -> Syntax { preset(`${`, `}`, [], :where_needed) }
+
+// $(NAME) and $$.
+pub fn Syntax.make() -> Syntax { preset("$(", ")", [doubled('$')]) }
+
+// %NAME% and %%, as in a Windows batch file.
+pub fn Syntax.batch() -> Syntax { preset("%", "%", [doubled('%')]) }
+
+// {NAME}, {{ and }}, as in Python's str.format.
+pub fn Syntax.python_format() -> Syntax { preset(`{`, `}`, [doubled('{'), doubled('}')]) }
+
+// {{ NAME }}, as in Jinja and Ansible.
+pub fn Syntax.jinja() -> Syntax {
+  preset(`{{ `, ` }}`, [Escape { char: '{', written: `{{ '{' }}`, when: :before("%#") }])
+}
+
+fn doubled(char: Ascii) -> Escape { Escape { char, written: Text.of([char, char]) } }
+
+fn preset(open: Str, close: Str, escapes: [Escape], braces: Braces = :always) -> Syntax {
+  Syntax.new(open, close, escapes, braces) catch _ { panic("a built-in syntax is ambiguous") }
+}

@@ -1,0 +1,36 @@
+fn dollar_with(written: [Str]) -> Syntax {
+  Syntax.new(`${`, `}`, written.map(text => Escape { char: '$', written: text }), :where_needed)
+}
+
+test "a reference needs an opening" { expect Syntax.new("", `}`) fails :bad_opening }
+
+test "braces can be left out only if there are some" {
+  expect Syntax.new(each("$", "$x", "«"), `}`, braces: :where_needed) fails :bad_opening
+}
+
+test "the closing has to end the name" {
+  expect Syntax.new("<", each("", "__", "1")) fails :bad_closing
+}
+
+test "an escape that could be read as something else is refused" {
+  written = each("", "!", `${`, `${D}`, "$D")
+  expect dollar_with([written]) fails :bad_escape(_)
+}
+
+test "one escape can't start with another" {
+  expect dollar_with(["$$", "$$$"]) fails :bad_escape("$$$")
+  twins = [Escape { char: '<', written: "<<" }, Escape { char: '>', written: "<<" }]
+  expect Syntax.new("<", ">", twins) fails :bad_escape("<<")
+}
+
+test "an escape may start as a reference does" { expect dollar_with([`${"$"}`]).escapes.size == 1 }
+
+test "a shell's backslash is special only where the shell would drop it" {
+  expect Syntax.shell().is_special('\\', each('$', '`', '\\', '\n'))
+  expect not Syntax.shell().is_special('\\', each('n', '"', ' '))
+}
+
+test "without escapes, only the start of a reference is special" {
+  expect Syntax.envsubst().is_special('$', each('a', '_', '{'))
+  expect not Syntax.envsubst().is_special('$', each('1', '$', '('))
+}
