@@ -1,0 +1,72 @@
+// Reads a template, and puts each variable's value in place of its references.
+
+import ./names { name_part, name_start }
+import ./places { Place, place_of_char }
+import ./syntax { Syntax, after_end }
+import ./variables { Values }
+
+// `bad_markup` is a special character that starts neither a reference nor an escape. The real tool
+// would give it some meaning, so copying it would give a wrong answer.
+pub type ExpandError = unknown_variable(Text) | bad_markup(Place)
+
+pub ExpandError is Shown {
+  fn text(self) -> Text {
+    match self {
+      :unknown_variable(name) => "there's no variable called {name}"
+      :bad_markup(place) =>
+        "line {place.line}, column {place.column}: expected a reference or an escape"
+    }
+  }
+}
+
+type Meaning = literal(u8) | reference([u8])
+type Token { meaning: Meaning, size: Size }
+
+pub fn expand(template: Str, values: Values, syntax: Syntax) -> Text fails ExpandError {
+  var out = List<u8>(), at = 0
+  while at < template.size {
+    token =
+      first_token(template.bytes[at..], syntax) else fail :bad_markup(place_of_char(template, at))
+    match token.meaning {
+      :literal(byte) => out.push(byte)
+      :reference(name) =>
+        out.extend(values.get(name) else fail :unknown_variable(name.utf8_lossy()))
+    }
+
+    at += token.size
+  }
+
+  out.into_text() else panic("markup is made of whole characters")
+}
+
+fn first_token(rest: [u8], syntax: Syntax) -> Token? {
+  require rest.size > 0
+
+  if not syntax.is_special(rest[0], rest.get(1) else after_end) {
+    return Token { meaning: :literal(rest[0]), size: 1 }
+  }
+
+  first_escape(rest, syntax) else first_braced(rest, syntax) else first_bare(rest, syntax)
+}
+
+fn first_escape(rest: [u8], syntax: Syntax) -> Token? {
+  found = try syntax.escapes.first_where(escape => rest.starts_with(escape.written))
+  Token { meaning: :literal(found.char), size: found.written.size }
+}
+
+fn first_braced(rest: [u8], syntax: Syntax) -> Token? {
+  name = try first_name(try rest.strip_prefix(syntax.open))
+  name_end = syntax.open.size + name.size
+  if not rest[name_end..].starts_with(syntax.close) { return none }
+  Token { meaning: :reference(name), size: name_end + syntax.close.size }
+}
+
+fn first_bare(rest: [u8], syntax: Syntax) -> Token? {
+  if syntax.braces is :always or rest.first() != syntax.open[0] { return none }
+  name = try first_name(rest[1..])
+  Token { meaning: :reference(name), size: 1 + name.size }
+}
+
+fn first_name(rest: [u8]) -> [u8]? {
+  if name_start.has(try rest.first()) { rest[..rest.skip(0, name_part)] } else { none }
+}
