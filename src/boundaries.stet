@@ -1,0 +1,109 @@
+// Where a match may start or end: anywhere but inside a word or a number.
+
+import unicode
+
+const digits = ascii_set("0123456789")
+const numeral_bytes = ascii_set("0123456789.,")
+
+pub type Boundaries { pub readonly text: Str, grouping_commas: Set<Int> }
+
+pub fn Boundaries.new(text: Str) -> Boundaries {
+  Boundaries { text, grouping_commas: find_grouping_commas(text) }
+}
+
+// Whether the text may be cut at this byte offset.
+pub fn Boundaries.has(self, at: Size) -> Bool {
+  @text.is_boundary(at) and not is_inside_word(@text, at) and not @is_inside_number(at)
+}
+
+fn is_inside_word(text: Str, at: Size) -> Bool {
+  before = char_before(text, at) else return false
+  after = char_at(text, at) else return false
+  is_attached(after) or (is_word_char(before) and is_word_char(after))
+}
+
+// A letter or a digit of any script, an underscore, or something that's attached to one.
+pub fn is_word_char(char: Char) -> Bool {
+  if Int(char) < 128 { return char is 'a'..='z' | 'A'..='Z' | '0'..='9' | '_' }
+  unicode.is_letter(char)
+    or unicode.category(char) is :decimal_number | :letter_number | :other_number
+    or is_attached(char)
+}
+
+// A combining accent, a soft hyphen or an invisible joiner, which belongs to what comes before it.
+fn is_attached(char: Char) -> Bool {
+  if Int(char) < 128 { return false }
+  unicode.category(char) is :nonspacing_mark | :spacing_mark | :enclosing_mark
+    or char is '\u{ad}' | '\u{200c}' | '\u{200d}' | '\u{2060}'
+}
+
+fn Boundaries.is_inside_number(self, at: Size) -> Bool {
+  @joins_digits(at) or @joins_digits(at - 1) or leads_number(@text, at - 1)
+}
+
+// Whether this is the punctuation in the middle of 1.5, 10.0.0.1, 1,500 or 1e-5.
+fn Boundaries.joins_digits(self, at: Int) -> Bool {
+  if not is_digit_at(@text, at + 1) { return false }
+  match @text.get(at) {
+    some('.') => is_digit_at(@text, at - 1)
+    some(',') => @grouping_commas.has(at)
+    some('+' | '-') => @text.get(at - 1) is some('e' | 'E') and is_digit_at(@text, at - 2)
+    else => false
+  }
+}
+
+// Whether this is the sign or the point at the front of -5, .5 or -.5. It isn't in web-5 or 1..5.
+fn leads_number(text: Str, at: Int) -> Bool {
+  could_lead = match text.get(at) {
+    some('+' | '-') => is_digit_at(text, at + 1) or is_fraction_at(text, at + 1)
+    else => is_fraction_at(text, at) and text.get(at - 1) != '.'
+  }
+
+  could_lead and not follows_term(text, at)
+}
+
+fn follows_term(text: Str, at: Int) -> Bool {
+  char_before(text, at) is some(char) and (is_word_char(char) or char is ')' | ']' | '}')
+}
+
+fn is_fraction_at(text: Str, at: Int) -> Bool { text.get(at) == '.' and is_digit_at(text, at + 1) }
+
+fn is_digit_at(text: Str, at: Int) -> Bool { text.get(at) is some('0'..='9') }
+
+// Finds the commas that separate thousands. It takes the whole run of digits and punctuation to
+// tell those from the commas of a list, such as 22,80,443 or 10.0.0.1,192.168.0.1.
+fn find_grouping_commas(text: [u8]) -> Set<Int> {
+  var commas = Set<Int>(), start = text.find_in_or_end(digits)
+  while start < text.size {
+    end = text.skip(start + 1, numeral_bytes)
+    if is_grouped_number(text[start..end]) {
+      for at in start..end {
+        if text[at] == ',' { commas.add(at) }
+      }
+    }
+
+    start = end + text[end..].find_in_or_end(digits)
+  }
+
+  commas
+}
+
+fn is_grouped_number(run: [u8]) -> Bool {
+  // The run may end with a sentence's own comma or full stop.
+  (whole, fraction) = run.trim_chars(ascii_set(".,")).cut('.')
+  (first, rest) = whole.cut(',')
+  groups = rest else return false
+  first.size <= 3
+    and groups.split(',').all(group => group.size == 3)
+    and (fraction else []).all(byte => byte.is_digit())
+}
+
+pub fn char_before(text: Str, at: Int) -> Char? {
+  var before = text[..at]
+  before.next_back()
+}
+
+pub fn char_at(text: Str, at: Int) -> Char? {
+  var after = text[at..]
+  after.next_char()
+}
