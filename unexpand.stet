@@ -1,25 +1,82 @@
 // Replaces the literal values in a text with references to known variables.
+//
+//     variables = [Variable { name: "HOME", value: "/home/ann" }]
+//     template = unexpand.make_template("cd /home/ann/app", variables, Syntax.dollar())
+//     // template.text is "cd $HOME/app"
 
 pub module
 
-import ./src/places
+import ./src/cover { Match }
+import ./src/places { Locator }
 import ./src/reader
+import ./src/search
 import ./src/syntax as syntaxes
-import ./src/variables as variable_index
+import ./src/variables as variable_index { Target }
+import ./src/writer { Reference }
 
 pub type Variable = variable_index.Variable
-pub type VariableError = variable_index.VariableError
 pub type Syntax = syntaxes.Syntax
 pub type Braces = syntaxes.Braces
 pub type Escape = syntaxes.Escape
 pub type When = syntaxes.When
-pub type SyntaxError = syntaxes.SyntaxError
 pub type Place = places.Place
+
+pub type VariableError = variable_index.VariableError
+pub type SyntaxError = syntaxes.SyntaxError
 pub type ExpandError = reader.ExpandError
+pub type CannotEscape = writer.CannotEscape
+pub type ValuesTooLarge = search.ValuesTooLarge
+
+// Both lists are in the order of the original text, which their places refer to.
+pub data Template { text: Text, replacements: List<Replacement>, ambiguities: List<Ambiguity> }
+
+// A value that became a reference to `name`.
+pub data Replacement { name: Text, place: Place }
+
+// A value that was left literal, because all of `names` have it and none of them has priority.
+pub data Ambiguity { names: List<Text>, place: Place }
+
+// Turns a text into a template that expands back to it.
+pub fn make_template(text: Str, variables: [Variable], syntax: Syntax) -> Template
+    fails VariableError | CannotEscape | ValuesTooLarge {
+  _ = variable_index.values_by_name(variables)
+  targets = variable_index.targets_of(variables)
+  chosen = cover.best_cover(search.find_matches(text, targets))
+  settled = chosen.filter(found => not targets[found.target].is_tied())
+  tied = chosen.filter(found => targets[found.target].is_tied())
+
+  references = settled.map(found => Reference {
+    start: found.start,
+    end: found.end,
+    name: targets[found.target].names[0],
+  })
+
+  Template {
+    text: writer.write(text, references, syntax),
+    replacements: report_replacements(text, references),
+    ambiguities: report_ambiguities(text, tied, targets),
+  }
+}
 
 // Puts each variable's value in place of its references, and undoes the escapes. A value is copied
 // as it is, even if it looks like a reference.
 pub fn expand(template: Str, variables: [Variable], syntax: Syntax) -> Text
     fails ExpandError | VariableError {
   reader.expand(template, variable_index.values_by_name(variables), syntax)
+}
+
+fn report_replacements(text: Str, references: [Reference]) -> List<Replacement> {
+  var locator = Locator(text)
+  references.map(reference => Replacement {
+    name: reference.name,
+    place: locator.place(reference.start, reference.end),
+  })
+}
+
+fn report_ambiguities(text: Str, tied: [Match], targets: [Target]) -> List<Ambiguity> {
+  var locator = Locator(text)
+  tied.map(found => Ambiguity {
+    names: targets[found.target].names,
+    place: locator.place(found.start, found.end),
+  })
 }

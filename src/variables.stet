@@ -37,6 +37,8 @@ pub fn values_by_name(variables: [Variable]) -> Values fails VariableError {
 // A value to look for, and the names that share the highest priority for it.
 pub data Target { value: Text, names: List<Text> }
 
+pub fn Target.is_tied(self) -> Bool { @names.size > 1 }
+
 // Returns a target for each distinct value, apart from the empty one, which would match anywhere.
 pub fn targets_of(variables: [Variable]) -> List<Target> {
   groups = variables.filter(variable => variable.value != "").group_by(variable => variable.value)

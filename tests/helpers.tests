@@ -1,0 +1,13 @@
+import unexpand { Syntax, Template, Variable }
+
+// Makes variables from settings such as "PORT=8080".
+pub fn variables_of(settings: [Str]) -> List<Variable> {
+  settings.map(setting => {
+    (name, value) = setting.cut('=')
+    Variable { name, value: value else panic("a setting has an =") }
+  })
+}
+
+pub fn template_of(text: Str, settings: [Str]) -> Template {
+  unexpand.make_template(text, variables_of(settings), Syntax.dollar())
+}
