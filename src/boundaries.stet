@@ -19,7 +19,27 @@ pub fn Boundaries.has(self, at: Size) -> Bool {
 fn is_inside_word(text: Str, at: Size) -> Bool {
   before = char_before(text, at) else return false
   after = char_at(text, at) else return false
-  is_attached(after) or (is_word_char(before) and is_word_char(after))
+  (is_word_char(before) and is_word_char(after))
+    or is_attached(after)
+    or is_apostrophe(text, at, after)
+    or is_apostrophe(text, at - before.utf8_size(), before)
+}
+
+// Whether `char`, which is at `at`, is an apostrophe as in can't or O'Brien, and not a quote as in
+// b'text' or -p'secret'.
+fn is_apostrophe(text: Str, at: Size, char: Char) -> Bool {
+  char is '\'' | '’'
+    and char_before(text, at) is some(before)
+    and unicode.is_letter(before)
+    and char_at(text, at + char.utf8_size()) is some(after)
+    and unicode.is_letter(after)
+    and not ends_with_quote_prefix(text[..at])
+}
+
+fn ends_with_quote_prefix(text: Str) -> Bool {
+  (rest, word) = unicode.split_suffix_where(text, is_word_char)
+  is_option = word.size == 1 and rest.ends_with(" -")
+  is_option or word is "b" | "f" | "r" | "u" | "br" | "rb" | "fr" | "rf"
 }
 
 // A letter or a digit of any script, an underscore, or something that's attached to one.

@@ -25,6 +25,11 @@ test "quotes, dashes and a byte order mark aren't part of a word" {
   expect cut("\u{feff}a—“b”") == "\u{feff}|a|—|“|b|”"
 }
 
+test "an apostrophe is part of a word, but a quote isn't" {
+  expect cut("can't O’Brien") == "can't| |O’Brien"
+  expect cut("'a' b'c' -p'd'") == "'|a|'| |b|'|c|'| |-|p|'|d|'"
+}
+
 test "numbers stay whole" {
   number = each(
     "18080",
