@@ -7,6 +7,7 @@
 pub module
 
 import ./src/cover { Match }
+import ./src/doubts as coincidence
 import ./src/places { Locator }
 import ./src/reader
 import ./src/search
@@ -20,6 +21,7 @@ pub type Braces = syntaxes.Braces
 pub type Escape = syntaxes.Escape
 pub type When = syntaxes.When
 pub type Place = places.Place
+pub type Doubt = coincidence.Doubt
 
 pub type VariableError = variable_index.VariableError
 pub type SyntaxError = syntaxes.SyntaxError
@@ -30,8 +32,13 @@ pub type ValuesTooLarge = search.ValuesTooLarge
 // Both lists are in the order of the original text, which their places refer to.
 pub data Template { text: Text, replacements: List<Replacement>, ambiguities: List<Ambiguity> }
 
+// Returns the replacements that could be coincidences, for a person to check.
+pub fn Template.coincidences(self) -> List<Replacement> {
+  @replacements.filter(replacement => not replacement.doubts.is_empty())
+}
+
 // A value that became a reference to `name`.
-pub data Replacement { name: Text, place: Place }
+pub data Replacement { name: Text, place: Place, doubts: List<Doubt> }
 
 // A value that was left literal, because all of `names` have it and none of them has priority.
 pub data Ambiguity { names: List<Text>, place: Place }
@@ -70,6 +77,7 @@ fn report_replacements(text: Str, references: [Reference]) -> List<Replacement> 
   references.map(reference => Replacement {
     name: reference.name,
     place: locator.place(reference.start, reference.end),
+    doubts: coincidence.doubts_about(text, reference.start, reference.end, reference.name),
   })
 }
 

@@ -1,0 +1,63 @@
+// Judges whether a match could be a coincidence.
+
+import unicode
+import ./boundaries { char_at, char_before, is_word_char }
+
+// A reason why a place might hold a variable's value only by chance.
+pub table Doubt | description: Str {
+  short         | "the value is very short"
+  plain_number  | "the value is a plain number"
+  plain_word    | "the value is a plain word"
+  part_of_name  | "it's part of a longer name"
+  inside_path   | "it's in the middle of another path"
+}
+
+// A value with fewer characters than this is short.
+const distinctive_length = 4
+
+const label_separators = ascii_set(" \t=:\"'>")
+
+// Returns the reasons to doubt that `text[start..end]` stands for the variable `name`.
+pub fn doubts_about(text: Str, start: Size, end: Size, name: Str) -> List<Doubt> {
+  value = text[start..end]
+  var doubts = List<Doubt>()
+  if doubt_about_value(value) is some(doubt) and not ends_with_label(text[..start], name) {
+    doubts.push(doubt)
+  }
+
+  if joins_words(text, start - 1) or joins_words(text, end) { doubts.push(:part_of_name) }
+  if value.starts_with("/") and continues_path(text, start) { doubts.push(:inside_path) }
+  doubts
+}
+
+fn doubt_about_value(value: Str) -> Doubt? {
+  if value.char_count() < distinctive_length { return :short }
+  if value.char_list().all(unicode.is_letter) { return :plain_word }
+  if value.to_float() is not none { return :plain_number }
+  none
+}
+
+// Whether the text ends with a label such as `port = ` or `--port `, for a name such as DB_PORT.
+fn ends_with_label(text: Str, name: Str) -> Bool {
+  label = last_word(text.trim_end_chars(label_separators))
+  label != "" and label.equals_no_case_ascii(last_word(name))
+}
+
+fn last_word(text: Str) -> Str {
+  unicode.split_suffix_where(text, char => char != '_' and is_word_char(char)).1
+}
+
+// Whether this is the dot in api.example.com or the hyphen in ann-marie.
+fn joins_words(text: Str, at: Int) -> Bool {
+  text.get(at) is some('.' | '-')
+    and char_before(text, at) is some(before)
+    and is_word_char(before)
+    and char_at(text, at + 1) is some(after)
+    and is_word_char(after)
+}
+
+// Whether a slash here would carry on a path such as /mnt, .., ~ or ${ROOT}.
+fn continues_path(text: Str, at: Size) -> Bool {
+  char_before(text, at) is some(char)
+    and (is_word_char(char) or char is '.' | '~' | '*' | ')' | '}')
+}

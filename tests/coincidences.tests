@@ -1,0 +1,49 @@
+import unexpand { Doubt }
+import ./helpers { template_of }
+
+fn doubts(text: Str, setting: Str) -> List<Doubt> {
+  [only] = template_of(text, [setting]).replacements else panic("expected one replacement")
+  only.doubts
+}
+
+test "a distinctive value that stands alone isn't doubted" {
+  expect doubts("cd /home/ann/app", "HOME=/home/ann") == []
+  expect doubts("file:///home/ann/.profile", "HOME=/home/ann") == []
+  expect doubts("Mail ann@example.com.", "DOMAIN=example.com") == []
+  expect doubts("ping 10.0.0.1", "HOST=10.0.0.1") == []
+}
+
+test "short values, numbers and words are doubted" {
+  expect doubts("width = 80", "PORT=80") == [:short]
+  expect doubts("timeout = 5000", "PORT=5000") == [:plain_number]
+  expect doubts("ratio = 3.12", "PYTHON=3.12") == [:plain_number]
+  expect doubts("# ask the admin", "USER=admin") == [:plain_word]
+}
+
+test "a label like the variable's name settles those doubts" {
+  line = each("port = 80", "--port 80", "HTTP_PORT='80'", `"Port": 80`, "<port>80</port>")
+  expect doubts(line, "WEB_PORT=80") == []
+}
+
+test "a label has to be a whole word, right before the value" {
+  expect doubts(each("report = 80", "port\n80", "port_count = 80"), "PORT=80") == [:short]
+  expect doubts("= 80", "PORT_=80") == [:short]
+}
+
+test "part of a longer name is doubted, even with a label" {
+  expect doubts("domain = api.example.com", "DOMAIN=example.com") == [:part_of_name]
+  expect doubts("example.com.au", "DOMAIN=example.com") == [:part_of_name]
+  expect doubts("/home/ann-marie", "HOME=/home/ann") == [:part_of_name]
+  expect doubts("node-80", "PORT=80") == [:short, :part_of_name]
+}
+
+test "an absolute path inside another is doubted" {
+  expect doubts(each("/mnt", "..", "~", `${ROOT}`) + "/home/ann", "HOME=/home/ann")
+    == [:inside_path]
+}
+
+test "a doubted match is still replaced, and only those are listed" {
+  template = template_of("port=5000\nwait=5000", ["PORT=5000"])
+  expect template.text == "port=$PORT\nwait=$PORT"
+  expect template.coincidences().map(found => found.place.line) == [2]
+}
