@@ -43,12 +43,17 @@ pub data Replacement { name: Text, place: Place, doubts: List<Doubt> }
 // A value that was left literal, because all of `names` have it and none of them has priority.
 pub data Ambiguity { names: List<Text>, place: Place }
 
-// Turns a text into a template that expands back to it.
-pub fn make_template(text: Str, variables: [Variable], syntax: Syntax) -> Template
-    fails VariableError | CannotEscape | ValuesTooLarge {
+// Turns a text into a template that expands back to it. Nothing is matched in the places in `keep`,
+// such as the coincidences of an earlier call on the same text.
+pub fn make_template(
+  text: Str,
+  variables: [Variable],
+  syntax: Syntax,
+  keep: [Place] = [],
+) -> Template fails VariableError | CannotEscape | ValuesTooLarge {
   _ = variable_index.values_by_name(variables)
   targets = variable_index.targets_of(variables)
-  chosen = cover.best_cover(search.find_matches(text, targets))
+  chosen = cover.best_cover(search.avoiding(search.find_matches(text, targets), keep))
   settled = chosen.filter(found => not targets[found.target].is_tied())
   tied = chosen.filter(found => targets[found.target].is_tied())
 

@@ -3,6 +3,7 @@
 import extra/multi_search
 import ./boundaries { Boundaries }
 import ./cover { Match }
+import ./places { Place }
 import ./variables { Target }
 
 // The search's tables are limited to 4 GB, which it takes megabytes of values to fill.
@@ -28,4 +29,20 @@ pub fn find_matches(text: Str, targets: [Target]) -> List<Match> fails ValuesToo
   })
 
   matches
+}
+
+// Drops the matches that overlap any of the places. `matches` has to be in order of their ends.
+pub fn avoiding(matches: [Match], avoided: [Place]) -> List<Match> {
+  by_start = avoided.sorted_by(place => place.start)
+  var left = List<Match>(), passed = 0, avoided_until = 0
+  for found in matches {
+    while passed < by_start.size and by_start[passed].start < found.end {
+      avoided_until = max(avoided_until, by_start[passed].end)
+      passed += 1
+    }
+
+    if found.start >= avoided_until { left.push(found) }
+  }
+
+  left
 }

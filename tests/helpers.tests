@@ -1,4 +1,4 @@
-import unexpand { Syntax, Template, Variable }
+import unexpand { Place, Syntax, Template, Variable }
 
 // Makes variables from settings such as "PORT=8080".
 pub fn variables_of(settings: [Str]) -> List<Variable> {
@@ -8,6 +8,6 @@ pub fn variables_of(settings: [Str]) -> List<Variable> {
   })
 }
 
-pub fn template_of(text: Str, settings: [Str]) -> Template {
-  unexpand.make_template(text, variables_of(settings), Syntax.dollar())
+pub fn template_of(text: Str, settings: [Str], keep: [Place] = []) -> Template {
+  unexpand.make_template(text, variables_of(settings), Syntax.dollar(), keep)
 }
