@@ -26,6 +26,8 @@ pub fn Locator.place(edit self, start: Size, end: Size) -> Place {
 }
 
 pub fn place_of_char(text: Str, at: Size) -> Place {
+  require text.is_boundary(at)
+
   var locator = Locator(text)
   locator.place(at, at + text[at..].first_chars(1).size)
 }

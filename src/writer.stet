@@ -19,8 +19,10 @@ pub CannotEscape is Shown {
   }
 }
 
-// The references have to be in order, and mustn't overlap.
 pub fn write(text: Str, references: [Reference], syntax: Syntax) -> Text fails CannotEscape {
+  require references.all(reference => text.slice(reference.start, reference.end) is not none)
+  require every i in 1..references.size { references[i - 1].end <= references[i].start }
+
   var tail = Tail {}, at = text.size
   for reference in reverse references {
     tail.prepend_literal(text, reference.end, at, syntax)
