@@ -1,0 +1,41 @@
+// Lets a script use the package. It reads a JSON list of jobs, and writes a list of templates, with
+// null for each text that its syntax can't escape.
+
+import io
+import json { Json }
+import unexpand { CannotEscape, Syntax, Variable }
+
+type Preset = dollar | shell | envsubst | make | python_format | jinja
+data Job { syntax: Preset, text: Text, variables: Map<Text, Text> }
+
+Job is Json
+
+fn syntax_of(preset: Preset) -> Syntax {
+  match preset {
+    :dollar => Syntax.dollar()
+    :shell => Syntax.shell()
+    :envsubst => Syntax.envsubst()
+    :make => Syntax.make()
+    :python_format => Syntax.python_format()
+    :jinja => Syntax.jinja()
+  }
+}
+
+fn run(job: Job) -> Text? {
+  variables = job.variables.map((name, value) => Variable { name, value })
+  syntax = syntax_of(job.syntax)
+  template = unexpand.make_template(job.text, variables, syntax) catch CannotEscape(_) {
+    return none
+  }
+
+  if unexpand.expand(template.text, variables, syntax) != job.text {
+    panic("it didn't expand back")
+  }
+
+  template.text
+}
+
+fn main() {
+  jobs = json.decode<List<Job>>(io.read_stdin())
+  Console.print(json.encode(jobs.map(run)))
+}
