@@ -12,7 +12,7 @@ import ./src/places { Locator }
 import ./src/reader
 import ./src/search
 import ./src/syntax as syntaxes
-import ./src/variables as variable_index { Target }
+import ./src/variables as variable_index { Target, targets_of, values_by_name }
 import ./src/writer { Reference }
 
 pub type Variable = variable_index.Variable
@@ -51,8 +51,13 @@ pub fn make_template(
   syntax: Syntax,
   keep: [Place] = [],
 ) -> Template fails VariableError | CannotEscape | ValuesTooLarge {
-  _ = variable_index.values_by_name(variables)
-  targets = variable_index.targets_of(variables)
+  // The template stands for the text. proved.stet says the same in terms of `expand`.
+  claim if succeeds {
+    reader.expansion(result.text, values_by_name(variables), syntax) == text.bytes
+  }
+
+  values = values_by_name(variables)
+  targets = targets_of(variables)
   chosen = cover.best_cover(search.avoiding(search.find_matches(text, targets), keep))
   settled = chosen.filter(found => not targets[found.target].is_tied())
   tied = chosen.filter(found => targets[found.target].is_tied())
@@ -64,7 +69,7 @@ pub fn make_template(
   })
 
   Template {
-    text: writer.write(text, references, syntax),
+    text: writer.write(text, references, values, syntax),
     replacements: report_replacements(text, references),
     ambiguities: report_ambiguities(text, tied, targets),
   }
@@ -74,7 +79,12 @@ pub fn make_template(
 // as it is, even if it looks like a reference.
 pub fn expand(template: Str, variables: [Variable], syntax: Syntax) -> Text
     fails ExpandError | VariableError {
-  reader.expand(template, variable_index.values_by_name(variables), syntax)
+  claim if values_by_name(variables) returns values
+      and reader.expansion(template, values, syntax) is some(text) {
+    succeeds and result.bytes == text
+  }
+
+  reader.expand(template, values_by_name(variables), syntax)
 }
 
 fn report_replacements(text: Str, references: [Reference]) -> List<Replacement> {

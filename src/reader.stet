@@ -1,8 +1,10 @@
 // Reads a template, and puts each variable's value in place of its references.
 
-import ./names { name_part, name_start }
+part reader_proofs
+
+import ./names { is_name, name_part, name_start }
 import ./places { Place, place_of_char }
-import ./syntax { Syntax, after_end }
+import ./syntax { Escape, Syntax, after_end }
 import ./variables { Values }
 
 // `bad_markup` is a special character that starts neither a reference nor an escape. The real tool
@@ -23,8 +25,16 @@ type Meaning = literal(u8) | reference([u8])
 type Token { meaning: Meaning, size: Size }
 
 pub fn expand(template: Str, values: Values, syntax: Syntax) -> Text fails ExpandError {
+  claim if expansion(template, values, syntax) is some(text) { succeeds and result.bytes == text }
+
   var out = List<u8>(), at = 0
   while at < template.size {
+    decreases template.size - at
+    invariant 0 <= at <= template.size
+    invariant if expansion(template, values, syntax) is some(text) {
+      expansion(template.bytes[at..], values, syntax) is some(rest) and text == out + rest
+    }
+
     token =
       first_token(template.bytes[at..], syntax) else fail :bad_markup(place_of_char(template, at))
     match token.meaning {
@@ -39,8 +49,24 @@ pub fn expand(template: Str, values: Values, syntax: Syntax) -> Text fails Expan
   out.into_text() else panic("markup is made of whole characters")
 }
 
+// What a template expands to, or none if it has an error. This is `expand` as proofs see it.
+pub spec fn expansion(template: [u8], values: Values, syntax: Syntax) -> [u8]? {
+  require template.size <= 1 << 48
+  decreases template.size
+
+  if template.size == 0 { return [] }
+  token = try first_token(template, syntax)
+  rest = try expansion(template[token.size..], values, syntax)
+  match token.meaning {
+    :literal(byte) => [byte] + rest
+    :reference(name) => (try values.get(name)).bytes + rest
+  }
+}
+
 fn first_token(rest: [u8], syntax: Syntax) -> Token? {
   require rest.size > 0
+
+  claim if result is some(token) { 0 < token.size <= rest.size }
 
   if not syntax.is_special(rest[0], rest.get(1) else after_end) {
     return Token { meaning: :literal(rest[0]), size: 1 }

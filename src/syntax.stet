@@ -19,6 +19,8 @@ pub type Syntax {
   pub readonly escapes: List<Escape>,
   pub readonly braces: Braces,
 }
+  claim is_opening(@open, @braces) and is_closing(@close)
+  claim every escape in @escapes { escape.is_distinct(@open, @braces, @escapes) }
 
 // A syntax is refused if a template in it could be read in two ways.
 pub type SyntaxError = bad_opening | bad_closing | bad_escape(Text)

@@ -7,7 +7,7 @@ fn written(text: Str, syntax: Syntax) -> Text {
     }
   }
 
-  write(text, references, syntax)
+  write(text, references, Map.of_pairs([(copy "A".bytes, "*")]), syntax)
 }
 
 test "braces are added only where the name would run on" {

@@ -1,0 +1,62 @@
+// In any syntax, each escape and reference reads back as itself, whatever follows it.
+
+part of reader
+
+pub proof fn escape_reads_back(template: [u8], escape: Escape, syntax: Syntax) {
+  require template.size <= 1 << 48
+  require syntax.escapes.has(escape) and template.starts_with(escape.written)
+
+  claim first_token(template, syntax) is some(token)
+    and token.size == escape.written.size
+    and token.meaning is :literal(byte)
+    and byte == escape.char
+
+  prove syntax.is_special(template[0], template[1])
+  prove every other in syntax.escapes {
+    if template.starts_with(other.written) { other == escape }
+  }
+}
+
+pub proof fn braced_reads_back(template: [u8], name: [u8], rest: [u8], syntax: Syntax) {
+  require template.size <= 1 << 48
+  require template == syntax.open.bytes + name + syntax.close.bytes + rest
+  require is_name(name)
+
+  claim first_token(template, syntax) is some(token)
+    and token.size == template.size - rest.size
+    and token.meaning is :reference(found)
+    and found == name
+
+  prove syntax.is_special(template[0], template[1])
+  prove every escape in syntax.escapes { not template.starts_with(escape.written) }
+
+  name_reads_back(template[syntax.open.size..], name)
+  prove template[syntax.open.size + name.size..].starts_with(syntax.close)
+}
+
+pub proof fn bare_reads_back(template: [u8], name: [u8], rest: [u8], syntax: Syntax) {
+  require template.size <= 1 << 48
+  require syntax.braces is :where_needed and template == [syntax.open[0]] + name + rest
+  require is_name(name) and (rest.size == 0 or not name_part.has(rest[0]))
+
+  claim first_token(template, syntax) is some(token)
+    and token.size == template.size - rest.size
+    and token.meaning is :reference(found)
+    and found == name
+
+  prove syntax.is_special(template[0], template[1])
+  prove every escape in syntax.escapes { not template.starts_with(escape.written) }
+  prove not template.starts_with(syntax.open)
+
+  name_reads_back(template[1..], name)
+}
+
+proof fn name_reads_back(text: [u8], name: [u8]) {
+  require text.size <= 1 << 48
+  require text.starts_with(name) and is_name(name)
+  require text.size == name.size or not name_part.has(text[name.size])
+
+  claim first_name(text) is some(found) and found == name
+
+  prove text.skip(0, name_part) == name.size
+}
