@@ -1,14 +1,33 @@
 // Chooses among overlapping matches, by weighted interval scheduling.
 
+part cover_proofs
+
 // A span of the text that holds the value of the target with this index.
 pub data Match { start: Size, end: Size, target: Size } where start < end
 
 // Returns the matches that cover the most bytes without overlapping, in order. Of choices that
-// cover as much, it takes one with the fewest matches. `matches` has to be in order of their ends.
+// cover as much, it takes one with the fewest matches.
 pub fn best_cover(matches: [Match]) -> List<Match> {
+  require every i in 1..matches.size { matches[i - 1].end <= matches[i].end }
+
+  claim is_choice(result, matches)
+  claim every other: List<Match> {
+    if is_choice(other, matches) { covered(other) <= covered(result) }
+  }
+
+  proof ends_rise(matches)
   best = best_scores(matches)
   var chosen = List<Match>(), left = matches.size
   while left > 0 {
+    decreases left
+    invariant 0 <= left <= matches.size
+    invariant covered(chosen) + best[left].bytes == best[matches.size].bytes
+    invariant every found in chosen { matches.has(found) }
+    invariant every i in 1..chosen.size { chosen[i].end <= chosen[i - 1].start }
+    invariant if left > 0 and chosen.size > 0 {
+      matches[left - 1].end <= chosen[chosen.size - 1].start
+    }
+
     if best[left] == best[left - 1] {
       left -= 1
     } else {
@@ -17,8 +36,22 @@ pub fn best_cover(matches: [Match]) -> List<Match> {
     }
   }
 
+  prove every other: List<Match> {
+    if is_choice(other, matches) { covered(other) <= best[matches.size].bytes }
+  } by {
+    if is_choice(other, matches) { no_choice_beats(other, matches, best, matches.size) }
+  }
+
   chosen.reversed()
 }
+
+// Some of the matches, in order and without overlaps.
+pub spec fn is_choice(choice: [Match], matches: [Match]) -> Bool {
+  (every found in choice { matches.has(found) })
+    and every i in 1..choice.size { choice[i - 1].end <= choice[i].start }
+}
+
+pub spec fn covered(choice: [Match]) -> Int { choice.sum(found => found.end - found.start) }
 
 type Score { bytes: Int, count: Int }
 
@@ -28,8 +61,14 @@ fn Score.beats(self, other: Score) -> Bool {
 
 // Item n of the result is the best score that the first n matches can make.
 fn best_scores(matches: [Match]) -> List<Score> {
+  proved require is_by_end(matches)
+
+  claim result.size == matches.size + 1 and are_best(result, matches)
+
   var best: List<Score> = [Score { bytes: 0, count: 0 }]
   for index, found in matches {
+    invariant best.size == index + 1 and are_best(best, matches)
+
     before = best[count_ending_by(matches, found.start)]
     if_taken = Score { bytes: before.bytes + found.end - found.start, count: before.count + 1 }
     best.push(if if_taken.beats(best[index]) { if_taken } else { best[index] })
@@ -39,5 +78,9 @@ fn best_scores(matches: [Match]) -> List<Score> {
 }
 
 fn count_ending_by(matches: [Match], at: Size) -> Size {
+  proved require is_by_end(matches)
+
+  claim result == ending_by(matches, at)
+
   matches.partition_point(found => found.end <= at)
 }
