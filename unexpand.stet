@@ -6,6 +6,7 @@
 
 pub module
 
+import ./src/boundaries { is_whole }
 import ./src/cover { Match }
 import ./src/doubts as coincidence
 import ./src/places { Locator }
@@ -56,6 +57,13 @@ pub fn make_template(
     reader.expansion(result.text, values_by_name(variables), syntax) == text.bytes
   }
 
+  // Nothing is replaced inside a longer word or number.
+  claim if succeeds {
+    every replaced in result.replacements {
+      is_whole(text, replaced.place.start, replaced.place.end)
+    }
+  }
+
   values = values_by_name(variables)
   targets = targets_of(variables)
   chosen = cover.best_cover(search.avoiding(search.find_matches(text, targets), keep))
@@ -88,6 +96,13 @@ pub fn expand(template: Str, variables: [Variable], syntax: Syntax) -> Text
 }
 
 fn report_replacements(text: Str, references: [Reference]) -> List<Replacement> {
+  claim result.size == references.size
+  claim every i, replaced in result {
+    replaced.name == references[i].name
+      and replaced.place.start == references[i].start
+      and replaced.place.end == references[i].end
+  }
+
   var locator = Locator(text)
   references.map(reference => Replacement {
     name: reference.name,

@@ -13,7 +13,28 @@ pub fn Boundaries.new(text: Str) -> Boundaries {
 
 // Whether the text may be cut at this byte offset.
 pub fn Boundaries.has(self, at: Size) -> Bool {
+  claim if result { not splits_ascii_word(@text, at) }
+
   @text.is_boundary(at) and not is_inside_word(@text, at) and not @is_inside_number(at)
+}
+
+// The harm that boundaries have to prevent, stated without the rules below: a cut between letters,
+// digits or underscores, or on either side of a point between digits.
+pub spec fn splits_ascii_word(text: [u8], at: Int) -> Bool {
+  text.get(at - 1) is some('a'..='z' | 'A'..='Z' | '0'..='9' | '_')
+      and text.get(at) is some('a'..='z' | 'A'..='Z' | '0'..='9' | '_')
+    or is_decimal_point(text, at - 1)
+    or is_decimal_point(text, at)
+}
+
+spec fn is_decimal_point(text: [u8], at: Int) -> Bool {
+  text.get(at - 1) is some('0'..='9')
+    and text.get(at) == '.'
+    and text.get(at + 1) is some('0'..='9')
+}
+
+pub spec fn is_whole(text: [u8], start: Int, end: Int) -> Bool {
+  not splits_ascii_word(text, start) and not splits_ascii_word(text, end)
 }
 
 fn is_inside_word(text: Str, at: Size) -> Bool {

@@ -1,7 +1,7 @@
 // Finds every place where a value is written out.
 
 import extra/multi_search
-import ./boundaries { Boundaries }
+import ./boundaries { Boundaries, is_whole }
 import ./cover { Match }
 import ./places { Place }
 import ./variables { Target }
@@ -16,6 +16,10 @@ pub ValuesTooLarge is Shown {
 // Returns the matches that start and end at boundaries, even those that overlap, in order of their
 // ends.
 pub fn find_matches(text: Str, targets: [Target]) -> List<Match> fails ValuesTooLarge {
+  claim if succeeds {
+    every found in result { is_whole(text, found.start, found.end) }
+  }
+
   var needles = List<[u8]>()
   for target in targets { needles.push(target.value.bytes) }
   searcher = multi_search.compile(needles, :overlapping, ignore_case: false)
@@ -24,6 +28,8 @@ pub fn find_matches(text: Str, targets: [Target]) -> List<Match> fails ValuesToo
   boundaries = Boundaries(text)
   var matches = List<Match>()
   searcher.each_end(text, (end, target) => {
+    invariant every found in matches { is_whole(text, found.start, found.end) }
+
     start = end - targets[target].value.size
     if boundaries.has(start) and boundaries.has(end) { matches.push(Match { start, end, target }) }
   })
@@ -33,6 +39,8 @@ pub fn find_matches(text: Str, targets: [Target]) -> List<Match> fails ValuesToo
 
 // Drops the matches that overlap any of the places. `matches` has to be in order of their ends.
 pub fn avoiding(matches: [Match], avoided: [Place]) -> List<Match> {
+  claim every found in result { matches.has(found) }
+
   by_start = avoided.sorted_by(place => place.start)
   var left = List<Match>(), passed = 0, avoided_until = 0
   for found in matches {
