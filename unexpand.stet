@@ -13,7 +13,7 @@ import ./src/places { Locator }
 import ./src/reader
 import ./src/search
 import ./src/syntax as syntaxes
-import ./src/variables as variable_index { Target, targets_of, values_by_name }
+import ./src/variables as variable_index { Target, has_priority, targets_of, values_by_name }
 import ./src/writer { Reference }
 
 pub type Variable = variable_index.Variable
@@ -61,6 +61,17 @@ pub fn make_template(
   claim if succeeds {
     every replaced in result.replacements {
       is_whole(text, replaced.place.start, replaced.place.end)
+    }
+  }
+
+  // A tie is never settled by guessing: each variable that's used has priority for that value.
+  claim if succeeds {
+    every replaced in result.replacements {
+      any variable in variables {
+        variable.name == replaced.name
+          and text.slice(replaced.place.start, replaced.place.end) == variable.value
+          and has_priority(variable, variables)
+      }
     }
   }
 

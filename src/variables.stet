@@ -21,8 +21,16 @@ pub VariableError is Shown {
 pub type Values = Map<List<u8>, Text>
 
 pub fn values_by_name(variables: [Variable]) -> Values fails VariableError {
+  claim if succeeds {
+    every variable in variables { result.get(variable.name.bytes) == variable.value }
+  }
+
   var values = Values()
-  for variable in variables {
+  for index, variable in variables {
+    invariant every earlier in variables[..index] {
+      values.get(earlier.name.bytes) == earlier.value
+    }
+
     if not is_name(variable.name) { fail :bad_name(variable.name) }
     if values.get(variable.name.bytes) is some(value) and value != variable.value {
       fail :conflicting_values(variable.name)
@@ -41,11 +49,56 @@ pub fn Target.is_tied(self) -> Bool { @names.size > 1 }
 
 // Returns a target for each distinct value, apart from the empty one, which would match anywhere.
 pub fn targets_of(variables: [Variable]) -> List<Target> {
-  groups = variables.filter(variable => variable.value != "").group_by(variable => variable.value)
-  groups.map((value, group) => Target { value, names: names_with_top_priority(group) })
+  claim every target in result { target.is_tied() or target.has_winner(variables) }
+
+  var targets = List<Target>()
+  for value, group in variables.group_by(variable => variable.value) {
+    invariant every target in targets { target.is_tied() or target.has_winner(variables) }
+
+    if value.is_empty() { continue }
+    prove group.size > 0
+    prove every variable in group { variable.value == value and variables.has(variable) }
+    prove every variable in variables {
+      if variable.value == value { group.has(variable) }
+    }
+
+    next = Target { value, names: names_with_top_priority(group) }
+    prove next.is_tied() or next.has_winner(variables)
+    targets.push(next)
+  }
+
+  targets
+}
+
+pub spec fn Target.has_winner(self, variables: [Variable]) -> Bool {
+  @names.size == 1 and any variable in variables {
+    variable.name == @names[0] and has_priority(variable, variables)
+  }
 }
 
 fn names_with_top_priority(group: [Variable]) -> List<Text> {
+  claim result.is_empty() == group.is_empty()
+  claim every name in result {
+    any variable in group { variable.name == name and is_top(variable, group) }
+  }
+
+  claim every variable in group {
+    if is_top(variable, group) { result.has(variable.name) }
+  }
+
   top = group.map(variable => variable.priority).max()
   Set.of(group.filter(variable => variable.priority == top).map(variable => variable.name)).keys()
+}
+
+// Whether a variable outranks every other that has its value.
+pub spec fn has_priority(variable: Variable, variables: [Variable]) -> Bool {
+  every other in variables {
+    other.name == variable.name
+      or other.value != variable.value
+      or other.priority < variable.priority
+  }
+}
+
+spec fn is_top(variable: Variable, group: [Variable]) -> Bool {
+  every other in group { other.priority <= variable.priority }
 }
