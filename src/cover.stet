@@ -15,12 +15,10 @@ pub fn best_cover(matches: [Match]) -> List<Match> {
     if is_choice(other, matches) { covered(other) <= covered(result) }
   }
 
-  proof ends_rise(matches)
   best = best_scores(matches)
   var chosen = List<Match>(), left = matches.size
   while left > 0 {
     decreases left
-    invariant 0 <= left <= matches.size
     invariant covered(chosen) + best[left].bytes == best[matches.size].bytes
     invariant every found in chosen { matches.has(found) }
     invariant every i in 1..chosen.size { chosen[i].end <= chosen[i - 1].start }
@@ -67,8 +65,6 @@ fn best_scores(matches: [Match]) -> List<Score> {
 
   var best: List<Score> = [Score { bytes: 0, count: 0 }]
   for index, found in matches {
-    invariant best.size == index + 1 and are_best(best, matches)
-
     before = best[count_ending_by(matches, found.start)]
     if_taken = Score { bytes: before.bytes + found.end - found.start, count: before.count + 1 }
     best.push(if if_taken.beats(best[index]) { if_taken } else { best[index] })

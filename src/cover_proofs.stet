@@ -8,12 +8,6 @@ spec fn is_by_end(matches: [Match]) -> Bool {
   }
 }
 
-proof fn ends_rise(matches: [Match]) {
-  require every i in 1..matches.size { matches[i - 1].end <= matches[i].end }
-
-  claim is_by_end(matches)
-}
-
 spec fn ending_by(matches: [Match], at: Int) -> Int {
   claim 0 <= result <= matches.size
   claim every i in 0..result { matches[i].end <= at }

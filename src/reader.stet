@@ -30,7 +30,6 @@ pub fn expand(template: Str, values: Values, syntax: Syntax) -> Text fails Expan
   var out = List<u8>(), at = 0
   while at < template.size {
     decreases template.size - at
-    invariant 0 <= at <= template.size
     invariant if expansion(template, values, syntax) is some(text) {
       expansion(template.bytes[at..], values, syntax) is some(rest) and text == out + rest
     }

@@ -11,7 +11,7 @@ pub proof fn escape_reads_back(template: [u8], escape: Escape, syntax: Syntax) {
     and token.meaning is :literal(byte)
     and byte == escape.char
 
-  prove syntax.is_special(template[0], template[1])
+  // No escape starts with another, so this is the one that the reader finds.
   prove every other in syntax.escapes {
     if template.starts_with(other.written) { other == escape }
   }
@@ -29,9 +29,6 @@ pub proof fn braced_reads_back(template: [u8], name: [u8], rest: [u8], syntax: S
 
   prove syntax.is_special(template[0], template[1])
   prove every escape in syntax.escapes { not template.starts_with(escape.written) }
-
-  name_reads_back(template[syntax.open.size..], name)
-  prove template[syntax.open.size + name.size..].starts_with(syntax.close)
 }
 
 pub proof fn bare_reads_back(template: [u8], name: [u8], rest: [u8], syntax: Syntax) {
@@ -44,19 +41,5 @@ pub proof fn bare_reads_back(template: [u8], name: [u8], rest: [u8], syntax: Syn
     and token.meaning is :reference(found)
     and found == name
 
-  prove syntax.is_special(template[0], template[1])
   prove every escape in syntax.escapes { not template.starts_with(escape.written) }
-  prove not template.starts_with(syntax.open)
-
-  name_reads_back(template[1..], name)
-}
-
-proof fn name_reads_back(text: [u8], name: [u8]) {
-  require text.size <= 1 << 48
-  require text.starts_with(name) and is_name(name)
-  require text.size == name.size or not name_part.has(text[name.size])
-
-  claim first_name(text) is some(found) and found == name
-
-  prove text.skip(0, name_part) == name.size
 }

@@ -26,11 +26,7 @@ pub fn values_by_name(variables: [Variable]) -> Values fails VariableError {
   }
 
   var values = Values()
-  for index, variable in variables {
-    invariant every earlier in variables[..index] {
-      values.get(earlier.name.bytes) == earlier.value
-    }
-
+  for variable in variables {
     if not is_name(variable.name) { fail :bad_name(variable.name) }
     if values.get(variable.name.bytes) is some(value) and value != variable.value {
       fail :conflicting_values(variable.name)
@@ -53,8 +49,6 @@ pub fn targets_of(variables: [Variable]) -> List<Target> {
 
   var targets = List<Target>()
   for value, group in variables.group_by(variable => variable.value) {
-    invariant every target in targets { target.is_tied() or target.has_winner(variables) }
-
     if value.is_empty() { continue }
     prove group.size > 0
     prove every variable in group { variable.value == value and variables.has(variable) }

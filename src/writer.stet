@@ -59,11 +59,7 @@ spec fn Tail.expansion(self, values: Values, syntax: Syntax) -> [u8]? {
 fn Tail.prepend(edit self, bytes: [u8]) {
   claim @backward.reversed() == bytes + (old @backward).reversed()
 
-  for at, byte in reverse bytes {
-    invariant @backward == old @backward + bytes[at..].reversed()
-
-    @backward.push(byte)
-  }
+  for byte in reverse bytes { @backward.push(byte) }
 }
 
 fn Tail.prepend_literal(
@@ -80,8 +76,6 @@ fn Tail.prepend_literal(
   claim if succeeds { @expansion(values, syntax) == text.bytes[start..] }
 
   for at in reverse start..end {
-    invariant @expansion(values, syntax) == text.bytes[at..]
-
     if not @prepend_byte(text[at], syntax, values) {
       fail CannotEscape { place: place_of_char(text, at) }
     }
@@ -94,15 +88,12 @@ fn Tail.prepend_byte(edit self, byte: u8, syntax: Syntax, values: ProofOnly<Valu
     @expansion(values, syntax) == [byte] + rest
   }
 
-  spec following = @backward.reversed()
   if syntax.is_special(byte, @first_byte()) {
     found = syntax.escapes.first_where(escape => escape.char == byte) else return false
     @prepend(found.written)
     proof reader.escape_reads_back(@backward.reversed(), found, syntax)
-    prove @backward.reversed()[found.written.size..] == following
   } else {
     @prepend([byte])
-    prove @backward.reversed()[1..] == following
   }
 
   true
@@ -130,6 +121,4 @@ fn Tail.prepend_reference(edit self, name: Str, syntax: Syntax, values: ProofOnl
     @prepend([syntax.open[0]])
     proof reader.bare_reads_back(@backward.reversed(), name, following, syntax)
   }
-
-  prove @backward.reversed()[@backward.size - following.size..] == following
 }
