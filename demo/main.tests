@@ -1,0 +1,23 @@
+import system { FakeLog, FakeStdout }
+
+test "the demo reports the tie and both coincidences, and leaves them literal" {
+  var stdout = FakeStdout.new()
+  code = with Console = edit stdout, Log = FakeLog.new() { main() }
+  expect code == 0
+  expect stdout.out.utf8_lossy() == """
+    Line 8 could be USER or DB_USER.
+    Line 3 may not be HOME: it's in the middle of another path.
+    Line 6 may not be DB_PORT: the value is a plain number.
+
+    root = $APP_DIR
+    log = $HOME/logs/shop.log
+    backup = /mnt/home/ann
+    host = $DB_HOST
+    port = $DB_PORT
+    timeout = 5000
+    max_rows = 50000
+    owner = ann
+    banner = Everything is $$5
+
+    """
+}
