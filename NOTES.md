@@ -1,5 +1,11 @@
 # Notes
 
+## Open questions
+- **What is a longer word?** For now, underscores and apostrophes join a word, so `prod` isn't matched in `prod_db`. Hyphens and dots don't, so `ann` in `ann-marie` is replaced and listed as a coincidence.
+- **What is a longer number?** Whatever could be read as one is left alone, and isn't reported. That includes `80,443`, which may be a list, and the `-8080` in `${PORT:-8080}`.
+- **Should a possible coincidence be replaced?** It is, since the spec asks to cover the most text. The caller can pass its place in `keep`.
+- **What if a tie overlaps another value?** It competes like any other match. If it's chosen, all of it stays literal, even a shorter value inside it. If it loses, as `ann` does to `/home/ann`, it isn't reported.
+
 ## Rules that must always hold
 1. Expanding my template with the same variables gives my text back exactly.
 2. A value is never matched inside a longer number or word.
@@ -7,3 +13,16 @@
 4. Where values overlap, no other choice of places would cover more of my text.
 5. The real tool reads my template as this package does.
 6. A replacement that could be a coincidence is listed for me to check.
+
+## Other rules
+- Values match byte for byte, with no folding of case or accents. An empty value never matches.
+- Coverage is counted in bytes. Of choices that cover as much, the one with fewer matches wins, and then the one that ends earlier.
+- Priority only decides between variables with the same value.
+- A variable may be listed twice with the same value, and doesn't tie with itself.
+- Letters and digits of every script make words, along with their accents. So nothing is matched inside unspaced Chinese, in `-p8080`, or straight after a written `\n`.
+- The quote in `b'text'` (or after `f`, `r`, `u`, `br`, `rb`, `fr` or `rf`) and in `-p'text'` isn't an apostrophe.
+- A number of ASCII digits includes its sign, points, exponent and thousands commas. A hyphen after a word or a closing bracket isn't a sign.
+- The text is plain text. Its own quoting isn't parsed, and the references that it already has are escaped. So a script's template is for expanding, and not for running as it is.
+- A bare reference gets braces before a letter, a digit, an underscore or anything outside ASCII.
+- Markup is recognized by its first two bytes, and the end of the text counts as a line end. So a syntax with a longer opening may escape or refuse more than its real tool would need.
+- If several characters can't be escaped, the failure names the last.
