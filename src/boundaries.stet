@@ -3,7 +3,6 @@
 import unicode
 
 const digits = ascii_set("0123456789")
-const numeral_bytes = ascii_set("0123456789.,")
 
 pub type Boundaries { pub readonly text: Str, grouping_commas: Set<Int> }
 
@@ -51,7 +50,7 @@ fn is_inside_word(text: Str, at: Size) -> Bool {
 fn is_apostrophe(text: Str, at: Size, char: Char) -> Bool {
   char is '\'' | '’'
     and char_before(text, at) is some(before)
-    and unicode.is_letter(before)
+    and (unicode.is_letter(before) or is_attached(before))
     and char_at(text, at + char.utf8_size()) is some(after)
     and unicode.is_letter(after)
     and not ends_with_quote_prefix(text[..at])
@@ -59,7 +58,9 @@ fn is_apostrophe(text: Str, at: Size, char: Char) -> Bool {
 
 fn ends_with_quote_prefix(text: Str) -> Bool {
   (rest, word) = unicode.split_suffix_where(text, is_word_char)
-  is_option = word.size == 1 and rest.ends_with(" -")
+  is_option = word.size == 1
+    and rest.strip_suffix("-") is some(earlier)
+    and (earlier.is_empty() or earlier[earlier.size - 1].is_space())
   is_option or word is "b" | "f" | "r" | "u" | "br" | "rb" | "fr" | "rf"
 }
 
@@ -82,15 +83,24 @@ fn Boundaries.is_inside_number(self, at: Size) -> Bool {
   @joins_digits(at) or @joins_digits(at - 1) or leads_number(@text, at - 1)
 }
 
-// Whether this is the punctuation in the middle of 1.5, 10.0.0.1, 1,500 or 1e-5.
+// Whether this is the punctuation in the middle of 1.5, 10.0.0.1, 1,500, 1e-5 or 1.e-5.
 fn Boundaries.joins_digits(self, at: Int) -> Bool {
-  if not is_digit_at(@text, at + 1) { return false }
   match @text.get(at) {
-    some('.') => is_digit_at(@text, at - 1)
+    some('.') =>
+      is_digit_at(@text, at - 1) and (is_digit_at(@text, at + 1) or is_exponent_at(@text, at + 1))
     some(',') => @grouping_commas.has(at)
-    some('+' | '-') => @text.get(at - 1) is some('e' | 'E') and is_digit_at(@text, at - 2)
+    some('+' | '-') => is_exponent_at(@text, at - 1) and ends_mantissa(@text, at - 2)
     else => false
   }
+}
+
+fn is_exponent_at(text: Str, at: Int) -> Bool {
+  text.get(at) is some('e' | 'E')
+    and is_digit_at(text, if text.get(at + 1) is some('+' | '-') { at + 2 } else { at + 1 })
+}
+
+fn ends_mantissa(text: Str, at: Int) -> Bool {
+  is_digit_at(text, at) or (text.get(at) == '.' and is_digit_at(text, at - 1))
 }
 
 // Whether this is the sign or the point at the front of -5, .5 or -.5. It isn't in web-5 or 1..5.
@@ -116,7 +126,7 @@ fn is_digit_at(text: Str, at: Int) -> Bool { text.get(at) is some('0'..='9') }
 fn find_grouping_commas(text: [u8]) -> Set<Int> {
   var commas = Set<Int>(), start = text.find_in_or_end(digits)
   while start < text.size {
-    end = text.skip(start + 1, numeral_bytes)
+    end = end_of_run(text, start)
     if is_grouped_number(text[start..end]) {
       for at in start..end {
         if text[at] == ',' { commas.add(at) }
@@ -129,9 +139,18 @@ fn find_grouping_commas(text: [u8]) -> Set<Int> {
   commas
 }
 
+// Punctuation is only part of a run if a digit follows it, so 1,500..2,500 has two runs.
+fn end_of_run(text: [u8], start: Size) -> Size {
+  var end = text.skip(start, digits)
+  while text.get(end) is some('.' | ',') and text.get(end + 1) is some('0'..='9') {
+    end = text.skip(end + 1, digits)
+  }
+
+  end
+}
+
 fn is_grouped_number(run: [u8]) -> Bool {
-  // The run may end with a sentence's own comma or full stop.
-  (whole, fraction) = run.trim_chars(ascii_set(".,")).cut('.')
+  (whole, fraction) = run.cut('.')
   (first, rest) = whole.cut(',')
   groups = rest else return false
   first.size <= 3

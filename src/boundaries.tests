@@ -28,6 +28,8 @@ test "quotes, dashes and a byte order mark aren't part of a word" {
 test "an apostrophe is part of a word, but a quote isn't" {
   expect cut("can't O’Brien") == "can't| |O’Brien"
   expect cut("'a' b'c' -p'd'") == "'|a|'| |b|'|c|'| |-|p|'|d|'"
+  expect cut("Jose\u{301}'s") == "Jose\u{301}'s"
+  expect cut("-p'd'\t-p'd'") == "-|p|'|d|'|\t|-|p|'|d|'"
 }
 
 test "numbers stay whole" {
@@ -46,6 +48,7 @@ test "numbers stay whole" {
     "-.5",
     "1e-80",
     "2.5E+3",
+    "1.e-05",
   )
   expect cut("={number}, ") == "=|{number}|,| "
   expect cut("{number}.") == "{number}|."
@@ -58,6 +61,7 @@ test "lists and ranges of numbers come apart" {
   expect cut("10.0.0.1:80,192.168.0.1") == "10.0.0.1|:|80|,|192.168.0.1"
   expect cut("80-90") == "80|-|90"
   expect cut("80..90") == "80|.|.|90"
+  expect cut("1,500..2,500") == "1,500|.|.|2,500"
 }
 
 test "a hyphen or a dot after a name isn't part of the number" {

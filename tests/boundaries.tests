@@ -1,0 +1,31 @@
+// Compares the boundaries with the slow model's, on every short text that some fragments make.
+
+import /src/boundaries { Boundaries }
+import ./boundary_model { model_boundaries }
+
+fn expect_all_agree(fragments: [Str], length: Int) {
+  var texts: List<Text> = [""]
+  for _ in 0..length {
+    texts = texts.flat_map(text => fragments.map(fragment => text + fragment))
+    for text in texts {
+      boundaries = Boundaries(text)
+      found = List.filled_by(text.size + 1, at => at).filter(at => boundaries.has(at))
+      expect "{text}: {found}" == "{text}: {model_boundaries(text)}"
+    }
+  }
+}
+
+test "signs, points and exponents are as the model says" {
+  expect_all_agree(["1", ".", "-", "e", " "], 6)
+  expect_all_agree(["9", ".", "+", "E", "é", ")", "]", `}`], 4)
+}
+
+test "commas are as the model says" { expect_all_agree(["1", "500", ",500", ",", "."], 6) }
+
+test "accents and other scripts are as the model says" {
+  expect_all_agree(["a", "端", "\u{301}", "\u{200d}", "٨", "²", "_", "1", "'", "-", "😀"], 4)
+}
+
+test "apostrophes and quotes are as the model says" {
+  expect_all_agree(["'s", "’s", "'", "p", "b", "f", "r", "u", "é", "-", " ", "\t"], 4)
+}
