@@ -1,0 +1,144 @@
+// Compares all that `make_template` returns with a slow model, written from SPEC.md and NOTES.md.
+// Values are cut out of the text, so that matches, overlaps and ties are common.
+
+import random { Rng }
+import unexpand { Place, Syntax, Template, Variable }
+import ./boundary_model { model_boundaries }
+
+// Each text is made from one of these, so that it has many near misses of one kind.
+const themes: List<List<Text>> = [
+  ["1", "80", "500", ",500", ",", ".", "-", "+", "e", "E", " ", ")", "\n"],
+  ["ann", "s", "b", "é", "e\u{301}", "\u{200d}", "端", "٨", "_", "'", "’", "-p", " ", "😀", "\r\n"],
+  ["a", "A", "é", "_", "1", "1.1", "/", " ", "\n", "\r", "$", "\\", "`", "%", "#", `{`, `}`, "("],
+  ["/", "/", "/", "a", "-"],
+]
+
+const names: List<Text> = ["PORT", "DB_PORT", "user", "A", "A1", "_"]
+
+type Sample { text: Text, variables: List<Variable>, keep: List<Place> }
+
+fn draw_sample(edit rng: Rng) -> Sample {
+  theme = themes[rng.below(themes.size)]
+  parts = List.filled_by(16, _ => theme[rng.below(theme.size)])
+  text = parts.join("")
+
+  var variables = List<Variable>()
+  for name in names {
+    start = rng.below(12)
+    is_tied = not variables.is_empty() and rng.chance(0.2)
+    value = if is_tied { variables[0].value } else { parts[start..start + rng.below(5)].join("") }
+    for _ in 0..rng.below(3) {
+      variables.push(Variable { name, value, priority: rng.below(3) - 1 })
+    }
+  }
+
+  rng.shuffle(edit variables)
+
+  // These may be empty, overlap, cut a character or pass the end.
+  keep = List.filled_by(rng.below(4), _ => {
+    start = rng.below(text.size + 2)
+    Place { start, end: start + rng.below(5), line: 1, column: 1 }
+  })
+
+  Sample { text, variables, keep }
+}
+
+fn for_samples(seed: Int, check: fn(Sample, Template)) {
+  var rng = random.new(seed)
+  for _ in 0..50 {
+    sample = draw_sample(edit rng)
+    check(
+      sample,
+      unexpand.make_template(sample.text, sample.variables, Syntax.dollar(), sample.keep),
+    )
+  }
+}
+
+// A span that holds a value, and the names that have the top priority for it, sorted.
+type Candidate { start: Int, end: Int, names: List<Text> }
+
+fn Sample.candidates(self) -> List<Candidate> {
+  boundaries = model_boundaries(@text)
+  var candidates = List<Candidate>()
+  for index, end in boundaries {
+    for start in boundaries[..index] {
+      holders = @variables.filter(variable => variable.value == @text[start..end])
+      if holders.is_empty() or @keep.any(kept => kept.start < end and start < kept.end) { continue }
+      top = holders.filter(a => holders.all(b => b.priority <= a.priority))
+      top_names = Set.of(top.map(variable => variable.name)).keys().sorted()
+      candidates.push(Candidate { start, end, names: top_names })
+    }
+  }
+
+  candidates
+}
+
+// The replacements and the ties together, in order.
+fn listed_in(template: Template) -> List<Candidate> {
+  replaced = template.replacements.map(found => Candidate {
+    start: found.place.start,
+    end: found.place.end,
+    names: [found.name],
+  })
+
+  tied = template.ambiguities.map(tie => Candidate {
+    start: tie.place.start,
+    end: tie.place.end,
+    names: tie.names.sorted(),
+  })
+
+  (replaced + tied).sorted_by(listed => listed.start)
+}
+
+test "each listed place is one that the model allows, with the right names" (seed: Int) {
+  for_samples(seed, (sample, template) => {
+    candidates = sample.candidates()
+    listed = listed_in(template)
+    for found in listed { expect candidates.has(found) }
+    for i in 1..listed.size { expect listed[i - 1].end <= listed[i].start }
+    for tie in template.ambiguities { expect tie.names.size >= 2 }
+    expect template.replacements.map(found => found.place.start).is_sorted()
+    expect template.ambiguities.map(tie => tie.place.start).is_sorted()
+  })
+}
+
+// More bytes are better, then fewer matches, and then an earlier end.
+fn score(choice: [Candidate]) -> (Int, Int, Int) {
+  (choice.sum(found => found.end - found.start), -choice.size, -(choice.last()?.end else 0))
+}
+
+test "no choice of places is better" (seed: Int) {
+  for_samples(seed, (sample, template) => {
+    // For each candidate, the best choice that ends with it.
+    var choices: List<List<Candidate>> = [[]]
+    for found in sample.candidates() {
+      earlier = choices.filter(choice => choice.all(other => other.end <= found.start))
+      choices.push((earlier.max_by(score) else panic("the empty choice fits")) + [found])
+    }
+
+    expect score(listed_in(template)) == choices.map(score).max()
+  })
+}
+
+test "other values change just the places that were replaced" (seed: Int) {
+  others = names.map(name => Variable { name, value: "<{name}>" })
+  for_samples(seed, (sample, template) => {
+    var expected = sample.text
+    for found in reverse template.replacements {
+      expected = "{expected[..found.place.start]}<{found.name}>{expected[found.place.end..]}"
+    }
+
+    expect unexpand.expand(template.text, others, Syntax.dollar()) == expected
+  })
+}
+
+test "lines end at line feeds, and columns count characters" (seed: Int) {
+  for_samples(seed, (sample, template) => {
+    places =
+      template.replacements.map(found => found.place) + template.ambiguities.map(tie => tie.place)
+    for place in places {
+      lines = sample.text[..place.start].split('\n').list()
+      expect place.line == lines.size and place.column == lines[lines.size - 1].char_count() + 1
+    }
+  })
+}
