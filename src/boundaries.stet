@@ -50,7 +50,7 @@ fn is_inside_word(text: Str, at: Size) -> Bool {
 fn is_apostrophe(text: Str, at: Size, char: Char) -> Bool {
   char is '\'' | '’'
     and char_before(text, at) is some(before)
-    and (unicode.is_letter(before) or is_attached(before))
+    and is_letter_or_accent(before)
     and char_at(text, at + char.utf8_size()) is some(after)
     and unicode.is_letter(after)
     and not ends_with_quote_prefix(text[..at])
@@ -71,6 +71,8 @@ pub fn is_word_char(char: Char) -> Bool {
     or unicode.category(char) is :decimal_number | :letter_number | :other_number
     or is_attached(char)
 }
+
+pub fn is_letter_or_accent(char: Char) -> Bool { unicode.is_letter(char) or is_attached(char) }
 
 // A combining accent, a soft hyphen or an invisible joiner, which belongs to what comes before it.
 fn is_attached(char: Char) -> Bool {
@@ -123,7 +125,7 @@ fn is_digit_at(text: Str, at: Int) -> Bool { text.get(at) is some('0'..='9') }
 
 // Finds the commas that separate thousands. It takes the whole run of digits and punctuation to
 // tell those from the commas of a list, such as 22,80,443 or 10.0.0.1,192.168.0.1.
-fn find_grouping_commas(text: [u8]) -> Set<Int> {
+pub fn find_grouping_commas(text: [u8]) -> Set<Int> {
   var commas = Set<Int>(), start = text.find_in_or_end(digits)
   while start < text.size {
     end = end_of_run(text, start)

@@ -1,7 +1,9 @@
 // Judges whether a match could be a coincidence.
 
 import unicode
-import ./boundaries { char_at, char_before, is_word_char }
+import ./boundaries {
+  char_at, char_before, find_grouping_commas, is_letter_or_accent, is_word_char,
+}
 
 // A reason why a place might hold a variable's value only by chance.
 pub table Doubt | description: Str {
@@ -32,9 +34,32 @@ pub fn doubts_about(text: Str, start: Size, end: Size, name: Str) -> List<Doubt>
 
 fn doubt_about_value(value: Str) -> Doubt? {
   if value.char_count() < distinctive_length { return :short }
-  if value.char_list().all(unicode.is_letter) { return :plain_word }
-  if value.to_float() is not none { return :plain_number }
+  if is_plain_word(value) { return :plain_word }
+  if is_plain_number(value) { return :plain_number }
   none
+}
+
+// Letters and their accents, with apostrophes only between them.
+fn is_plain_word(value: Str) -> Bool {
+  var is_in_letters = false
+  for char in value.chars {
+    is_apostrophe = is_in_letters and char is '\'' | '’'
+    if not is_apostrophe and not is_letter_or_accent(char) { return false }
+    is_in_letters = not is_apostrophe
+  }
+
+  is_in_letters
+}
+
+fn is_plain_number(value: Str) -> Bool {
+  if not value.contains(",") { return is_decimal(value) }
+  find_grouping_commas(value).size == value.count(",") and is_decimal(value.replace(",", ""))
+}
+
+// A number that's too large for a float is still a number.
+fn is_decimal(text: Str) -> Bool {
+  _ = text.parse_float() catch problem { return problem is :too_large }
+  true
 }
 
 // Whether the text ends with a label such as `port = ` or `--port `, for a name such as DB_PORT.

@@ -20,6 +20,16 @@ test "short values, numbers and words are doubted" {
   expect doubts("# ask the admin", "USER=admin") == [:plain_word]
 }
 
+test "a word is plain with accents or an apostrophe" {
+  word = each("José", "Jose\u{301}", "O'Brien", "O’Brien", "अनिल")
+  expect doubts("ask {word}", "USER={word}") == [:plain_word]
+}
+
+test "a number is plain with commas, an exponent or any size" {
+  number = each("1,500", "-1,500.25", "1.e-05", "1e999", "9".repeat(400))
+  expect doubts("pay {number}", "LIMIT={number}") == [:plain_number]
+}
+
 test "a label like the variable's name settles those doubts" {
   line = each("port = 80", "--port 80", "HTTP_PORT='80'", `"Port": 80`, "<port>80</port>")
   expect doubts(line, "WEB_PORT=80") == []

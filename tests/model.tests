@@ -4,6 +4,7 @@
 import random { Rng }
 import unexpand { Place, Syntax, Template, Variable }
 import ./boundary_model { model_boundaries }
+import ./doubt_model { model_doubts }
 
 // Each text is made from one of these, so that it has many near misses of one kind.
 const themes: List<List<Text>> = [
@@ -11,6 +12,8 @@ const themes: List<List<Text>> = [
   ["ann", "s", "b", "é", "e\u{301}", "\u{200d}", "端", "٨", "_", "'", "’", "-p", " ", "😀", "\r\n"],
   ["a", "A", "é", "_", "1", "1.1", "/", " ", "\n", "\r", "$", "\\", "`", "%", "#", `{`, `}`, "("],
   ["/", "/", "/", "a", "-"],
+  ["port", "User", "A1", "é", "_", "80", " ", " ", "\t", "=", ":", "\"", "'", ">", "\n"],
+  ["/home", "/", "ann", "é", "80", ".", ".", "-", "~", "*", ")", `}`, "]", " "],
 ]
 
 const names: List<Text> = ["PORT", "DB_PORT", "user", "A", "A1", "_"]
@@ -140,5 +143,21 @@ test "lines end at line feeds, and columns count characters" (seed: Int) {
       lines = sample.text[..place.start].split('\n').list()
       expect place.line == lines.size and place.column == lines[lines.size - 1].char_count() + 1
     }
+  })
+}
+
+test "the doubts are the model's, and each doubted replacement is a coincidence" (seed: Int) {
+  for_samples(seed, (sample, template) => {
+    text = sample.text
+    var doubted = List<Place>()
+    for found in template.replacements {
+      Place { start, end, .. } = found.place
+      expected = model_doubts(text[..start], text[start..end], text[end..], found.name)
+      seen = "{text[..start]}[{text[start..end]}]{text[end..]} as {found.name}"
+      expect "{seen}: {found.doubts}" == "{seen}: {expected}"
+      if not expected.is_empty() { doubted.push(found.place) }
+    }
+
+    expect template.coincidences().map(found => found.place) == doubted
   })
 }

@@ -1,0 +1,65 @@
+// A slow model of the doubts, written from the table in README.md.
+
+import unexpand { Doubt }
+import ./boundary_model { letters, model_boundaries, shape_of, word_parts }
+
+// The doubts about `value` as the variable `name`, where it stands between `before` and `after`.
+pub fn model_doubts(before: Str, value: Str, after: Str, name: Str) -> List<Doubt> {
+  var doubts = List<Doubt>()
+  if not has_label(before, name) {
+    if value.char_list().size < 4 {
+      doubts.push(:short)
+    } else if is_word(shape_of(value)) {
+      doubts.push(:plain_word)
+    } else if is_number(value) {
+      doubts.push(:plain_number)
+    }
+  }
+
+  backward = shape_of(before).bytes.reversed()
+  if goes_on(backward, shape_of(value + after).bytes)
+      or goes_on(shape_of(after).bytes, shape_of(before + value).bytes.reversed()) {
+    doubts.push(:part_of_name)
+  }
+
+  ends_path = backward.first() is some(last) and (word_parts.has(last) or `.~*)}`.has(last))
+  if value.starts_with("/") and ends_path { doubts.push(:inside_path) }
+  doubts
+}
+
+fn has_label(before: Str, name: Str) -> Bool {
+  var chars = before.char_list()
+  while chars.last() is some(' ' | '\t' | '=' | ':' | '"' | '\'' | '>') { _ = chars.pop() }
+
+  var label = ""
+  while chars.pop() is some(char) and char != '_' and word_parts.has(shape_of("{char}")[0]) {
+    label = "{char}{label}"
+  }
+
+  label != "" and name.lower_ascii().split('_').last() == label.lower_ascii()
+}
+
+// Letters with their accents, and single apostrophes between them.
+fn is_word(shape: Str) -> Bool {
+  shape.split('\'').all(part => part != "" and part.bytes.all(byte => letters.has(byte)))
+}
+
+// A sign, digits with one point and an exponent, or with commas that separate thousands.
+fn is_number(value: Str) -> Bool {
+  if model_boundaries(value).any(at => value.get(at) == ',') { return false }
+  shape = shape_of(value).replace("0,0", "00")
+  (mantissa, exponent) = shape.cut('e')
+  (whole, fraction) = unsigned(mantissa).cut('.')
+  is_digits(whole + (fraction else "")) and is_digits(unsigned(exponent else "0"))
+}
+
+fn unsigned(shape: Str) -> Str {
+  shape.strip_prefix("-") else shape.strip_prefix("+") else shape
+}
+
+fn is_digits(shape: Str) -> Bool { shape != "" and shape.trim_chars("0") == "" }
+
+// Whether a dot or a hyphen joins the value to another word. Both sides are read from the joint.
+fn goes_on(outward: [u8], inward: [u8]) -> Bool {
+  outward is ['.' | '-', next, ..] and word_parts.has(next) and word_parts.has(inward[0])
+}
