@@ -8,7 +8,7 @@ pub module
 
 import ./src/boundaries { is_whole }
 import ./src/cover { Match }
-import ./src/doubts as coincidence
+import ./src/doubts as coincidence { Judge }
 import ./src/places { Locator }
 import ./src/reader
 import ./src/search
@@ -114,11 +114,11 @@ fn report_replacements(text: Str, references: [Reference]) -> List<Replacement> 
       and replaced.place.end == references[i].end
   }
 
-  var locator = Locator(text)
+  var locator = Locator(text), judge = Judge(text)
   references.map(reference => Replacement {
     name: reference.name,
     place: locator.place(reference.start, reference.end),
-    doubts: coincidence.doubts_about(text, reference.start, reference.end, reference.name),
+    doubts: judge.doubts_about(reference.start, reference.end, reference.name),
   })
 }
 

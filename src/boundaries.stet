@@ -57,7 +57,9 @@ fn is_apostrophe(text: Str, at: Size, char: Char) -> Bool {
 }
 
 fn ends_with_quote_prefix(text: Str) -> Bool {
-  (rest, word) = unicode.split_suffix_where(text, is_word_char)
+  // Many matches may start after one long word, so this reads only as much as a prefix and the
+  // character before it could take.
+  (rest, word) = unicode.split_suffix_where(text.last_bytes(8), is_word_char)
   is_option = word.size == 1
     and rest.strip_suffix("-") is some(earlier)
     and (earlier.is_empty() or earlier[earlier.size - 1].is_space())

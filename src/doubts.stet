@@ -19,16 +19,22 @@ const distinctive_length = 4
 
 const label_separators = ascii_set(" \t=:\"'>")
 
-// Returns the reasons to doubt that `text[start..end]` stands for the variable `name`.
-pub fn doubts_about(text: Str, start: Size, end: Size, name: Str) -> List<Doubt> {
-  value = text[start..end]
-  var doubts = List<Doubt>()
-  if doubt_about_value(value) is some(doubt) and not ends_with_label(text[..start], name) {
-    doubts.push(doubt)
-  }
+// Judges spans in the order of their starts. It remembers the label that comes before `at`, so that
+// a long run of separators isn't read again for each match in it.
+pub type Judge { text: Str, at: Size = 0, label: Str = "" }
 
-  if joins_words(text, start - 1) or joins_words(text, end) { doubts.push(:part_of_name) }
-  if value.starts_with("/") and continues_path(text, start) { doubts.push(:inside_path) }
+pub fn Judge.new(text: Str) -> Judge { Judge { text } }
+
+// Returns the reasons to doubt that `text[start..end]` stands for the variable `name`.
+pub fn Judge.doubts_about(edit self, start: Size, end: Size, name: Str) -> List<Doubt> {
+  require @at <= start
+
+  value = @text[start..end]
+  var doubts = List<Doubt>()
+  if doubt_about_value(value) is some(doubt) and not @is_labeled(start, name) { doubts.push(doubt) }
+
+  if joins_words(@text, start - 1) or joins_words(@text, end) { doubts.push(:part_of_name) }
+  if value.starts_with("/") and continues_path(@text, start) { doubts.push(:inside_path) }
   doubts
 }
 
@@ -62,10 +68,12 @@ fn is_decimal(text: Str) -> Bool {
   true
 }
 
-// Whether the text ends with a label such as `port = ` or `--port `, for a name such as DB_PORT.
-fn ends_with_label(text: Str, name: Str) -> Bool {
-  label = last_word(text.trim_end_chars(label_separators))
-  label != "" and label.equals_no_case_ascii(last_word(name))
+// Whether `start` follows a label such as `port = ` or `--port `, for a name such as DB_PORT.
+fn Judge.is_labeled(edit self, start: Size, name: Str) -> Bool {
+  unread = @text[@at..start].trim_end_chars(label_separators)
+  if unread != "" { @label = last_word(@text[..@at + unread.size]) }
+  @at = start
+  @label != "" and @label.equals_no_case_ascii(last_word(name))
 }
 
 fn last_word(text: Str) -> Str {

@@ -1,23 +1,13 @@
 #!/usr/bin/env python3
-"""Has the real tools expand the package's templates, for random texts and for large ones."""
+"""Has the real tools expand the package's templates of random texts."""
 
-import json
 import random
 import shutil
 import string
-import subprocess
-import tempfile
-import time
+
+from driver.client import built_driver, output_of, templates_for
 
 FRAGMENTS = list("$$\\\\`%#{{}}()//  \n\n'\"_-.:") + ["a", "A", "é", "1", "80", "A1"]
-
-
-def output_of(command, text, variables=None):
-    done = subprocess.run(
-        [shutil.which(command[0]), *command[1:]],
-        input=text.encode(), env=variables, stdout=subprocess.PIPE, check=True, timeout=60,
-    )
-    return done.stdout.decode()
 
 
 def by_python(template, variables):
@@ -72,10 +62,6 @@ def random_job(rng, syntax):
     return {"syntax": syntax, "text": "".join(parts), "variables": variables}
 
 
-def templates_for(driver, jobs):
-    return json.loads(output_of([driver], json.dumps(jobs)))
-
-
 def check_random_texts(driver):
     rng = random.Random(1)
     for tool, syntax, expand in installed_tools():
@@ -88,30 +74,5 @@ def check_random_texts(driver):
         print(f"{tool}: agrees")
 
 
-def large_cases():
-    """Yields a title, a text of several megabytes, its variables and the expected template."""
-    hosts = {f"H{n}": f"host{n}.example.com" for n in range(10_000)}
-    lines = "".join(f"url = http://{host}:8080/$id\n" for host in hosts.values())
-    expected = "".join(f"url = http://${name}:$PORT/$$id\n" for name in hosts)
-    yield "10,000 variables", lines * 25, hosts | {"PORT": "8080"}, expected * 25
-
-    n = 1_000_000
-    yield "overlaps at every byte", "---" * n, {"A": "-", "B": "--", "C": "---"}, "$C" * n
-    yield "one long number", "1" + ",111" * n, {"A": "111"}, "1" + ",111" * n
-    yield "one long word", "a" * 5 * n + "'s", {"A": "a", "B": "s"}, "a" * 5 * n + "'s"
-    yield "a long value", "a " * 2 * n, {"A": "a " * 50_000}, "$A" * 40
-
-
-def check_large_texts(driver):
-    for title, text, variables, expected in large_cases():
-        began = time.monotonic()
-        job = {"syntax": "dollar", "text": text, "variables": variables}
-        assert templates_for(driver, [job]) == [expected], title
-        print(f"{title}: {len(text) / 1e6:.0f} MB in {time.monotonic() - began:.1f} s")
-
-
-with tempfile.TemporaryDirectory() as folder:
-    built = f"{folder}/driver"
-    subprocess.run(["stet", "build", "test/driver/main.stet", "-o", built], check=True)
+with built_driver() as built:
     check_random_texts(built)
-    check_large_texts(built)

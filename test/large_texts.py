@@ -1,0 +1,70 @@
+#!/usr/bin/env python3
+"""Checks the templates of large texts, and that their time grows only as the text does.
+
+Each limit is a multiple of the processor time that a plain text takes on this machine, so a slow
+or busy machine doesn't fail. Work that's quadratic passes the limits many times over.
+"""
+
+import itertools
+import resource
+
+from driver.client import built_driver, templates_for
+
+SLOWEST_RATIO = 15
+
+# One of each kind that the boundaries, the doubts or the escapes treat differently.
+PIECES = ["=", " ", "'", "a", "1", ",111", ".", "-", "/", "_", "$", "\n", "é", "\u0301"]
+
+
+def timed(driver, text, variables):
+    """Returns the template, and the processor time for each byte of the text."""
+    def used():
+        return resource.getrusage(resource.RUSAGE_CHILDREN).ru_utime
+
+    began = used()
+    [template] = templates_for(driver, [{"syntax": "dollar", "text": text, "variables": variables}])
+    return template, (used() - began) / len(text.encode())
+
+
+def large_cases():
+    """Yields a title, a text of a megabyte or more, its variables and the expected template."""
+    hosts = {f"H{n}": f"host{n}.example.com" for n in range(10_000)}
+    lines = "".join(f"url = http://{host}:8080/$id\n" for host in hosts.values())
+    expected = "".join(f"url = http://${name}:$PORT/$$id\n" for name in hosts)
+    yield "10,000 variables", lines * 25, hosts | {"PORT": "8080"}, expected * 25
+
+    n = 1_000_000
+    yield "overlaps at every byte", "---" * n, {"A": "-", "B": "--", "C": "---"}, "$C" * n
+    yield "one long number", "1" + ",111" * n, {"A": "111"}, "1" + ",111" * n
+    yield "one long word", "a" * 5 * n + "'s", {"A": "a", "B": "s"}, "a" * 5 * n + "'s"
+    yield "a long value", "a " * 2 * n, {"A": "a " * 50_000}, "$A" * 40
+    yield "matches in a label's separators", "=" * n, {"A": "="}, "$A" * n
+
+    endings = {f"A{k}": "'s" + "-" * k for k in range(5000)}
+    text = "é" * 5 * n + endings["A4999"]
+    yield "many matches at one apostrophe", text, endings, text
+
+
+def check_large_texts(driver, plain):
+    for title, text, variables, expected in large_cases():
+        template, cost = timed(driver, text, variables)
+        print(f"{title}: {cost * 1e9:.0f} ns a byte")
+        assert template == expected, title
+        assert cost < SLOWEST_RATIO * plain, title
+
+
+def check_long_runs(driver, plain):
+    """Looks for a rule that reads a long run again for each match in it or beside it."""
+    n = 50_000
+    for first, second in itertools.product(PIECES, repeat=2):
+        text = first * n + second * n + (first + second) * n
+        variables = {f"V{i}": value for i, value in enumerate({first, second})}
+        _, cost = timed(driver, text, variables)
+        assert cost < SLOWEST_RATIO * plain, (first, second, cost / plain)
+
+
+with built_driver() as built:
+    _, plain_cost = timed(built, "* " * 1_000_000, {"A": "*"})
+    print(f"a plain text: {plain_cost * 1e9:.0f} ns a byte")
+    check_large_texts(built, plain_cost)
+    check_long_runs(built, plain_cost)
