@@ -97,7 +97,8 @@ pub fn Syntax.shell() -> Syntax {
   escapes = [
     Escape { char: '$', written: `\$` },
     Escape { char: '`', written: "\\`" },
-    Escape { char: '\\', written: `\\`, when: :before("\n") },
+    // Bash uses the last two as marks of its own, and garbles them after a lone backslash.
+    Escape { char: '\\', written: `\\`, when: :before("\n\u{1}\u{7f}") },
   ]
 
   preset(`${`, `}`, escapes, :where_needed)
@@ -117,7 +118,13 @@ pub fn Syntax.python_format() -> Syntax { preset(`{`, `}`, [doubled('{'), double
 
 // {{ NAME }}, as in Jinja and Ansible.
 pub fn Syntax.jinja() -> Syntax {
-  preset(`{{ `, ` }}`, [Escape { char: '{', written: `{{ '{' }}`, when: :before("%#") }])
+  escapes = [
+    Escape { char: '{', written: `{{ '{' }}`, when: :before("%#") },
+    // Jinja turns each line end in a template's plain text into a line feed.
+    Escape { char: '\r', written: `{{ '\r' }}` },
+  ]
+
+  preset(`{{ `, ` }}`, escapes)
 }
 
 fn doubled(char: Ascii) -> Escape { Escape { char, written: Text.of([char, char]) } }

@@ -31,6 +31,15 @@ test "a brace is escaped only where Jinja would read a tag" {
   expect written(`{* {#`, Syntax.jinja()) == `{{ '{' }}{{ A }} {{ '{' }}#`
 }
 
+test "a carriage return is escaped for Jinja, which would drop it" {
+  expect written("*\r\n\{\r", Syntax.jinja()) == `{{ A }}{{ '\r' }}` + "\n" + `{{ '{' }}{{ '\r' }}`
+}
+
+test "a backslash is escaped before the bytes that bash would garble" {
+  char = each("\u{1}", "\u{7f}")
+  expect written("\\{char}", Syntax.shell()) == "\\\\{char}"
+}
+
 test "a syntax without escapes refuses only what it would misread" {
   expect written("$1 $*", Syntax.envsubst()) == "$1 $$A"
   expect written("* $uri", Syntax.envsubst()) fails CannotEscape { place: Place { start: 2, .. } }

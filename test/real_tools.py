@@ -1,13 +1,18 @@
 #!/usr/bin/env python3
-"""Has the real tools expand the package's templates of random texts."""
+"""Has the real tools expand the package's templates of random texts, and of awkward ones."""
 
 import random
+import re
 import shutil
 import string
 
 from driver.client import built_driver, output_of, templates_for
 
-FRAGMENTS = list("$$\\\\`%#{{}}()//  \n\n'\"_-.:") + ["a", "A", "é", "1", "80", "A1"]
+MARKUP = list("$$\\\\`%#{{}}()//  \n\n'\"_-.:") + ["a", "A", "é", "1", "80", "A1"]
+FRAGMENTS = MARKUP + ["\r", "\r\n", "\t", "\f", "\x01", "\x7f", "\x85", "\u2028", "\ufeff", "😀"]
+
+# All of ASCII but NUL, which shells and Make can't hold, and the bytes that dash uses inside.
+CHARACTERS = [chr(code) for code in [*range(1, 0x8A), 0xA0, 0x2028, 0x2029, 0xFEFF]]
 
 
 def by_python(template, variables):
@@ -25,12 +30,13 @@ def by_envsubst(template, variables):
 
 
 def by_make(template, variables):
-    # Make joins continued lines, and expands the values that it takes from the environment.
+    # Make joins continued lines and drops a carriage return at a line's end before it expands
+    # anything, so each line is wrapped. It also expands the values from the environment.
     lines = template.split("\n")
-    makefile = "".join(f"define line\n<{line}>\nendef\n$(info $(line))\n" for line in lines)
+    makefile = "".join(f"define line\n«{line}»\nendef\n$(info $(line))\n" for line in lines)
     values = {name: value.replace("$", "$$") for name, value in variables.items()}
     printed = output_of(["make", "-f", "-"], makefile + "all: ; @:\n", values)
-    return printed.replace("<", "").replace(">", "")[:-1]
+    return printed.replace("«", "").replace("»", "")[:-1]
 
 
 def installed_tools():
@@ -56,23 +62,34 @@ def installed_tools():
 
 
 def random_job(rng, syntax):
-    parts = rng.choices(FRAGMENTS, k=30)
+    parts = rng.choices(rng.choice([MARKUP, FRAGMENTS]), k=30)
     starts = {name: rng.randrange(30) for name in ["A", "A1", "_", "a"]}
     variables = {name: "".join(parts[at:at + rng.randint(1, 3)]) for name, at in starts.items()}
     return {"syntax": syntax, "text": "".join(parts), "variables": variables}
 
 
-def check_random_texts(driver):
+def character_job(char, syntax):
+    """Puts a character on each side of a reference, and of everything that could be markup."""
+    text = " ".join(char + other + char for other in [*"\\`%#{}(\n$", "/x/"])
+    return {"syntax": syntax, "text": text, "variables": {"A": "/x/"}}
+
+
+def is_rightly_refused(job):
+    return job["syntax"] == "envsubst" and re.search(r"\$[A-Za-z_{]", job["text"])
+
+
+def check_tools(driver):
     rng = random.Random(1)
     for tool, syntax, expand in installed_tools():
-        jobs = [random_job(rng, syntax) for _ in range(500)]
+        jobs = [random_job(rng, syntax) for _ in range(1000)]
+        jobs += [character_job(char, syntax) for char in CHARACTERS]
         for job, template in zip(jobs, templates_for(driver, jobs), strict=True):
             if template is None:
-                assert syntax == "envsubst" and any("$" + c in job["text"] for c in "aA_{"), job
+                assert is_rightly_refused(job), (tool, job)
             else:
                 assert expand(template, job["variables"]) == job["text"], (tool, job, template)
         print(f"{tool}: agrees")
 
 
 with built_driver() as built:
-    check_random_texts(built)
+    check_tools(built)
