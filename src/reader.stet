@@ -80,7 +80,7 @@ fn first_escape(rest: [u8], syntax: Syntax) -> Token? {
 }
 
 fn first_braced(rest: [u8], syntax: Syntax) -> Token? {
-  name = try first_name(try rest.strip_prefix(syntax.open))
+  name = try first_name(try rest.strip_prefix(syntax.open), syntax)
   name_end = syntax.open.size + name.size
   if not rest[name_end..].starts_with(syntax.close) { return none }
   Token { meaning: :reference(name), size: name_end + syntax.close.size }
@@ -88,10 +88,12 @@ fn first_braced(rest: [u8], syntax: Syntax) -> Token? {
 
 fn first_bare(rest: [u8], syntax: Syntax) -> Token? {
   if syntax.braces is :always or rest.first() != syntax.open[0] { return none }
-  name = try first_name(rest[1..])
+  name = try first_name(rest[1..], syntax)
   Token { meaning: :reference(name), size: 1 + name.size }
 }
 
-fn first_name(rest: [u8]) -> [u8]? {
-  if name_start.has(try rest.first()) { rest[..rest.skip(0, name_part)] } else { none }
+fn first_name(rest: [u8], syntax: Syntax) -> [u8]? {
+  if not name_start.has(try rest.first()) { return none }
+  name = rest[..rest.skip(0, name_part)]
+  if syntax.reserves(name) { none } else { name }
 }

@@ -20,7 +20,7 @@ pub proof fn escape_reads_back(template: [u8], escape: Escape, syntax: Syntax) {
 pub proof fn braced_reads_back(template: [u8], name: [u8], rest: [u8], syntax: Syntax) {
   require template.size <= 1 << 48
   require template == syntax.open.bytes + name + syntax.close.bytes + rest
-  require is_name(name)
+  require is_name(name) and not syntax.reserves(name)
 
   claim first_token(template, syntax) is some(token)
     and token.size == template.size - rest.size
@@ -34,7 +34,8 @@ pub proof fn braced_reads_back(template: [u8], name: [u8], rest: [u8], syntax: S
 pub proof fn bare_reads_back(template: [u8], name: [u8], rest: [u8], syntax: Syntax) {
   require template.size <= 1 << 48
   require syntax.braces is :where_needed and template == [syntax.open[0]] + name + rest
-  require is_name(name) and (rest.size == 0 or not name_part.has(rest[0]))
+  require is_name(name) and not syntax.reserves(name)
+  require rest.size == 0 or not name_part.has(rest[0])
 
   claim first_token(template, syntax) is some(token)
     and token.size == template.size - rest.size

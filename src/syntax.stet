@@ -18,6 +18,7 @@ pub type Syntax {
   pub readonly close: Text,
   pub readonly escapes: List<Escape>,
   pub readonly braces: Braces,
+  pub readonly reserved: List<Text>,
 }
   claim is_opening(@open, @braces) and is_closing(@close)
   claim every escape in @escapes { escape.is_distinct(@open, @braces, @escapes) }
@@ -36,16 +37,22 @@ pub SyntaxError is Shown {
   }
 }
 
-// Makes a syntax in which a reference is `open`, a name and `close`.
-pub fn Syntax.new(open: Str, close: Str, escapes: [Escape] = [], braces: Braces = :always) -> Syntax
-    fails SyntaxError {
+// Makes a syntax in which a reference is `open`, a name and `close`. The names in `reserved` are
+// those that the real tool wouldn't read as variables.
+pub fn Syntax.new(
+  open: Str,
+  close: Str,
+  escapes: [Escape] = [],
+  braces: Braces = :always,
+  reserved: [Text] = [],
+) -> Syntax fails SyntaxError {
   if not is_opening(open, braces) { fail :bad_opening }
   if not is_closing(close) { fail :bad_closing }
   if escapes.first_where(escape => not escape.is_distinct(open, braces, escapes)) is some(escape) {
     fail :bad_escape(escape.written)
   }
 
-  Syntax { open, close, escapes, braces }
+  Syntax { open, close, escapes, braces, reserved }
 }
 
 fn is_opening(open: Str, braces: Braces) -> Bool {
@@ -67,6 +74,8 @@ fn Escape.is_distinct(self, open: Str, braces: Braces, all: [Escape]) -> Bool {
 }
 
 fn starts_name(text: Str, at: Size) -> Bool { at < text.size and name_start.has(text[at]) }
+
+pub fn Syntax.reserves(self, name: [u8]) -> Bool { @reserved.any(word => word.bytes == name) }
 
 // Whether `byte` means something other than itself when `next` follows it in a template.
 pub fn Syntax.is_special(self, byte: u8, next: u8) -> Bool {
@@ -124,11 +133,20 @@ pub fn Syntax.jinja() -> Syntax {
     Escape { char: '\r', written: `{{ '\r' }}` },
   ]
 
-  preset(`{{ `, ` }}`, escapes)
+  reserved: List<Text> = ["true", "false", "none", "True", "False", "None", "not", "self"]
+  preset(`{{ `, ` }}`, escapes, reserved: reserved)
 }
 
 fn doubled(char: Ascii) -> Escape { Escape { char, written: Text.of([char, char]) } }
 
-fn preset(open: Str, close: Str, escapes: [Escape], braces: Braces = :always) -> Syntax {
-  Syntax.new(open, close, escapes, braces) catch _ { panic("a built-in syntax is ambiguous") }
+fn preset(
+  open: Str,
+  close: Str,
+  escapes: [Escape],
+  braces: Braces = :always,
+  reserved: [Text] = [],
+) -> Syntax {
+  Syntax.new(open, close, escapes, braces, reserved) catch _ {
+    panic("a built-in syntax is ambiguous")
+  }
 }

@@ -5,14 +5,15 @@ import ./names { is_name }
 // If several variables have the same value, the one with the highest priority is used.
 pub data Variable { name: Text, value: Text, priority: Int = 0 }
 
-// Each case holds the name at fault.
-pub type VariableError = bad_name(Text) | conflicting_values(Text)
+// Each case holds the name at fault. A reserved name is only refused if the template would use it.
+pub type VariableError = bad_name(Text) | conflicting_values(Text) | reserved_name(Text)
 
 pub VariableError is Shown {
   fn text(self) -> Text {
     match self {
       :bad_name(name) => "\"{name}\" can't be the name of a variable"
       :conflicting_values(name) => "{name} is given two different values"
+      :reserved_name(name) => "{name} means something else in this syntax, so it needs another name"
     }
   }
 }

@@ -7,7 +7,7 @@ import ./names { is_name, name_part }
 import ./places { Place, place_of_char }
 import ./reader { expansion }
 import ./syntax { Syntax, after_end }
-import ./variables { Values }
+import ./variables { Values, VariableError }
 
 // A span of the text to write as a reference to `name`.
 pub data Reference { start: Size, end: Size, name: Str }
@@ -27,7 +27,7 @@ fn Reference.is_true(self, text: Str, values: Values) -> Bool {
 }
 
 pub fn write(text: Str, references: [Reference], values: Values, syntax: Syntax) -> Text
-    fails CannotEscape {
+    fails CannotEscape | VariableError {
   require references.all(reference => reference.is_true(text, values))
   require every i in 1..references.size { references[i - 1].end <= references[i].start }
 
@@ -38,6 +38,7 @@ pub fn write(text: Str, references: [Reference], values: Values, syntax: Syntax)
     invariant at == if index < references.size { references[index].start } else { text.size }
     invariant 0 <= at <= text.size and tail.expansion(values, syntax) == text.bytes[at..]
 
+    if syntax.reserves(reference.name) { fail VariableError.reserved_name(reference.name) }
     tail.prepend_literal(text, reference.end, at, syntax, proof_only(values))
     tail.prepend_reference(reference.name, syntax, proof_only(values))
     at = reference.start
@@ -101,6 +102,7 @@ fn Tail.prepend_byte(edit self, byte: u8, syntax: Syntax, values: ProofOnly<Valu
 
 fn Tail.prepend_reference(edit self, name: Str, syntax: Syntax, values: ProofOnly<Values>) {
   require is_name(name)
+  proved require not syntax.reserves(name)
 
   claim if values.get(name.bytes) is some(value)
       and (old self).expansion(values, syntax) is some(rest) {

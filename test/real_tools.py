@@ -1,6 +1,7 @@
 #!/usr/bin/env python3
 """Has the real tools expand the package's templates of random texts, and of awkward ones."""
 
+import keyword
 import random
 import re
 import shutil
@@ -13,6 +14,17 @@ FRAGMENTS = MARKUP + ["\r", "\r\n", "\t", "\f", "\x01", "\x7f", "\x85", "\u2028"
 
 # All of ASCII but NUL, which shells and Make can't hold, and the bytes that dash uses inside.
 CHARACTERS = [chr(code) for code in [*range(1, 0x8A), 0xA0, 0x2028, 0x2029, 0xFEFF]]
+
+# Usual names, and the keywords, functions and built-in names of Python, Jinja, the shells and Make.
+# Those that a shell or Make sets for itself, such as RANDOM, can't be given a value to compare.
+NAMES = keyword.kwlist + """
+    A A1 _ a __ _1 HOME PATH DB_PORT db_port TRUE NONE Self
+    true false none self super loop caller varargs kwargs context environment missing undefined
+    range dict lipsum cycler joiner namespace raw endraw block endif set macro filter recursive
+    do done case esac fi then time function select export echo
+    shell info error dir value eval call word define endef include CC RM
+""".split()
+JINJA_RESERVED = {"true", "false", "none", "True", "False", "None", "not", "self"}
 
 
 def by_python(template, variables):
@@ -63,7 +75,8 @@ def installed_tools():
 
 def random_job(rng, syntax):
     parts = rng.choices(rng.choice([MARKUP, FRAGMENTS]), k=30)
-    starts = {name: rng.randrange(30) for name in ["A", "A1", "_", "a"]}
+    names = rng.choice([["A", "A1", "_", "a"], rng.sample(NAMES, 4)])
+    starts = {name: rng.randrange(30) for name in names}
     variables = {name: "".join(parts[at:at + rng.randint(1, 3)]) for name, at in starts.items()}
     return {"syntax": syntax, "text": "".join(parts), "variables": variables}
 
@@ -74,7 +87,13 @@ def character_job(char, syntax):
     return {"syntax": syntax, "text": text, "variables": {"A": "/x/"}}
 
 
+def name_job(name, syntax):
+    return {"syntax": syntax, "text": "x /srv/ /srv/www", "variables": {name: "/srv/"}}
+
+
 def is_rightly_refused(job):
+    if job["syntax"] == "jinja":
+        return not JINJA_RESERVED.isdisjoint(job["variables"])
     return job["syntax"] == "envsubst" and re.search(r"\$[A-Za-z_{]", job["text"])
 
 
@@ -83,6 +102,7 @@ def check_tools(driver):
     for tool, syntax, expand in installed_tools():
         jobs = [random_job(rng, syntax) for _ in range(1000)]
         jobs += [character_job(char, syntax) for char in CHARACTERS]
+        jobs += [name_job(name, syntax) for name in NAMES]
         for job, template in zip(jobs, templates_for(driver, jobs), strict=True):
             if template is None:
                 assert is_rightly_refused(job), (tool, job)

@@ -64,3 +64,20 @@ test "markup needs no escape if it's part of a value" {
   expect unexpand.make_template("pa$sword", variables, Syntax.envsubst()).text == "$PASSWORD"
   expect unexpand.make_template("$sword", variables, Syntax.envsubst()) fails CannotEscape { .. }
 }
+
+test "a name that Jinja reserves is refused where it would be written" {
+  name = each("true", "false", "none", "True", "False", "None", "not", "self")
+  variables = variables_of(["{name}=8080"])
+  expect unexpand.make_template("x 8080", variables, Syntax.jinja()) fails :reserved_name(refused)
+    and refused == name
+  expect unexpand.make_template("x 80", variables, Syntax.jinja()).text == "x 80"
+  expect unexpand.make_template("x 8080", variables, Syntax.dollar()).text == "x ${name}"
+}
+
+test "a syntax of the caller's own may reserve names" {
+  syntax = Syntax.new(`${`, `}`, braces: :where_needed, reserved: ["end"])
+  variables = variables_of(["end=1", "END=2", "ending=3"])
+  expect unexpand.make_template("2 3", variables, syntax).text == "$END $ending"
+  expect unexpand.make_template("2 1", variables, syntax) fails :reserved_name("end")
+  expect unexpand.expand(each("$end", `${end}`), variables, syntax) fails :bad_markup(_)
+}

@@ -1,9 +1,9 @@
 // Lets a script use the package. It reads a JSON list of jobs, and writes a list of templates, with
-// null for each text that its syntax can't escape.
+// null for each text that can't be written in its syntax.
 
 import io
 import json { Json }
-import unexpand { CannotEscape, Syntax, Variable }
+import unexpand { CannotEscape, Syntax, Variable, VariableError }
 
 type Preset = dollar | shell | envsubst | make | python_format | jinja
 data Job { syntax: Preset, text: Text, variables: Map<Text, Text> }
@@ -24,8 +24,9 @@ fn syntax_of(preset: Preset) -> Syntax {
 fn run(job: Job) -> Text? {
   variables = job.variables.map((name, value) => Variable { name, value })
   syntax = syntax_of(job.syntax)
-  template = unexpand.make_template(job.text, variables, syntax) catch CannotEscape(_) {
-    return none
+  template = unexpand.make_template(job.text, variables, syntax) catch problem {
+    if problem is CannotEscape(_) | VariableError(:reserved_name(_)) { return none }
+    panic("{problem}")
   }
 
   if unexpand.expand(template.text, variables, syntax) != job.text {
