@@ -13,14 +13,20 @@ import ./src/places { Locator }
 import ./src/reader
 import ./src/search
 import ./src/syntax as syntaxes
-import ./src/variables as variable_index { Target, has_priority, targets_of, values_by_name }
-import ./src/writer { Reference }
+import ./src/template as templates
+import ./src/variables as variable_index {
+  Target, has_priority, Values, targets_of, values_by_name,
+}
+import ./src/writer { filled }
 
 pub type Variable = variable_index.Variable
 pub type Syntax = syntaxes.Syntax
 pub type Braces = syntaxes.Braces
 pub type Escape = syntaxes.Escape
 pub type When = syntaxes.When
+pub type Template = templates.Template
+pub type Replacement = templates.Replacement
+pub type Ambiguity = templates.Ambiguity
 pub type Place = places.Place
 pub type Doubt = coincidence.Doubt
 
@@ -29,20 +35,6 @@ pub type SyntaxError = syntaxes.SyntaxError
 pub type ExpandError = reader.ExpandError
 pub type CannotEscape = writer.CannotEscape
 pub type ValuesTooLarge = search.ValuesTooLarge
-
-// Both lists are in the order of the original text, which their places refer to.
-pub data Template { text: Text, replacements: List<Replacement>, ambiguities: List<Ambiguity> }
-
-// Returns the replacements that could be coincidences, for a person to check.
-pub fn Template.coincidences(self) -> List<Replacement> {
-  @replacements.filter(replacement => not replacement.doubts.is_empty())
-}
-
-// A value that became a reference to `name`.
-pub data Replacement { name: Text, place: Place, doubts: List<Doubt> }
-
-// A value that was left literal, because all of `names` have it and none of them has priority.
-pub data Ambiguity { names: List<Text>, place: Place }
 
 // Turns a text into a template that expands back to it. Nothing is matched in the places in `keep`,
 // such as the coincidences of an earlier call on the same text.
@@ -55,6 +47,13 @@ pub fn make_template(
   // The template stands for the text. proved.stet says the same in terms of `expand`.
   claim if succeeds {
     reader.expansion(result.text, values_by_name(variables), syntax) == text.bytes
+  }
+
+  // Its references are exactly the replacements: other values change those places, and no others.
+  claim if succeeds {
+    every others: Values {
+      reader.expansion(result.text, others, syntax) == filled(text, result.replacements, others, 0)
+    }
   }
 
   // Nothing is replaced inside a longer word or number.
@@ -81,15 +80,10 @@ pub fn make_template(
   settled = chosen.filter(found => not targets[found.target].is_tied())
   tied = chosen.filter(found => targets[found.target].is_tied())
 
-  references = settled.map(found => Reference {
-    start: found.start,
-    end: found.end,
-    name: targets[found.target].names[0],
-  })
-
+  replacements = report_replacements(text, settled, targets)
   Template {
-    text: writer.write(text, references, values, syntax),
-    replacements: report_replacements(text, references),
+    text: writer.write(text, replacements, values, syntax),
+    replacements,
     ambiguities: report_ambiguities(text, tied, targets),
   }
 }
@@ -106,19 +100,23 @@ pub fn expand(template: Str, variables: [Variable], syntax: Syntax) -> Text
   reader.expand(template, values_by_name(variables), syntax)
 }
 
-fn report_replacements(text: Str, references: [Reference]) -> List<Replacement> {
-  claim result.size == references.size
+fn report_replacements(text: Str, settled: [Match], targets: [Target]) -> List<Replacement> {
+  claim result.size == settled.size
   claim every i, replaced in result {
-    replaced.name == references[i].name
-      and replaced.place.start == references[i].start
-      and replaced.place.end == references[i].end
+    targets.get(settled[i].target) is some(target)
+      and target.names.first() == replaced.name
+      and replaced.place.start == settled[i].start
+      and replaced.place.end == settled[i].end
   }
 
   var locator = Locator(text), judge = Judge(text)
-  references.map(reference => Replacement {
-    name: reference.name,
-    place: locator.place(reference.start, reference.end),
-    doubts: judge.doubts_about(reference.start, reference.end, reference.name),
+  settled.map(found => {
+    name = targets[found.target].names[0]
+    Replacement {
+      name,
+      place: locator.place(found.start, found.end),
+      doubts: judge.doubts_about(found.start, found.end, name),
+    }
   })
 }
 

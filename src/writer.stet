@@ -7,10 +7,8 @@ import ./names { is_name, name_part }
 import ./places { Place, place_of_char }
 import ./reader { expansion }
 import ./syntax { Syntax, after_end }
+import ./template { Replacement }
 import ./variables { Values, VariableError }
-
-// A span of the text to write as a reference to `name`.
-pub data Reference { start: Size, end: Size, name: Str }
 
 // The text has a character that would be read as markup, and the syntax has no escape for it.
 pub data CannotEscape { place: Place }
@@ -21,30 +19,54 @@ pub CannotEscape is Shown {
   }
 }
 
-// Whether the span holds exactly the value of its variable.
-fn Reference.is_true(self, text: Str, values: Values) -> Bool {
-  is_name(@name) and text.slice(@start, @end) is some(span) and values.get(@name.bytes) == span
+// Whether the place holds exactly the value of its variable.
+fn is_true(replaced: Replacement, text: Str, values: Values) -> Bool {
+  is_name(replaced.name)
+    and text.slice(replaced.place.start, replaced.place.end) is some(span)
+    and values.get(replaced.name.bytes) == span
 }
 
-pub fn write(text: Str, references: [Reference], values: Values, syntax: Syntax) -> Text
+// The text from `at` on, with the value of each replacement's name in its place. It's none if a
+// name has no value.
+pub spec fn filled(text: [u8], replacements: [Replacement], values: Values, at: Int) -> [u8]? {
+  next = replacements.first() else return text.slice(at, text.size)
+  rest = try filled(text, replacements[1..], values, next.place.end)
+  (try text.slice(at, next.place.start)) + (try values.get(next.name.bytes)).bytes + rest
+}
+
+pub fn write(text: Str, replacements: [Replacement], values: Values, syntax: Syntax) -> Text
     fails CannotEscape | VariableError {
-  require references.all(reference => reference.is_true(text, values))
-  require every i in 1..references.size { references[i - 1].end <= references[i].start }
+  require replacements.all(replaced => is_true(replaced, text, values))
+  require every i in 1..replacements.size {
+    replacements[i - 1].place.end <= replacements[i].place.start
+  }
+
+  claim if succeeds {
+    every others: Values {
+      expansion(result, others, syntax) == filled(text, replacements, others, 0)
+    }
+  }
 
   claim if succeeds { expansion(result, values, syntax) == text.bytes }
 
   var tail = Tail {}, at = text.size
-  for index, reference in reverse references {
-    invariant at == if index < references.size { references[index].start } else { text.size }
-    invariant 0 <= at <= text.size and tail.expansion(values, syntax) == text.bytes[at..]
+  for index, replaced in reverse replacements {
+    invariant at
+      == if index < replacements.size { replacements[index].place.start } else { text.size }
+    invariant 0 <= at <= text.size
+    invariant every others: Values {
+      tail.expansion(others, syntax) == filled(text, replacements[index..], others, at)
+    }
 
-    if syntax.reserves(reference.name) { fail VariableError.reserved_name(reference.name) }
-    tail.prepend_literal(text, reference.end, at, syntax, proof_only(values))
-    tail.prepend_reference(reference.name, syntax, proof_only(values))
-    at = reference.start
+    invariant filled(text, replacements[index..], values, at) == text.bytes[at..]
+
+    if syntax.reserves(replaced.name) { fail VariableError.reserved_name(replaced.name) }
+    tail.prepend_literal(text, replaced.place.end, at, syntax)
+    tail.prepend_reference(replaced.name, syntax)
+    at = replaced.place.start
   }
 
-  tail.prepend_literal(text, 0, at, syntax, proof_only(values))
+  tail.prepend_literal(text, 0, at, syntax)
   tail.backward.reversed().into_text() else panic("markup is made of whole characters")
 }
 
@@ -57,36 +79,41 @@ spec fn Tail.expansion(self, values: Values, syntax: Syntax) -> [u8]? {
   expansion(@backward.reversed(), values, syntax)
 }
 
+spec fn joined(front: [u8], rest: [u8]?) -> [u8]? { front + (try rest) }
+
 fn Tail.prepend(edit self, bytes: [u8]) {
   claim @backward.reversed() == bytes + (old @backward).reversed()
 
   for byte in reverse bytes { @backward.push(byte) }
 }
 
-fn Tail.prepend_literal(
-  edit self,
-  text: Str,
-  start: Size,
-  end: Size,
-  syntax: Syntax,
-  values: ProofOnly<Values>,
-) fails CannotEscape {
+fn Tail.prepend_literal(edit self, text: Str, start: Size, end: Size, syntax: Syntax)
+    fails CannotEscape {
   require start <= end <= text.size
-  proved require @expansion(values, syntax) == text.bytes[end..]
 
-  claim if succeeds { @expansion(values, syntax) == text.bytes[start..] }
+  claim if succeeds {
+    every values: Values {
+      @expansion(values, syntax)
+        == joined(text.bytes[start..end], (old self).expansion(values, syntax))
+    }
+  }
 
   for at in reverse start..end {
-    if not @prepend_byte(text[at], syntax, values) {
-      fail CannotEscape { place: place_of_char(text, at) }
+    invariant every values: Values {
+      @expansion(values, syntax)
+        == joined(text.bytes[at..end], (old self).expansion(values, syntax))
     }
+
+    if not @prepend_byte(text[at], syntax) { fail CannotEscape { place: place_of_char(text, at) } }
   }
 }
 
 // Returns false if the byte needs an escape, and the syntax has none.
-fn Tail.prepend_byte(edit self, byte: u8, syntax: Syntax, values: ProofOnly<Values>) -> Bool {
-  claim if result and (old self).expansion(values, syntax) is some(rest) {
-    @expansion(values, syntax) == [byte] + rest
+fn Tail.prepend_byte(edit self, byte: u8, syntax: Syntax) -> Bool {
+  claim if result {
+    every values: Values {
+      @expansion(values, syntax) == joined([byte], (old self).expansion(values, syntax))
+    }
   }
 
   if syntax.is_special(byte, @first_byte()) {
@@ -100,13 +127,17 @@ fn Tail.prepend_byte(edit self, byte: u8, syntax: Syntax, values: ProofOnly<Valu
   true
 }
 
-fn Tail.prepend_reference(edit self, name: Str, syntax: Syntax, values: ProofOnly<Values>) {
+fn Tail.prepend_reference(edit self, name: Str, syntax: Syntax) {
   require is_name(name)
   proved require not syntax.reserves(name)
 
-  claim if values.get(name.bytes) is some(value)
-      and (old self).expansion(values, syntax) is some(rest) {
-    @expansion(values, syntax) == value.bytes + rest
+  claim every values: Values {
+    @expansion(values, syntax)
+      == if values.get(name.bytes) is some(value) {
+        joined(value.bytes, (old self).expansion(values, syntax))
+      } else {
+        none
+      }
   }
 
   spec following = @backward.reversed()

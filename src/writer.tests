@@ -1,13 +1,14 @@
 // Writes each * as a reference to A.
 fn written(text: Str, syntax: Syntax) -> Text {
-  var references = List<Reference>()
+  var replacements = List<Replacement>()
   for at, byte in text.bytes {
     if byte == '*' {
-      references.push(Reference { start: at, end: at + 1, name: "A" })
+      place = Place { start: at, end: at + 1, line: 1, column: at + 1 }
+      replacements.push(Replacement { name: "A", place, doubts: [] })
     }
   }
 
-  write(text, references, Map.of_pairs([(copy "A".bytes, "*")]), syntax)
+  write(text, replacements, Map.of_pairs([(copy "A".bytes, "*")]), syntax)
 }
 
 test "braces are added only where the name would run on" {
