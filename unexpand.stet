@@ -9,13 +9,13 @@ pub module
 import ./src/boundaries { is_whole }
 import ./src/cover { Match }
 import ./src/doubts as coincidence { Judge }
-import ./src/places { Locator }
+import ./src/places { Locator, overlaps }
 import ./src/reader
 import ./src/search
 import ./src/syntax as syntaxes
 import ./src/template as templates
 import ./src/variables as variable_index {
-  Target, has_priority, Values, targets_of, values_by_name,
+  Target, are_top_names, has_priority, Values, targets_of, values_by_name,
 }
 import ./src/writer { filled }
 
@@ -74,13 +74,50 @@ pub fn make_template(
     }
   }
 
+  // A reported tie is real, and names exactly the variables that share the top priority.
+  claim if succeeds {
+    every tie in result.ambiguities {
+      is_whole(text, tie.place.start, tie.place.end)
+        and tie.names.size >= 2
+        and text.slice(tie.place.start, tie.place.end) is some(value)
+        and are_top_names(tie.names, value, variables)
+    }
+  }
+
+  // It's left literal.
+  claim if succeeds {
+    every tie in result.ambiguities {
+      every replaced in result.replacements {
+        not overlaps(tie.place, replaced.place.start, replaced.place.end)
+      }
+    }
+  }
+
   values = values_by_name(variables)
   targets = targets_of(variables)
   chosen = cover.best_cover(search.avoiding(search.find_matches(text, targets), keep))
+  if not chosen.all(found => search.is_genuine(found, text, targets)) {
+    panic("the search only finds real matches")
+  }
+
   settled = chosen.filter(found => not targets[found.target].is_tied())
   tied = chosen.filter(found => targets[found.target].is_tied())
 
   replacements = report_replacements(text, settled, targets)
+  prove every found in settled {
+    any variable in variables {
+      variable.name == targets[found.target].names[0]
+        and variable.value == targets[found.target].value
+        and has_priority(variable, variables)
+    }
+  } by {
+    variable_index.sole_name_has_priority(
+      targets[found.target].names,
+      targets[found.target].value,
+      variables,
+    )
+  }
+
   Template {
     text: writer.write(text, replacements, values, syntax),
     replacements,
@@ -121,6 +158,14 @@ fn report_replacements(text: Str, settled: [Match], targets: [Target]) -> List<R
 }
 
 fn report_ambiguities(text: Str, tied: [Match], targets: [Target]) -> List<Ambiguity> {
+  claim result.size == tied.size
+  claim every i, tie in result {
+    targets.get(tied[i].target) is some(target)
+      and target.names == tie.names
+      and tie.place.start == tied[i].start
+      and tie.place.end == tied[i].end
+  }
+
   var locator = Locator(text)
   tied.map(found => Ambiguity {
     names: targets[found.target].names,

@@ -10,7 +10,7 @@ pub data Match { start: Size, end: Size, target: Size } where start < end
 pub fn best_cover(matches: [Match]) -> List<Match> {
   require every i in 1..matches.size { matches[i - 1].end <= matches[i].end }
 
-  claim is_choice(result, matches)
+  claim is_choice(result, matches) and are_apart(result)
   claim every other: List<Match> {
     if is_choice(other, matches) { covered(other) <= covered(result) }
   }
@@ -47,6 +47,12 @@ pub fn best_cover(matches: [Match]) -> List<Match> {
 pub spec fn is_choice(choice: [Match], matches: [Match]) -> Bool {
   (every found in choice { matches.has(found) })
     and every i in 1..choice.size { choice[i - 1].end <= choice[i].start }
+}
+
+pub spec fn are_apart(choice: [Match]) -> Bool {
+  every j in 0..choice.size {
+    every i in 0..j { choice[i].end <= choice[j].start }
+  }
 }
 
 pub spec fn covered(choice: [Match]) -> Int { choice.sum(found => found.end - found.start) }

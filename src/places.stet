@@ -4,6 +4,10 @@
 // 1. A column counts characters.
 pub data Place { start: Size, end: Size, line: Int, column: Int }
 
+pub spec fn overlaps(place: Place, start: Int, end: Int) -> Bool {
+  place.start < end and start < place.end
+}
+
 // Finds the places of spans in the order of their starts, reading the text only once.
 pub type Locator { text: Str, at: Size = 0, line: Int = 1, column: Int = 1 }
 

@@ -37,6 +37,12 @@ pub fn find_matches(text: Str, targets: [Target]) -> List<Match> fails ValuesToo
   matches
 }
 
+// Whether the span really holds its target's value, which the library's search isn't proved to
+// give.
+pub fn is_genuine(found: Match, text: Str, targets: [Target]) -> Bool {
+  targets.get(found.target) is some(target) and text.slice(found.start, found.end) == target.value
+}
+
 // Drops the matches that overlap any of the places. `matches` has to be in order of their ends.
 pub fn avoiding(matches: [Match], avoided: [Place]) -> List<Match> {
   claim every found in result { matches.has(found) }

@@ -23,7 +23,9 @@ pub type Values = Map<List<u8>, Text>
 
 pub fn values_by_name(variables: [Variable]) -> Values fails VariableError {
   claim if succeeds {
-    every variable in variables { result.get(variable.name.bytes) == variable.value }
+    every variable in variables {
+      is_name(variable.name) and result.get(variable.name.bytes) == variable.value
+    }
   }
 
   var values = Values()
@@ -46,7 +48,7 @@ pub fn Target.is_tied(self) -> Bool { @names.size > 1 }
 
 // Returns a target for each distinct value, apart from the empty one, which would match anywhere.
 pub fn targets_of(variables: [Variable]) -> List<Target> {
-  claim every target in result { target.is_tied() or target.has_winner(variables) }
+  claim every target in result { are_top_names(target.names, target.value, variables) }
 
   var targets = List<Target>()
   for value, group in variables.group_by(variable => variable.value) {
@@ -58,21 +60,50 @@ pub fn targets_of(variables: [Variable]) -> List<Target> {
     }
 
     next = Target { value, names: names_with_top_priority(group) }
-    prove next.is_tied() or next.has_winner(variables)
+    prove are_top_names(next.names, next.value, variables)
     targets.push(next)
   }
 
   targets
 }
 
-pub spec fn Target.has_winner(self, variables: [Variable]) -> Bool {
-  @names.size == 1 and any variable in variables {
-    variable.name == @names[0] and has_priority(variable, variables)
+// Whether these are the names that nothing outranks for a value: all of them, and each just once.
+pub spec fn are_top_names(names: [Text], value: [u8], variables: [Variable]) -> Bool {
+  names.size > 0
+    and is_distinct(names)
+    and (every name in names {
+      any variable in variables { variable.name == name and leads(variable, value, variables) }
+    })
+    and every variable in variables {
+      if leads(variable, value, variables) { names.has(variable.name) }
+    }
+}
+
+spec fn leads(variable: Variable, value: [u8], variables: [Variable]) -> Bool {
+  variable.value.bytes == value and every other in variables {
+    other.value.bytes != value or other.priority <= variable.priority
+  }
+}
+
+spec fn is_distinct(names: [Text]) -> Bool {
+  every j in 0..names.size {
+    every i in 0..j { names[i] != names[j] }
+  }
+}
+
+// A name that's alone at the top has priority.
+pub proof fn sole_name_has_priority(names: [Text], value: [u8], variables: [Variable]) {
+  require names.size == 1 and are_top_names(names, value, variables)
+
+  claim any variable in variables {
+    variable.name == names[0]
+      and variable.value.bytes == value
+      and has_priority(variable, variables)
   }
 }
 
 fn names_with_top_priority(group: [Variable]) -> List<Text> {
-  claim result.is_empty() == group.is_empty()
+  claim result.is_empty() == group.is_empty() and is_distinct(result)
   claim every name in result {
     any variable in group { variable.name == name and is_top(variable, group) }
   }

@@ -20,7 +20,7 @@ pub CannotEscape is Shown {
 }
 
 // Whether the place holds exactly the value of its variable.
-fn is_true(replaced: Replacement, text: Str, values: Values) -> Bool {
+spec fn is_true(replaced: Replacement, text: Str, values: Values) -> Bool {
   is_name(replaced.name)
     and text.slice(replaced.place.start, replaced.place.end) is some(span)
     and values.get(replaced.name.bytes) == span
@@ -36,8 +36,8 @@ pub spec fn filled(text: [u8], replacements: [Replacement], values: Values, at: 
 
 pub fn write(text: Str, replacements: [Replacement], values: Values, syntax: Syntax) -> Text
     fails CannotEscape | VariableError {
-  require replacements.all(replaced => is_true(replaced, text, values))
-  require every i in 1..replacements.size {
+  proved require every replaced in replacements { is_true(replaced, text, values) }
+  proved require every i in 1..replacements.size {
     replacements[i - 1].place.end <= replacements[i].place.start
   }
 
@@ -128,8 +128,7 @@ fn Tail.prepend_byte(edit self, byte: u8, syntax: Syntax) -> Bool {
 }
 
 fn Tail.prepend_reference(edit self, name: Str, syntax: Syntax) {
-  require is_name(name)
-  proved require not syntax.reserves(name)
+  proved require is_name(name) and not syntax.reserves(name)
 
   claim every values: Values {
     @expansion(values, syntax)
