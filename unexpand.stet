@@ -9,7 +9,7 @@ pub module
 import ./src/boundaries { is_whole }
 import ./src/cover { Match }
 import ./src/doubts as coincidence { Judge }
-import ./src/places { Locator, overlaps }
+import ./src/places { Locator, is_clear, overlaps }
 import ./src/reader
 import ./src/search
 import ./src/syntax as syntaxes
@@ -91,6 +91,13 @@ pub fn make_template(
         not overlaps(tie.place, replaced.place.start, replaced.place.end)
       }
     }
+  }
+
+  // Nothing is replaced or reported in a kept place.
+  claim if succeeds {
+    (every replaced in result.replacements {
+      is_clear(replaced.place.start, replaced.place.end, keep)
+    }) and every tie in result.ambiguities { is_clear(tie.place.start, tie.place.end, keep) }
   }
 
   values = values_by_name(variables)

@@ -8,6 +8,10 @@ pub spec fn overlaps(place: Place, start: Int, end: Int) -> Bool {
   place.start < end and start < place.end
 }
 
+pub spec fn is_clear(start: Int, end: Int, places: [Place]) -> Bool {
+  every place in places { not overlaps(place, start, end) }
+}
+
 // Finds the places of spans in the order of their starts, reading the text only once.
 pub type Locator { text: Str, at: Size = 0, line: Int = 1, column: Int = 1 }
 

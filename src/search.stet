@@ -3,7 +3,7 @@
 import extra/multi_search
 import ./boundaries { Boundaries, is_whole }
 import ./cover { Match }
-import ./places { Place }
+import ./places { Place, is_clear }
 import ./variables { Target }
 
 // The search's tables are limited to 4 GB, which it takes megabytes of values to fill.
@@ -43,14 +43,38 @@ pub fn is_genuine(found: Match, text: Str, targets: [Target]) -> Bool {
   targets.get(found.target) is some(target) and text.slice(found.start, found.end) == target.value
 }
 
-// Drops the matches that overlap any of the places. `matches` has to be in order of their ends.
+// Drops the matches that overlap any of the places.
 pub fn avoiding(matches: [Match], avoided: [Place]) -> List<Match> {
-  claim every found in result { matches.has(found) }
+  require every i in 1..matches.size { matches[i - 1].end <= matches[i].end }
+
+  claim every found in result {
+    matches.has(found) and is_clear(found.start, found.end, avoided)
+  }
+
+  claim every found in matches {
+    if is_clear(found.start, found.end, avoided) { result.has(found) }
+  }
 
   by_start = avoided.sorted_by(place => place.start)
   var left = List<Match>(), passed = 0, avoided_until = 0
-  for found in matches {
+  for index, found in matches {
+    invariant 0 <= passed <= by_start.size and is_furthest_end(avoided_until, by_start[..passed])
+    invariant every place in by_start[..passed] {
+      index > 0 and place.start < matches[index - 1].end
+    }
+
+    invariant every kept in left {
+      matches.has(kept) and is_clear(kept.start, kept.end, avoided)
+    }
+
+    invariant every done in matches[..index] {
+      if is_clear(done.start, done.end, avoided) { left.has(done) }
+    }
+
     while passed < by_start.size and by_start[passed].start < found.end {
+      invariant 0 <= passed <= by_start.size and is_furthest_end(avoided_until, by_start[..passed])
+      invariant every place in by_start[..passed] { place.start < found.end }
+
       avoided_until = max(avoided_until, by_start[passed].end)
       passed += 1
     }
@@ -59,4 +83,9 @@ pub fn avoiding(matches: [Match], avoided: [Place]) -> List<Match> {
   }
 
   left
+}
+
+spec fn is_furthest_end(end: Int, places: [Place]) -> Bool {
+  (every place in places { place.end <= end })
+    and (end == 0 or any place in places { place.end == end })
 }
