@@ -7,6 +7,7 @@
 pub module
 
 import ./src/boundaries { is_whole }
+import ./src/candidates { choose, is_rival }
 import ./src/cover { Match }
 import ./src/doubts as coincidence { Judge }
 import ./src/places { Locator, is_clear, overlaps }
@@ -93,6 +94,15 @@ pub fn make_template(
     }
   }
 
+  // No other choice of places covers more of the text.
+  claim if succeeds and search.misses_nothing(text, targets_of(variables)) {
+    every rival: List<Place> {
+      if is_rival(rival, text, variables, keep) {
+        rival.sum(place => place.end - place.start) <= result.covered()
+      }
+    }
+  }
+
   // Nothing is replaced or reported in a kept place.
   claim if succeeds {
     (every replaced in result.replacements {
@@ -102,27 +112,20 @@ pub fn make_template(
 
   values = values_by_name(variables)
   targets = targets_of(variables)
-  chosen = cover.best_cover(search.avoiding(search.find_matches(text, targets), keep))
-  if not chosen.all(found => search.is_genuine(found, text, targets)) {
-    panic("the search only finds real matches")
-  }
-
+  chosen = choose(text, targets, keep, proof_only(variables))
   settled = chosen.filter(found => not targets[found.target].is_tied())
   tied = chosen.filter(found => targets[found.target].is_tied())
 
+  prove every found in settled { is_settled(found, text, targets, variables) } by {
+    target = targets[found.target]
+    variable_index.sole_name_has_priority(target.names, target.value, variables)
+  }
+
+  prove cover.covered(chosen) == cover.covered(settled) + cover.covered(tied)
+
   replacements = report_replacements(text, settled, targets)
-  prove every found in settled {
-    any variable in variables {
-      variable.name == targets[found.target].names[0]
-        and variable.value == targets[found.target].value
-        and has_priority(variable, variables)
-    }
-  } by {
-    variable_index.sole_name_has_priority(
-      targets[found.target].names,
-      targets[found.target].value,
-      variables,
-    )
+  prove every i, replaced in replacements { writer.is_true(replaced, text, values) } by {
+    prove is_settled(settled[i], text, targets, variables)
   }
 
   Template {
@@ -146,6 +149,7 @@ pub fn expand(template: Str, variables: [Variable], syntax: Syntax) -> Text
 
 fn report_replacements(text: Str, settled: [Match], targets: [Target]) -> List<Replacement> {
   claim result.size == settled.size
+  claim result.sum(replaced => replaced.place.end - replaced.place.start) == cover.covered(settled)
   claim every i, replaced in result {
     targets.get(settled[i].target) is some(target)
       and target.names.first() == replaced.name
@@ -166,6 +170,7 @@ fn report_replacements(text: Str, settled: [Match], targets: [Target]) -> List<R
 
 fn report_ambiguities(text: Str, tied: [Match], targets: [Target]) -> List<Ambiguity> {
   claim result.size == tied.size
+  claim result.sum(tie => tie.place.end - tie.place.start) == cover.covered(tied)
   claim every i, tie in result {
     targets.get(tied[i].target) is some(target)
       and target.names == tie.names
@@ -178,4 +183,12 @@ fn report_ambiguities(text: Str, tied: [Match], targets: [Target]) -> List<Ambig
     names: targets[found.target].names,
     place: locator.place(found.start, found.end),
   })
+}
+
+spec fn is_settled(found: Match, text: Str, targets: [Target], variables: [Variable]) -> Bool {
+  targets.get(found.target) is some(target) and any variable in variables {
+    target.names.first() == variable.name
+      and text.slice(found.start, found.end) == variable.value
+      and has_priority(variable, variables)
+  }
 }

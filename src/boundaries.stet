@@ -17,6 +17,11 @@ pub fn Boundaries.has(self, at: Size) -> Bool {
   @text.is_boundary(at) and not is_inside_word(@text, at) and not @is_inside_number(at)
 }
 
+pub spec fn is_between_boundaries(text: Str, start: Size, end: Size) -> Bool {
+  boundaries = Boundaries(text)
+  boundaries.has(start) and boundaries.has(end)
+}
+
 // The harm that boundaries have to prevent, stated without the rules below: a cut between letters,
 // digits or underscores, or on either side of a point between digits.
 pub spec fn splits_ascii_word(text: [u8], at: Int) -> Bool {

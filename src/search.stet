@@ -1,7 +1,7 @@
 // Finds every place where a value is written out.
 
 import extra/multi_search
-import ./boundaries { Boundaries, is_whole }
+import ./boundaries { Boundaries, is_between_boundaries, is_whole }
 import ./cover { Match }
 import ./places { Place, is_clear }
 import ./variables { Target }
@@ -17,8 +17,13 @@ pub ValuesTooLarge is Shown {
 // ends.
 pub fn find_matches(text: Str, targets: [Target]) -> List<Match> fails ValuesTooLarge {
   claim if succeeds {
-    every found in result { is_whole(text, found.start, found.end) }
+    every found in result {
+      is_whole(text, found.start, found.end) and is_between_boundaries(text, found.start, found.end)
+    }
   }
+
+  // The library doesn't prove that its overlapping search misses nothing.
+  tested claim if succeeds { has_every_match(result, text, targets) }
 
   var needles = List<[u8]>()
   for target in targets { needles.push(target.value.bytes) }
@@ -28,13 +33,35 @@ pub fn find_matches(text: Str, targets: [Target]) -> List<Match> fails ValuesToo
   boundaries = Boundaries(text)
   var matches = List<Match>()
   searcher.each_end(text, (end, target) => {
-    invariant every found in matches { is_whole(text, found.start, found.end) }
+    invariant every found in matches {
+      is_whole(text, found.start, found.end) and is_between_boundaries(text, found.start, found.end)
+    }
 
     start = end - targets[target].value.size
     if boundaries.has(start) and boundaries.has(end) { matches.push(Match { start, end, target }) }
   })
 
   matches
+}
+
+// What the claims about coverage assume of the search.
+pub spec fn misses_nothing(text: Str, targets: [Target]) -> Bool {
+  if find_matches(text, targets) returns matches {
+    has_every_match(matches, text, targets)
+  } else {
+    true
+  }
+}
+
+spec fn has_every_match(matches: [Match], text: Str, targets: [Target]) -> Bool {
+  every target in targets {
+    every start in 0..text.size {
+      end = start + target.value.size
+      if text.slice(start, end) == target.value and is_between_boundaries(text, start, end) {
+        any found in matches { found.start == start and found.end == end }
+      }
+    }
+  }
 }
 
 // Whether the span really holds its target's value, which the library's search isn't proved to

@@ -11,6 +11,12 @@ pub fn Template.coincidences(self) -> List<Replacement> {
   @replacements.filter(replacement => not replacement.doubts.is_empty())
 }
 
+// The bytes of the original text that were replaced, or reported as ties.
+pub spec fn Template.covered(self) -> Int {
+  @replacements.sum(replaced => replaced.place.end - replaced.place.start)
+    + @ambiguities.sum(tie => tie.place.end - tie.place.start)
+}
+
 // A value that became a reference to `name`.
 pub data Replacement { name: Text, place: Place, doubts: List<Doubt> }
 

@@ -20,7 +20,7 @@ pub CannotEscape is Shown {
 }
 
 // Whether the place holds exactly the value of its variable.
-spec fn is_true(replaced: Replacement, text: Str, values: Values) -> Bool {
+pub spec fn is_true(replaced: Replacement, text: Str, values: Values) -> Bool {
   is_name(replaced.name)
     and text.slice(replaced.place.start, replaced.place.end) is some(span)
     and values.get(replaced.name.bytes) == span

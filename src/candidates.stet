@@ -1,0 +1,98 @@
+// Chooses the places that a template lists, and says in the caller's terms which those could be.
+
+import ./boundaries { is_between_boundaries, is_whole }
+import ./cover { Match, are_apart, covered }
+import ./places { Place, is_clear }
+import ./search { ValuesTooLarge, is_genuine, misses_nothing }
+import ./variables { Target, Variable, has_every_value }
+
+// Returns the matches to replace or report, in order.
+pub fn choose(
+  text: Str,
+  targets: [Target],
+  keep: [Place],
+  variables: ProofOnly<[Variable]>,
+) -> List<Match> fails ValuesTooLarge {
+  proved require has_every_value(targets, variables)
+
+  claim if succeeds {
+    are_apart(result) and every found in result {
+      is_genuine(found, text, targets)
+        and is_whole(text, found.start, found.end)
+        and is_between_boundaries(text, found.start, found.end)
+        and is_clear(found.start, found.end, keep)
+    }
+  }
+
+  claim if succeeds and misses_nothing(text, targets) {
+    every rival: List<Place> {
+      if is_rival(rival, text, variables, keep) {
+        rival.sum(place => place.end - place.start) <= covered(result)
+      }
+    }
+  }
+
+  matches = search.avoiding(search.find_matches(text, targets), keep)
+  chosen = cover.best_cover(matches)
+  if not chosen.all(found => is_genuine(found, text, targets)) {
+    panic("the search only finds real matches")
+  }
+
+  prove if misses_nothing(text, targets) { has_every_candidate(matches, text, variables, keep) }
+  prove every rival: List<Place> {
+    if misses_nothing(text, targets) and is_rival(rival, text, variables, keep) {
+      rival.sum(place => place.end - place.start) <= covered(chosen)
+    }
+  } by {
+    prove cover.is_choice(matches_at(rival, matches), matches)
+  }
+
+  chosen
+}
+
+// Whether a place holds some variable's value, starts and ends at boundaries, and isn't kept.
+pub spec fn is_candidate(place: Place, text: Str, variables: [Variable], keep: [Place]) -> Bool {
+  place.start < place.end
+    and (any variable in variables { text.slice(place.start, place.end) == variable.value })
+    and is_between_boundaries(text, place.start, place.end)
+    and is_clear(place.start, place.end, keep)
+}
+
+// Some candidates, in order and without overlaps.
+pub spec fn is_rival(places: [Place], text: Str, variables: [Variable], keep: [Place]) -> Bool {
+  (every place in places { is_candidate(place, text, variables, keep) })
+    and every i in 1..places.size { places[i - 1].end <= places[i].start }
+}
+
+// Whether there's a match for each candidate.
+spec fn has_every_candidate(
+  matches: [Match],
+  text: Str,
+  variables: [Variable],
+  keep: [Place],
+) -> Bool {
+  every place: Place {
+    if is_candidate(place, text, variables, keep) {
+      any found in matches { found.start == place.start and found.end == place.end }
+    }
+  }
+}
+
+// The matches at some places.
+spec fn matches_at(places: [Place], matches: [Match]) -> [Match] {
+  require every place in places {
+    any found in matches { found.start == place.start and found.end == place.end }
+  }
+
+  claim result.size == places.size
+  claim every i, found in result {
+    matches.has(found) and found.start == places[i].start and found.end == places[i].end
+  }
+
+  claim covered(result) == places.sum(place => place.end - place.start)
+
+  last = places.last() else return []
+  found =
+    matches.first_where(found => found.start == last.start and found.end == last.end) else return []
+  matches_at(places[..places.size - 1], matches) + [found]
+}
