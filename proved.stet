@@ -1,5 +1,9 @@
-// A law about two calls, which is here only to be proved.
+// Laws that follow from the package's claims, which are here only to be proved.
 
+import ./src/candidates { is_candidate }
+import ./src/places { overlaps }
+import ./src/search { misses_nothing }
+import ./src/variables as variable_index { has_priority, targets_of }
 import ./unexpand { Place, Syntax, Variable }
 
 // Expanding a template with the same variables never fails, and gives the original text exactly.
@@ -9,4 +13,35 @@ pub fn expands_back(text: Str, variables: [Variable], syntax: Syntax, keep: [Pla
   template = unexpand.make_template(text, variables, syntax, keep) catch _ { return true }
   expanded = unexpand.expand(template.text, variables, syntax) catch _ { return false }
   expanded == text
+}
+
+// Where no variable has priority for a value, and no other value competes for its place, that very
+// place is reported.
+pub proof fn tie_is_reported(
+  place: Place,
+  text: Str,
+  variables: [Variable],
+  syntax: Syntax,
+  keep: [Place],
+) {
+  require is_candidate(place.start, place.end, text, variables, keep)
+  require every variable in variables {
+    if text.slice(place.start, place.end) == variable.value {
+      not has_priority(variable, variables)
+    }
+  }
+
+  require every other: Place {
+    if is_candidate(other.start, other.end, text, variables, keep)
+        and overlaps(place, other.start, other.end) {
+      other.start == place.start and other.end == place.end
+    }
+  }
+
+  claim if unexpand.make_template(text, variables, syntax, keep) returns template
+      and misses_nothing(text, targets_of(variables)) {
+    any tie in template.ambiguities {
+      tie.place.start == place.start and tie.place.end == place.end
+    }
+  }
 }

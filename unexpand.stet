@@ -7,10 +7,10 @@
 pub module
 
 import ./src/boundaries { is_whole }
-import ./src/candidates { choose, is_rival }
+import ./src/candidates { choose, is_candidate, is_rival }
 import ./src/cover { Match }
 import ./src/doubts as coincidence { Judge }
-import ./src/places { Locator, is_clear, overlaps }
+import ./src/places { Locator, overlaps }
 import ./src/reader
 import ./src/search
 import ./src/syntax as syntaxes
@@ -103,12 +103,29 @@ pub fn make_template(
     }
   }
 
-  // Nothing is replaced or reported in a kept place.
+  // A value is only passed over for another that overlaps it. proved.stet applies this to ties.
+  claim if succeeds and search.misses_nothing(text, targets_of(variables)) {
+    every place: Place {
+      if is_candidate(place.start, place.end, text, variables, keep) {
+        (any replaced in result.replacements {
+          overlaps(place, replaced.place.start, replaced.place.end)
+        }) or any tie in result.ambiguities { overlaps(place, tie.place.start, tie.place.end) }
+      }
+    }
+  }
+
+  // Each listed place holds a value, lies between boundaries and is outside the kept places.
   claim if succeeds {
     (every replaced in result.replacements {
-      is_clear(replaced.place.start, replaced.place.end, keep)
-    }) and every tie in result.ambiguities { is_clear(tie.place.start, tie.place.end, keep) }
+      is_candidate(replaced.place.start, replaced.place.end, text, variables, keep)
+    })
+      and every tie in result.ambiguities {
+        is_candidate(tie.place.start, tie.place.end, text, variables, keep)
+      }
   }
+
+  // Both lists are in order, so no byte is counted twice.
+  claim if succeeds { result.is_in_order() }
 
   values = values_by_name(variables)
   targets = targets_of(variables)
@@ -116,6 +133,7 @@ pub fn make_template(
   settled = chosen.filter(found => not targets[found.target].is_tied())
   tied = chosen.filter(found => targets[found.target].is_tied())
 
+  prove cover.are_apart(settled) and cover.are_apart(tied)
   prove every found in settled { is_settled(found, text, targets, variables) } by {
     target = targets[found.target]
     variable_index.sole_name_has_priority(target.names, target.value, variables)

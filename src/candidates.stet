@@ -2,9 +2,9 @@
 
 import ./boundaries { is_between_boundaries, is_whole }
 import ./cover { Match, are_apart, covered }
-import ./places { Place, is_clear }
+import ./places { Place, is_clear, overlaps }
 import ./search { ValuesTooLarge, is_genuine, misses_nothing }
-import ./variables { Target, Variable, has_every_value }
+import ./variables { Target, Variable, have_same_values }
 
 // Returns the matches to replace or report, in order.
 pub fn choose(
@@ -13,14 +13,13 @@ pub fn choose(
   keep: [Place],
   variables: ProofOnly<[Variable]>,
 ) -> List<Match> fails ValuesTooLarge {
-  proved require has_every_value(targets, variables)
+  proved require have_same_values(targets, variables)
 
   claim if succeeds {
     are_apart(result) and every found in result {
       is_genuine(found, text, targets)
         and is_whole(text, found.start, found.end)
-        and is_between_boundaries(text, found.start, found.end)
-        and is_clear(found.start, found.end, keep)
+        and is_candidate(found.start, found.end, text, variables, keep)
     }
   }
 
@@ -28,6 +27,14 @@ pub fn choose(
     every rival: List<Place> {
       if is_rival(rival, text, variables, keep) {
         rival.sum(place => place.end - place.start) <= covered(result)
+      }
+    }
+  }
+
+  claim if succeeds and misses_nothing(text, targets) {
+    every place: Place {
+      if is_candidate(place.start, place.end, text, variables, keep) {
+        any found in result { overlaps(place, found.start, found.end) }
       }
     }
   }
@@ -50,17 +57,23 @@ pub fn choose(
   chosen
 }
 
-// Whether a place holds some variable's value, starts and ends at boundaries, and isn't kept.
-pub spec fn is_candidate(place: Place, text: Str, variables: [Variable], keep: [Place]) -> Bool {
-  place.start < place.end
-    and (any variable in variables { text.slice(place.start, place.end) == variable.value })
-    and is_between_boundaries(text, place.start, place.end)
-    and is_clear(place.start, place.end, keep)
+// Whether a span holds some variable's value, starts and ends at boundaries, and isn't kept.
+pub spec fn is_candidate(
+  start: Size,
+  end: Size,
+  text: Str,
+  variables: [Variable],
+  keep: [Place],
+) -> Bool {
+  start < end
+    and (any variable in variables { text.slice(start, end) == variable.value })
+    and is_between_boundaries(text, start, end)
+    and is_clear(start, end, keep)
 }
 
 // Some candidates, in order and without overlaps.
 pub spec fn is_rival(places: [Place], text: Str, variables: [Variable], keep: [Place]) -> Bool {
-  (every place in places { is_candidate(place, text, variables, keep) })
+  (every place in places { is_candidate(place.start, place.end, text, variables, keep) })
     and every i in 1..places.size { places[i - 1].end <= places[i].start }
 }
 
@@ -72,7 +85,7 @@ spec fn has_every_candidate(
   keep: [Place],
 ) -> Bool {
   every place: Place {
-    if is_candidate(place, text, variables, keep) {
+    if is_candidate(place.start, place.end, text, variables, keep) {
       any found in matches { found.start == place.start and found.end == place.end }
     }
   }

@@ -15,6 +15,10 @@ pub fn best_cover(matches: [Match]) -> List<Match> {
     if is_choice(other, matches) { covered(other) <= covered(result) }
   }
 
+  claim every found in matches {
+    any taken in result { taken.start < found.end and found.start < taken.end }
+  }
+
   best = best_scores(matches)
   var chosen = List<Match>(), left = matches.size
   while left > 0 {
@@ -40,7 +44,14 @@ pub fn best_cover(matches: [Match]) -> List<Match> {
     if is_choice(other, matches) { no_choice_beats(other, matches, best, matches.size) }
   }
 
-  chosen.reversed()
+  in_order = chosen.reversed()
+  prove every found in matches {
+    any taken in in_order { taken.start < found.end and found.start < taken.end }
+  } by {
+    leaves_no_room(in_order, matches, best, found)
+  }
+
+  in_order
 }
 
 // Some of the matches, in order and without overlaps.

@@ -45,3 +45,20 @@ proof fn no_choice_beats(choice: [Match], matches: [Match], best: [Score], count
     no_choice_beats(choice, matches, best, count - 1)
   }
 }
+
+// A best choice has no room for another match, since adding that one would cover more.
+proof fn leaves_no_room(chosen: [Match], matches: [Match], best: [Score], found: Match) {
+  require is_by_end(matches) and best.size == matches.size + 1 and are_best(best, matches)
+  require is_choice(chosen, matches) and covered(chosen) == best[matches.size].bytes
+  require matches.has(found)
+
+  claim any taken in chosen { taken.start < found.end and found.start < taken.end }
+
+  at = ending_by(chosen, found.start)
+  if at == chosen.size or found.end <= chosen[at].start {
+    larger = chosen[..at] + [found] + chosen[at..]
+    prove is_choice(larger, matches)
+    prove covered(larger) > covered(chosen)
+    no_choice_beats(larger, matches, best, matches.size)
+  }
+}

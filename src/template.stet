@@ -17,6 +17,15 @@ pub spec fn Template.covered(self) -> Int {
     + @ambiguities.sum(tie => tie.place.end - tie.place.start)
 }
 
+pub spec fn Template.is_in_order(self) -> Bool {
+  (every i in 1..@replacements.size {
+    @replacements[i - 1].place.end <= @replacements[i].place.start
+  })
+    and every i in 1..@ambiguities.size {
+      @ambiguities[i - 1].place.end <= @ambiguities[i].place.start
+    }
+}
+
 // A value that became a reference to `name`.
 pub data Replacement { name: Text, place: Place, doubts: List<Doubt> }
 

@@ -49,7 +49,7 @@ pub fn Target.is_tied(self) -> Bool { @names.size > 1 }
 // Returns a target for each distinct value, apart from the empty one, which would match anywhere.
 pub fn targets_of(variables: [Variable]) -> List<Target> {
   claim every target in result { are_top_names(target.names, target.value, variables) }
-  claim has_every_value(result, variables)
+  claim have_same_values(result, variables)
 
   var targets = List<Target>()
   for value, group in variables.group_by(variable => variable.value) {
@@ -68,10 +68,13 @@ pub fn targets_of(variables: [Variable]) -> List<Target> {
   targets
 }
 
-pub spec fn has_every_value(targets: [Target], variables: [Variable]) -> Bool {
-  every variable in variables {
+pub spec fn have_same_values(targets: [Target], variables: [Variable]) -> Bool {
+  (every variable in variables {
     variable.value.is_empty() or any target in targets { target.value == variable.value }
-  }
+  })
+    and every target in targets {
+      any variable in variables { target.value == variable.value }
+    }
 }
 
 // Whether these are the names that nothing outranks for a value: all of them, and each just once.
