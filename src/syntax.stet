@@ -82,6 +82,11 @@ pub fn Syntax.is_special(self, byte: u8, next: u8) -> Bool {
   @starts_reference(byte, next) or @escapes.any(escape => escape.makes_special(byte, next))
 }
 
+// Whether a byte can be written literally whatever follows it.
+pub spec fn Syntax.can_write(self, byte: u8) -> Bool {
+  (any escape in @escapes { escape.char == byte }) or every next: u8 { not @is_special(byte, next) }
+}
+
 fn Syntax.starts_reference(self, byte: u8, next: u8) -> Bool {
   name_may_follow = @open.size == 1 or @braces is :where_needed
   byte == @open[0] and (@open.get(1) == next or (name_may_follow and name_start.has(next)))

@@ -34,3 +34,18 @@ test "without escapes, only the start of a reference is special" {
   expect Syntax.envsubst().is_special('$', each('a', '_', '{'))
   expect not Syntax.envsubst().is_special('$', each('1', '$', '('))
 }
+
+test "every preset but envsubst's has an escape for each byte that could be special" {
+  syntax = each(
+    Syntax.dollar(),
+    Syntax.shell(),
+    Syntax.make(),
+    Syntax.batch(),
+    Syntax.python_format(),
+    Syntax.jinja(),
+  )
+  for byte in 0..=255 {
+    if syntax.escapes.any(escape => escape.char == byte) { continue }
+    for next in 0..=255 { expect not syntax.is_special(u8(byte), u8(next)) }
+  }
+}

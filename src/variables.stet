@@ -22,6 +22,7 @@ pub VariableError is Shown {
 pub type Values = Map<List<u8>, Text>
 
 pub fn values_by_name(variables: [Variable]) -> Values fails VariableError {
+  claim succeeds == are_valid(variables)
   claim if succeeds {
     every variable in variables {
       is_name(variable.name) and result.get(variable.name.bytes) == variable.value
@@ -29,7 +30,13 @@ pub fn values_by_name(variables: [Variable]) -> Values fails VariableError {
   }
 
   var values = Values()
-  for variable in variables {
+  for index, variable in variables {
+    invariant every name: List<u8> {
+      if values.get(name) is some(value) {
+        any earlier in variables[..index] { earlier.name.bytes == name and earlier.value == value }
+      }
+    }
+
     if not is_name(variable.name) { fail :bad_name(variable.name) }
     if values.get(variable.name.bytes) is some(value) and value != variable.value {
       fail :conflicting_values(variable.name)
@@ -39,6 +46,13 @@ pub fn values_by_name(variables: [Variable]) -> Values fails VariableError {
   }
 
   values
+}
+
+pub spec fn are_valid(variables: [Variable]) -> Bool {
+  every variable in variables {
+    is_name(variable.name)
+      and every other in variables { other.name != variable.name or other.value == variable.value }
+  }
 }
 
 // A value to look for, and the names that share the highest priority for it.

@@ -49,6 +49,14 @@ pub fn write(text: Str, replacements: [Replacement], values: Values, syntax: Syn
 
   claim if succeeds { expansion(result, values, syntax) == text.bytes }
 
+  claim if fails CannotEscape(refusal) {
+    text.get(refusal.place.start) is some(byte) and not syntax.can_write(byte)
+  }
+
+  claim if fails VariableError(_) {
+    any replaced in replacements { syntax.reserves(replaced.name) }
+  }
+
   var tail = Tail {}, at = text.size
   for index, replaced in reverse replacements {
     invariant at
@@ -98,6 +106,10 @@ fn Tail.prepend_literal(edit self, text: Str, start: Size, end: Size, syntax: Sy
     }
   }
 
+  claim if fails CannotEscape(refusal) {
+    text.get(refusal.place.start) is some(byte) and not syntax.can_write(byte)
+  }
+
   for at in reverse start..end {
     invariant every values: Values {
       @expansion(values, syntax)
@@ -110,6 +122,7 @@ fn Tail.prepend_literal(edit self, text: Str, start: Size, end: Size, syntax: Sy
 
 // Returns false if the byte needs an escape, and the syntax has none.
 fn Tail.prepend_byte(edit self, byte: u8, syntax: Syntax) -> Bool {
+  claim result or not syntax.can_write(byte)
   claim if result {
     every values: Values {
       @expansion(values, syntax) == joined([byte], (old self).expansion(values, syntax))
