@@ -152,6 +152,8 @@ pub fn make_template(
   prove cover.covered(chosen) == cover.covered(settled) + cover.covered(tied)
 
   replacements = report_replacements(text, settled, targets)
+
+  // This is what makes the template expand back.
   prove every i, replaced in replacements { writer.is_true(replaced, text, values) } by {
     prove is_settled(settled[i], text, targets, variables)
   }

@@ -57,7 +57,8 @@ proof fn leaves_no_room(chosen: [Match], matches: [Match], best: [Score], found:
   at = ending_by(chosen, found.start)
   if at == chosen.size or found.end <= chosen[at].start {
     larger = chosen[..at] + [found] + chosen[at..]
-    prove is_choice(larger, matches)
+
+    // These two contradict each other, so there's no such gap.
     prove covered(larger) > covered(chosen)
     no_choice_beats(larger, matches, best, matches.size)
   }

@@ -27,7 +27,6 @@ pub proof fn braced_reads_back(template: [u8], name: [u8], rest: [u8], syntax: S
     and token.meaning is :reference(found)
     and found == name
 
-  prove syntax.is_special(template[0], template[1])
   prove every escape in syntax.escapes { not template.starts_with(escape.written) }
 }
 

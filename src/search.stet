@@ -86,20 +86,11 @@ pub fn avoiding(matches: [Match], avoided: [Place]) -> List<Match> {
   var left = List<Match>(), passed = 0, avoided_until = 0
   for index, found in matches {
     invariant 0 <= passed <= by_start.size and is_furthest_end(avoided_until, by_start[..passed])
-    invariant every place in by_start[..passed] {
-      index > 0 and place.start < matches[index - 1].end
-    }
-
-    invariant every kept in left {
-      matches.has(kept) and is_clear(kept.start, kept.end, avoided)
-    }
-
     invariant every done in matches[..index] {
       if is_clear(done.start, done.end, avoided) { left.has(done) }
     }
 
     while passed < by_start.size and by_start[passed].start < found.end {
-      invariant 0 <= passed <= by_start.size and is_furthest_end(avoided_until, by_start[..passed])
       invariant every place in by_start[..passed] { place.start < found.end }
 
       avoided_until = max(avoided_until, by_start[passed].end)

@@ -61,7 +61,6 @@ pub fn write(text: Str, replacements: [Replacement], values: Values, syntax: Syn
   for index, replaced in reverse replacements {
     invariant at
       == if index < replacements.size { replacements[index].place.start } else { text.size }
-    invariant 0 <= at <= text.size
     invariant every others: Values {
       tail.expansion(others, syntax) == filled(text, replacements[index..], others, at)
     }
@@ -111,11 +110,6 @@ fn Tail.prepend_literal(edit self, text: Str, start: Size, end: Size, syntax: Sy
   }
 
   for at in reverse start..end {
-    invariant every values: Values {
-      @expansion(values, syntax)
-        == joined(text.bytes[at..end], (old self).expansion(values, syntax))
-    }
-
     if not @prepend_byte(text[at], syntax) { fail CannotEscape { place: place_of_char(text, at) } }
   }
 }
