@@ -1,0 +1,19 @@
+import unexpand { Syntax }
+import ./helpers { variables_of }
+
+fn refusal(text: Str, settings: [Str], syntax: Syntax) -> Text {
+  _ = unexpand.make_template(text, variables_of(settings), syntax) catch problem {
+    return "{problem}"
+  }
+
+  panic("expected a refusal")
+}
+
+test "a refusal says which name or place is at fault" {
+  expect refusal("x", ["1A=x"], Syntax.dollar()) == `"1A" can't be the name of a variable`
+  expect refusal("x", ["A=x", "A=y"], Syntax.dollar()) == "A is given two different values"
+  expect refusal("x", ["true=x"], Syntax.jinja())
+    == "true means something else in this syntax, so it needs another name"
+  expect refusal("$a\né $b", [], Syntax.envsubst())
+    == "line 2, column 3: the syntax has no escape for this character"
+}
