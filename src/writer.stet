@@ -36,6 +36,9 @@ pub spec fn filled(text: [u8], replacements: [Replacement], values: Values, at: 
 
 pub fn write(text: Str, replacements: [Replacement], values: Values, syntax: Syntax) -> Text
     fails CannotEscape | VariableError {
+  require replacements.all(
+    replaced => text.slice(replaced.place.start, replaced.place.end) is not none
+  )
   proved require every replaced in replacements { is_true(replaced, text, values) }
   proved require every i in 1..replacements.size {
     replacements[i - 1].place.end <= replacements[i].place.start
