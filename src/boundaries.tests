@@ -21,6 +21,16 @@ test "words of other scripts stay whole, with their accents and joiners" {
   expect cut("({word})") == "(|{word}|)"
 }
 
+test "each kind of accent and joiner stays with what comes before it, and joins a word" {
+  mark = each("\u{301}", "\u{93e}", "\u{20dd}", "\u{ad}", "\u{200c}", "\u{200d}", "\u{2060}")
+  expect cut("={mark}a{mark}b=") == "={mark}a{mark}b|="
+}
+
+test "each kind of digit joins a word" {
+  digit = each("٨", "Ⅷ", "²")
+  expect cut("=a{digit}b=") == "=|a{digit}b|="
+}
+
 test "quotes, dashes and a byte order mark aren't part of a word" {
   expect cut("\u{feff}a—“b”") == "\u{feff}|a|—|“|b|”"
 }
