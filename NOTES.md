@@ -5,6 +5,8 @@
 - **What is a longer number?** Whatever could be read as one is left alone, and isn't reported. That includes `80,443`, which may be a list, and the `-8080` in `${PORT:-8080}`.
 - **Should a possible coincidence be replaced?** It is, since the spec asks to cover the most text. The caller can pass its place in `keep`.
 - **What if a tie overlaps another value?** It competes like any other match. If it's chosen, all of it stays literal, even a shorter value inside it. If it loses, as `ann` does to `/home/ann`, it isn't reported.
+- **Does rule 5 cover a tool's own settings and limits?** For now it doesn't, and README.md lists them under "Where a real tool differs". Escaping the last line feed for Jinja would mark nearly every template, refusing `PWD` for a shell would stop a fair use, and a NUL still expands back here.
+- **Should a Jinja template of a CRLF file be readable or exact?** It's exact, so each line ends with `{{ '\r' }}`.
 
 ## Rules that must always hold
 1. Expanding my template with the same variables gives my text back exactly.
@@ -13,6 +15,7 @@
 4. Where values overlap, no other choice of places would cover more of my text.
 5. The real tool reads my template as this package does.
 6. A replacement that could be a coincidence is listed for me to check.
+7. The template has a reference at each listed replacement, and nowhere else.
 
 ## Other rules
 - Values match byte for byte, with no folding of case or accents. An empty value never matches.
@@ -20,9 +23,13 @@
 - Priority only decides between variables with the same value.
 - A variable may be listed twice with the same value, and doesn't tie with itself.
 - Letters and digits of every script make words, along with their accents. So nothing is matched inside unspaced Chinese, in `-p8080`, or straight after a written `\n`.
-- The quote in `b'text'` (or after `f`, `r`, `u`, `br`, `rb`, `fr` or `rf`) and in `-p'text'` isn't an apostrophe.
-- A number of ASCII digits includes its sign, points, exponent and thousands commas. A hyphen after a word or a closing bracket isn't a sign.
+- The quote in `b'text'` (or after `f`, `r`, `u`, `br`, `rb`, `fr` or `rf`) and in `-p'text'` isn't an apostrophe. Nor is one that isn't between letters, as in `80's`.
+- A number of ASCII digits includes its sign, points, exponent and thousands commas, as in `1.e-05` and `-1,500.25`. A hyphen after a word or a closing bracket isn't a sign.
+- A plain word may have accents and apostrophes, and a plain number may have thousands commas.
+- Only a line feed ends a line. An accent that's a character of its own takes a column.
+- An empty place in `keep` blocks a match that it's inside.
 - The text is plain text. Its own quoting isn't parsed, and the references that it already has are escaped. So a script's template is for expanding, and not for running as it is.
 - A bare reference gets braces before a letter, a digit, an underscore or anything outside ASCII.
+- A shell's backslash is also doubled before the characters 1 and 127, which bash uses as marks of its own.
 - Markup is recognized by its first two bytes, and the end of the text counts as a line end. So a syntax with a longer opening may escape or refuse more than its real tool would need.
 - If several characters can't be escaped, the failure names the last.

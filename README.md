@@ -43,7 +43,7 @@ demo/main.stet goes on to leave the coincidences out.
 
 A place is in the original text. It has byte offsets `start` and `end`, and a `line` and `column` that count from 1.
 
-The call fails for a name that isn't an ASCII identifier or is given two values (`VariableError`), for markup in the text that the syntax can't escape (`CannotEscape`), and for values whose search tables would pass 4 GB (`ValuesTooLarge`).
+The call fails for a name that isn't an ASCII identifier, is given two values, or would be written in a syntax that reserves it (`VariableError`), for markup in the text that the syntax can't escape (`CannotEscape`), and for values whose search tables would pass 4 GB (`ValuesTooLarge`).
 
 `expand(template, variables, syntax)` goes the other way. It fails with an `ExpandError` for an unknown variable, or for any markup besides references and escapes.
 
@@ -65,27 +65,48 @@ The first three are dropped after a label that ends with the same word as the va
 | `make()` | `$(A)` | `$$` | Make |
 | `batch()` | `%A%` | `%%` | Batch files |
 | `python_format()` | `{A}` | `{{`, `}}` | Python's str.format |
-| `jinja()` | `{{ A }}` | `{{ '{' }}` | Jinja, Ansible |
+| `jinja()` | `{{ A }}` | `{{ '{' }}`, `{{ '\r' }}` | Jinja, Ansible |
 
-`Syntax.new(open, close, escapes = [], braces = :always)` describes another, and fails with a `SyntaxError` if it could be read in two ways. This is Go's text/template:
+`jinja()` reserves the names that Jinja doesn't read as variables: `true`, `false`, `none`, `True`, `False`, `None`, `not` and `self`.
+
+`Syntax.new(open, close, escapes = [], braces = :always, reserved = [])` describes another, and fails with a `SyntaxError` if it could be read in two ways. This is Go's text/template:
 ```stet
 brace = unexpand.Escape { char: '{', written: `{{"{"}}`, when: :before(`{`) }
 go = Syntax.new(`{{.`, `}}`, [brace])
 ```
 
+### Where a real tool differs
+- Jinja drops a template's last line feed unless you set `keep_trailing_newline`.
+- Shells and Make can't hold a NUL character.
+- A tool ignores your value for a variable that it sets itself, such as a shell's `RANDOM`, `PWD` and `IFS`, or Make's `SHELL` and `CURDIR`. Batch files don't tell `a` from `A`.
+- A makefile's own line rules still apply: Make joins continued lines, and drops comments and a carriage return at a line's end. It also expands a `$` in a value, so double that where you define the variable.
+
 ## Cost
-Time and memory grow with the text and the number of matches, counting those that overlap. An 11 MB file with 10,000 variables takes under a second. The search tables take up to a kilobyte for each byte of the values.
+Time and memory grow with the text, the result and the number of places that hold a value, counting those that overlap or are inside words. An 11 MB file with 10,000 variables takes under a second. The search tables take up to a kilobyte for each byte of the values.
 
 ## What's proved
-These hold for every call that returns, in every syntax, including your own.
+These hold for every call of `make_template` that returns or fails, in every syntax, including your own. They're about how `expand` reads a template, and not about the real tools.
 - Expanding a template with the same variables succeeds, and gives the original text exactly.
-- No replacement starts or ends between two ASCII letters, digits or underscores, or beside a point that's between two digits.
+- The template's references are exactly its `replacements`. Expanding it with other values changes those places and no others.
+- No replacement or tie starts or ends between two ASCII letters, digits or underscores, beside a point that's between two digits, or beside the sign in `1e-5`. Nor does one start or end just after the sign in `-5`, where that begins the text or follows a space, a tab, a line feed or `=`.
 - A variable is used only where the text has its value, and only if it outranks every other variable with that value.
-- Of the matches that were found, no nonoverlapping set covers more than the one that's chosen. Ties count as matches. Finding the matches, and carrying each chosen one into the result, are only tested.
+- A reported tie is left literal. It has two or more names, which are exactly those that share the top priority for the value there.
+- Both lists are in order, and nothing in them overlaps a place in `keep`.
+- Bad names and conflicting values are refused. Apart from `ValuesTooLarge`, a call can only be refused for those, for a reserved name, or for a character that could be markup and has no escape.
 
-The first and third rely on a check that's made on every call, that each span from the search really holds its variable's value. The matches' order and the output's UTF-8 are checked on every call too. A failed check would be a panic.
+These are proved **provided that the search misses no match**. That part is only tested, because the search library doesn't prove its overlapping mode. A match is a place that holds a value, starts and ends at boundaries, and isn't in `keep`.
+- No other choice of matches covers more of the text than the replacements and ties do.
+- Every match is listed, or overlaps one that is. So a tie is reported unless another match overlaps it.
+
+Of what counts as a boundary, it's proved that any gap does if it isn't inside a word and has only ASCII beside it, other than `.`, `,`, `+`, `-` and `'`. The rest is only tested.
+
+## What's checked on every call
+That each chosen span from the search really holds its value, which the proofs above rely on. The matches' order and the output's UTF-8 are checked too. A failed check would be a panic.
 
 ## What's only tested
-- That good input isn't refused and doesn't panic, that every match is found, and that ties are reported. These are compared with a slow model on generated texts.
-- The other boundaries (other scripts, apostrophes, signs, exponents and thousands), doubts, `keep`, and lines and columns.
-- That real tools read the templates the same way. test/real_tools.py tries Python's two formats, dash, bash, envsubst, Make and Jinja. Batch files, Compose and Ansible haven't been tried.
+- That no call panics, that the search misses nothing, and that ordinary values aren't `ValuesTooLarge`.
+- The other boundaries: other scripts, accents, apostrophes, thousands, and the other signs and points. They're compared with a slow model on every short text made from some sets of fragments.
+- The doubts, lines and columns, and which of two equal covers wins. They're compared with a slow model on generated texts, along with the places and ties.
+- What each syntax takes for markup, that the presets but envsubst's can escape any text, and that `expand` refuses a bad template.
+- That real tools read the templates the same way. test/real_tools.py tries Python's two formats, dash, bash, envsubst, Make and Jinja, if they're installed. It uses random texts, every ASCII character but NUL, and about a hundred names. Batch files, Compose and Ansible haven't been tried.
+- The time. test/large_texts.py limits it on large texts, and on long runs of each kind of character.

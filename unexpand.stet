@@ -16,7 +16,7 @@ import ./src/search
 import ./src/syntax as syntaxes
 import ./src/template as templates
 import ./src/variables as variable_index {
-  Target, are_top_names, are_valid, has_priority, Values, targets_of, values_by_name,
+  Target, Values, are_top_names, are_valid, has_priority, targets_of, values_by_name,
 }
 import ./src/writer { filled }
 
@@ -127,7 +127,7 @@ pub fn make_template(
   // Both lists are in order, so no byte is counted twice.
   claim if succeeds { result.is_in_order() }
 
-  // Bad variables are refused. Good input isn't, unless the search's tables would be too large.
+  // Bad variables are refused, and each refusal but ValuesTooLarge has its cause in the input.
   claim if succeeds { are_valid(variables) }
   claim if fails VariableError(_) {
     not are_valid(variables) or any variable in variables { syntax.reserves(variable.name) }
