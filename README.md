@@ -107,6 +107,6 @@ That each chosen span from the search really holds its value, which the proofs a
 - That no call panics, that the search misses nothing, and that ordinary values aren't `ValuesTooLarge`.
 - The other boundaries: other scripts, accents, apostrophes, thousands, and the other signs and points. They're compared with a slow model on every short text made from some sets of fragments.
 - The doubts, lines and columns, and which of two equal covers wins. They're compared with a slow model on generated texts, along with the places and ties.
-- What each syntax takes for markup, that the presets but envsubst's can escape any text, and that `expand` refuses a bad template.
+- What counts as a name, what each syntax takes for markup, that the presets but envsubst's can escape any text, and that `expand` refuses a bad template.
 - That real tools read the templates the same way. test/real_tools.py tries Python's two formats, dash, bash, envsubst, Make and Jinja, if they're installed. It uses random texts, every ASCII character but NUL, and about a hundred names. Batch files, Compose and Ansible haven't been tried.
 - The time. test/large_texts.py limits it on large texts, and on long runs of each kind of character.
