@@ -40,6 +40,13 @@ test "a label has to be a whole word, right before the value" {
   expect doubts("= 80", "PORT_=80") == [:short]
 }
 
+test "another setting's label doesn't settle them" {
+  expect doubts("write_timeout = 30", "READ_TIMEOUT=30") == [:short]
+  expect doubts("--group-id 1000", "USER_ID=1000") == [:plain_number]
+  expect doubts("user.name = admin", "DB_NAME=admin") == [:plain_word]
+  expect doubts("retry_timeout = 30", "TIMEOUT=30") == [:short]
+}
+
 test "part of a longer name is doubted, even with a label" {
   expect doubts("domain = api.example.com", "DOMAIN=example.com") == [:part_of_name]
   expect doubts("example.com.au", "DOMAIN=example.com") == [:part_of_name]
