@@ -47,6 +47,27 @@ test "another setting's label doesn't settle them" {
   expect doubts("retry_timeout = 30", "TIMEOUT=30") == [:short]
 }
 
+// Every name that up to three of these words make. Some are the ends of others.
+fn phrases() -> List<List<Text>> {
+  words: List<Text> = ["db", "read", "port", "report"]
+  ones = words.map(word => List.filled(1, word))
+  twos = ones.flat_map(first => ones.map(rest => first + rest))
+  ones + twos + ones.flat_map(first => twos.map(rest => first + rest))
+}
+
+test "a label settles a doubt just when all of its words end the variable's name" {
+  joint = each("_", "-", ".")
+  front = each("", "x --", "x\n\"")
+  for name in phrases() {
+    for label in phrases() {
+      line = "{front}{label.join(joint)} = 80"
+      setting = "{name.join("_").upper_ascii()}=80"
+      is_settled = doubts(line, setting).is_empty()
+      expect (line, setting, is_settled) == (line, setting, name.last_items(label.size) == label)
+    }
+  }
+}
+
 test "part of a longer name is doubted, even with a label" {
   expect doubts("domain = api.example.com", "DOMAIN=example.com") == [:part_of_name]
   expect doubts("example.com.au", "DOMAIN=example.com") == [:part_of_name]
