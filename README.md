@@ -54,7 +54,7 @@ The call fails for a name that isn't an ASCII identifier, is given two values, o
 | `part_of_name` | `example.com` in `api.example.com`, `ann` in `ann-marie` |
 | `inside_path` | `/home/ann` in `/mnt/home/ann` |
 
-The first three are dropped after a label that ends with the same word as the variable's name, such as `port =` for DB_PORT.
+The first three are dropped after a label that is the variable's name or its last words, such as `port =` or `--db-port` for DB_PORT. Another setting's label, such as `web_port =`, leaves them.
 
 ## Syntaxes
 | `Syntax.` | Reference | Escapes | For |

@@ -18,10 +18,11 @@ pub table Doubt | description: Str {
 const distinctive_length = 4
 
 const label_separators = ascii_set(" \t=:\"'>")
+const label_joints = ascii_set("_-.")
 
 // Judges spans in the order of their starts. It remembers the label that comes before `at`, so that
 // a long run of separators isn't read again for each match in it.
-pub type Judge { text: Str, at: Size = 0, label: Str = "" }
+pub type Judge { text: Str, at: Size = 0, label: Text = "" }
 
 pub fn Judge.new(text: Str) -> Judge { Judge { text } }
 
@@ -68,16 +69,24 @@ fn is_decimal(text: Str) -> Bool {
   true
 }
 
-// Whether `start` follows a label such as `port = ` or `--port `, for a name such as DB_PORT.
+// Whether `start` follows a label such as `port = ` or `--db-port `, for a name such as DB_PORT.
+// The whole label has to fit, since `web_port` is another setting.
 fn Judge.is_labeled(edit self, start: Size, name: Str) -> Bool {
+  // Without a separator, each match in a-a-a would read the whole run as its label.
+  if start == 0 or not label_separators.has(@text[start - 1]) { return false }
+
   unread = @text[@at..start].trim_end_chars(label_separators)
-  if unread != "" { @label = last_word(@text[..@at + unread.size]) }
+  if unread != "" { @label = last_label(@text[..@at + unread.size]) }
   @at = start
-  @label != "" and @label.equals_no_case_ascii(last_word(name))
+  @label != ""
+    and "_{name.lower_ascii()}".strip_suffix(@label) is some(rest)
+    and rest.ends_with("_")
 }
 
-fn last_word(text: Str) -> Str {
-  unicode.split_suffix_where(text, char => char != '_' and is_word_char(char)).1
+// The words at the end of a text, in lower case and joined by underscores, as a name's are.
+fn last_label(text: Str) -> Text {
+  (_, label) = unicode.split_suffix_where(text, char => is_word_char(char) or char is '-' | '.')
+  label.trim_start_chars(label_joints).lower_ascii().replace("-", "_").replace(".", "_")
 }
 
 // Whether this is the dot in api.example.com or the hyphen in ann-marie.

@@ -31,19 +31,21 @@ test "a number is plain with commas, an exponent or any size" {
 }
 
 test "a label like the variable's name settles those doubts" {
-  line = each("port = 80", "--port 80", "HTTP_PORT='80'", `"Port": 80`, "<port>80</port>")
+  line = each("port = 80", "--port 80", "WEB_PORT='80'", `"Port": 80`, "<port>80</port>")
   expect doubts(line, "WEB_PORT=80") == []
 }
 
 test "a label has to be a whole word, right before the value" {
   expect doubts(each("report = 80", "port\n80", "port_count = 80"), "PORT=80") == [:short]
   expect doubts("= 80", "PORT_=80") == [:short]
+  expect doubts("port/a", "PORT=/a") == [:short, :inside_path]
 }
 
 test "another setting's label doesn't settle them" {
   expect doubts("write_timeout = 30", "READ_TIMEOUT=30") == [:short]
   expect doubts("--group-id 1000", "USER_ID=1000") == [:plain_number]
   expect doubts("user.name = admin", "DB_NAME=admin") == [:plain_word]
+  expect doubts("HTTP_PORT='80'", "WEB_PORT=80") == [:short]
   expect doubts("retry_timeout = 30", "TIMEOUT=30") == [:short]
 }
 

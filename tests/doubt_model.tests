@@ -31,12 +31,22 @@ fn has_label(before: Str, name: Str) -> Bool {
   var chars = before.char_list()
   while chars.last() is some(' ' | '\t' | '=' | ':' | '"' | '\'' | '>') { _ = chars.pop() }
 
-  var label = ""
-  while chars.pop() is some(char) and char != '_' and word_parts.has(shape_of("{char}")[0]) {
-    label = "{char}{label}"
+  if chars.size == before.char_count() { return false }
+
+  var words: List<Text> = [""]
+  while chars.pop() is some(char) {
+    if char is '_' | '-' | '.' {
+      words.insert(0, "")
+    } else if word_parts.has(shape_of("{char}")[0]) {
+      words[0] = "{char.lower_ascii()}{words[0]}"
+    } else {
+      break
+    }
   }
 
-  label != "" and name.lower_ascii().split('_').last() == label.lower_ascii()
+  first = words.find_where(word => word != "") else return false
+  name.lower_ascii().split('_').list().last_items(words.size - first).join(" ")
+    == words[first..].join(" ")
 }
 
 // Letters with their accents, and single apostrophes between them.
