@@ -82,6 +82,18 @@ test "an absolute path inside another is doubted" {
     == [:inside_path]
 }
 
+test "part of a longer address, time or version is doubted" {
+  expect doubts(each("peer = fd00::1:2", "2001:fd00::1"), "HOST=fd00::1") == [:part_of_name]
+  expect doubts("at 01:12:30", "START=12:30") == [:part_of_name]
+  expect doubts("mary+ann@example.com", "MAIL=ann@example.com") == [:part_of_name]
+  expect doubts(each("1.2.3+b5", "1.2.3~rc1"), "VERSION=1.2.3") == [:part_of_name]
+}
+
+test "a path is doubted after a quoted or a batch variable, or a doubled slash" {
+  front = each(`"$DESTDIR"`, "%ROOT%", "/mnt/", "/opt/c++")
+  expect doubts("{front}/usr/local", "PREFIX=/usr/local") == [:inside_path]
+}
+
 test "a doubted match is still replaced, and only those are listed" {
   template = template_of("port=5000\nwait=5000", ["PORT=5000"])
   expect template.text == "port=$PORT\nwait=$PORT"
