@@ -26,6 +26,8 @@
 - The quote in `b'text'` (or after `f`, `r`, `u`, `br`, `rb`, `fr` or `rf`) and in `-p'text'` isn't an apostrophe. Nor is one that isn't between letters, as in `80's`.
 - A number of ASCII digits includes its sign, points, exponent and thousands commas, as in `1.e-05` and `-1,500.25`. A hyphen after a word or a closing bracket isn't a sign.
 - A plain word may have accents and apostrophes, and a plain number may have thousands commas.
+- A `.`, `-`, `+` or `~` between words makes a longer name. A colon only does for a value made of colons and hexadecimal digits, so a host isn't doubted for its port.
+- A path is doubted after a quote that follows a word, so also in `f"/home/ann"`.
 - A label's words may be joined by `_`, `-` or `.`, and ASCII case is ignored. At least one space, tab, `=`, `:`, quote or `>` comes between it and the value, and nothing else does.
 - Only a line feed ends a line. An accent that's a character of its own takes a column.
 - An empty place in `keep` blocks a match that it's inside.

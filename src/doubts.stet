@@ -19,6 +19,7 @@ const distinctive_length = 4
 
 const label_separators = ascii_set(" \t=:\"'>")
 const label_joints = ascii_set("_-.")
+const address_parts = ascii_set("0123456789abcdefABCDEF:")
 
 // Judges spans in the order of their starts. It remembers the label that comes before `at`, so that
 // a long run of separators isn't read again for each match in it.
@@ -34,7 +35,7 @@ pub fn Judge.doubts_about(edit self, start: Size, end: Size, name: Str) -> List<
   var doubts = List<Doubt>()
   if doubt_about_value(value) is some(doubt) and not @is_labeled(start, name) { doubts.push(doubt) }
 
-  if joins_words(@text, start - 1) or joins_words(@text, end) { doubts.push(:part_of_name) }
+  if continues_name(@text, start, end) { doubts.push(:part_of_name) }
   if value.starts_with("/") and continues_path(@text, start) { doubts.push(:inside_path) }
   doubts
 }
@@ -89,17 +90,32 @@ fn last_label(text: Str) -> Text {
   label.trim_start_chars(label_joints).lower_ascii().replace("-", "_").replace(".", "_")
 }
 
-// Whether this is the dot in api.example.com or the hyphen in ann-marie.
+fn continues_name(text: Str, start: Size, end: Size) -> Bool {
+  joins_words(text, start - 1) or joins_words(text, end) or continues_address(text, start, end)
+}
+
+// Whether the span is part of an IPv6 address, a MAC address or a time. A colon doesn't join other
+// values, since it's what separates a host from its port.
+fn continues_address(text: Str, start: Size, end: Size) -> Bool {
+  value = text[start..end]
+  value.has(':')
+    and value.bytes.all(byte => address_parts.has(byte))
+    and [start - 1, end].any(at => text.get(at) is some(byte) and address_parts.has(byte))
+}
+
+// Whether this is the joint in api.example.com, ann-marie, mary+ann or 1.2~rc1.
 fn joins_words(text: Str, at: Int) -> Bool {
-  text.get(at) is some('.' | '-')
+  text.get(at) is some('.' | '-' | '+' | '~')
     and char_before(text, at) is some(before)
     and is_word_char(before)
     and char_at(text, at + 1) is some(after)
     and is_word_char(after)
 }
 
-// Whether a slash here would carry on a path such as /mnt, .., ~ or ${ROOT}.
+// Whether a slash here would carry on a path such as /mnt, .., ~, ${ROOT} or %ROOT%, even after a
+// closing quote or another slash.
 fn continues_path(text: Str, at: Size) -> Bool {
-  char_before(text, at) is some(char)
-    and (is_word_char(char) or char is '.' | '~' | '*' | ')' | '}')
+  end = if text.get(at - 1) is some('"' | '\'' | '/') { at - 1 } else { at }
+  char_before(text, end) is some(char)
+    and (is_word_char(char) or char is '.' | '~' | '*' | '+' | '%' | ')' | '}')
 }

@@ -18,11 +18,13 @@ pub fn model_doubts(before: Str, value: Str, after: Str, name: Str) -> List<Doub
 
   backward = shape_of(before).bytes.reversed()
   if goes_on(backward, shape_of(value + after).bytes)
-      or goes_on(shape_of(after).bytes, shape_of(before + value).bytes.reversed()) {
+      or goes_on(shape_of(after).bytes, shape_of(before + value).bytes.reversed())
+      or is_in_address(before, value, after) {
     doubts.push(:part_of_name)
   }
 
-  ends_path = backward.first() is some(last) and (word_parts.has(last) or `.~*)}`.has(last))
+  nearest = if backward is ['"' | '\'' | '/', ..] { backward.get(1) } else { backward.first() }
+  ends_path = nearest is some(last) and (word_parts.has(last) or `.~*+%)}`.has(last))
   if value.starts_with("/") and ends_path { doubts.push(:inside_path) }
   doubts
 }
@@ -69,7 +71,22 @@ fn unsigned(shape: Str) -> Str {
 
 fn is_digits(shape: Str) -> Bool { shape != "" and shape.trim_chars("0") == "" }
 
-// Whether a dot or a hyphen joins the value to another word. Both sides are read from the joint.
+// Whether the value has a colon, and is within a longer run of colons and hexadecimal digits.
+fn is_in_address(before: Str, value: Str, after: Str) -> Bool {
+  longer = [
+    before.char_list().last().map(char => "{char}{value}"),
+    after.char_list().first().map(char => "{value}{char}"),
+  ]
+  value.has(':')
+    and longer.any(
+      run => run is some(text)
+        and text.bytes.all(byte => byte == ':' or byte.to_digit(16) is not none)
+    )
+}
+
+// Whether punctuation joins the value to another word. Both sides are read from the joint.
 fn goes_on(outward: [u8], inward: [u8]) -> Bool {
-  outward is ['.' | '-', next, ..] and word_parts.has(next) and word_parts.has(inward[0])
+  outward is ['.' | '-' | '+' | '~', next, ..]
+    and word_parts.has(next)
+    and word_parts.has(inward[0])
 }

@@ -14,6 +14,7 @@ const themes: List<List<Text>> = [
   ["/", "/", "/", "a", "-"],
   ["port", "User", "A1", "é", "_", "80", " ", " ", "\t", "=", ":", "\"", "'", ">", "\n"],
   ["port", "port", "db", "_", "-", ".", " ", "=", "80"],
+  ["fd00", "1", "g", ":", ":", "+", "~", " ", "/a", "/", "\"", "'", "%"],
   ["/home", "/", "ann", "é", "80", ".", ".", "-", "~", "*", ")", `}`, "]", " "],
 ]
 
