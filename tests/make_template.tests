@@ -14,6 +14,11 @@ test "a value isn't matched inside a longer number or word" {
   expect template_of(text, ["PORT=80", "USER=ann", "HOME=/home/ann", "IP=10.0.0.1"]).text == text
 }
 
+test "nor inside a number that's written with other marks or digits" {
+  text = each("limit = 500'000", "1’500", "1\u{202f}500", "−500", "1e−500", "٣٫١٤", "-١٤", "३.५००")
+  expect template_of(text, ["LIMIT=500", "A=١٤", "B=५००"]).text == text
+}
+
 test "a value that ends in punctuation may have a word after it" {
   expect template_of("/opt/bin", ["ROOT=/opt/"]).text == `${ROOT}bin`
 }
