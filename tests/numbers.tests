@@ -1,0 +1,53 @@
+// A number is as long in any script, and with any of the usual marks, as it is in ASCII.
+
+import unexpand { Doubt }
+import unicode
+import /src/boundaries { Boundaries }
+import ./boundary_model { model_boundaries }
+import ./helpers { template_of }
+
+// The boundaries, counted in characters.
+fn cuts(text: Str) -> List<Int> {
+  boundaries = Boundaries(text)
+  offsets = List.filled_by(text.size + 1, at => at).filter(at => boundaries.has(at))
+  offsets.map(at => text[..at].char_count())
+}
+
+fn expect_one_number(number: Str) {
+  expect (number, cuts(number)) == (number, [0, number.char_count()])
+  doubts = template_of(number, ["A={number}"]).replacements.flat_map(found => found.doubts)
+  expect (number, doubts) == (number, [Doubt.plain_number])
+}
+
+test "the digits of every script make a number" {
+  for code in 0..0x20000 {
+    digit = Char.of(u32(code)) else continue
+    if unicode.is_digit(digit) { expect_one_number("-0,000.0e+0".replace("0", "{digit}")) }
+  }
+}
+
+test "each mark that groups digits stays in its number" {
+  mark = each(",", "，", "'", "’", "＇", "\u{66c}", "\u{a0}", "\u{2009}", "\u{202f}")
+  digit = each("1", "١", "１")
+  expect_one_number("0,000,000.00".replace("0", digit).replace(",", mark))
+  expect cuts("{digit}{mark}={mark}{digit}") == [0, 1, 2, 3, 4, 5]
+}
+
+test "other digits, signs and points are cut just where ASCII ones are" {
+  spelling = each(
+    [("1", "٨")],
+    [("-", "−")],
+    [("1", "١"), (".", "\u{66b}")],
+    [("1", "１"), ("-", "－"), ("+", "＋"), (".", "．"), (",", "，")],
+  )
+
+  var texts: List<Text> = [""]
+  for _ in 0..5 {
+    texts = texts.flat_map(text => ["1", ",111", ".", "-", "+", "e"].map(part => text + part))
+    for text in texts {
+      var respelled = text
+      for (ascii, other) in spelling { respelled = respelled.replace(ascii, other) }
+      expect (respelled, cuts(respelled)) == (respelled, model_boundaries(text))
+    }
+  }
+}
