@@ -24,8 +24,8 @@
 - A variable may be listed twice with the same value, and doesn't tie with itself.
 - Letters and digits of every script make words, along with their accents. So nothing is matched inside unspaced Chinese, in `-p8080`, or straight after a written `\n`.
 - The quote in `b'text'` (or after `f`, `r`, `u`, `br`, `rb`, `fr` or `rf`) and in `-p'text'` isn't an apostrophe. Nor is one that isn't between letters, as in `80's`.
-- A number of ASCII digits includes its sign, points, exponent and thousands commas, as in `1.e-05` and `-1,500.25`. A hyphen after a word or a closing bracket isn't a sign.
-- A plain word may have accents and apostrophes, and a plain number may have thousands commas.
+- A number includes its sign, points, exponent and thousands commas, as in `1.e-05` and `-1,500.25`, and an apostrophe or a no-break or thin space between digits, as in `1'500`. That goes for any script's digits, the minus sign `−`, and the Arabic and full-width marks. A hyphen after a word or a closing bracket isn't a sign.
+- A plain word may have accents and apostrophes, and a plain number may have any of a number's marks.
 - A `.`, `-`, `+` or `~` between words makes a longer name. A colon only does for a value made of colons and hexadecimal digits, so a host isn't doubted for its port.
 - A path is doubted after a quote that follows a word, so also in `f"/home/ann"`.
 - A label's words may be joined by `_`, `-` or `.`, and ASCII case is ignored. At least one space, tab, `=`, `:`, quote or `>` comes between it and the value, and nothing else does.

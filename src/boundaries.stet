@@ -2,8 +2,6 @@
 
 import unicode
 
-const digits = ascii_set("0123456789")
-
 pub type Boundaries { pub readonly text: Str, grouping_commas: Set<Int> }
 
 pub fn Boundaries.new(text: Str) -> Boundaries {
@@ -119,35 +117,78 @@ fn is_attached(char: Char) -> Bool {
     or char is '\u{ad}' | '\u{200c}' | '\u{200d}' | '\u{2060}'
 }
 
-fn Boundaries.is_inside_number(self, at: Size) -> Bool {
-  @joins_digits(at) or @joins_digits(at - 1) or leads_number(@text, at - 1)
+// The ASCII character that does the same job in a number. Every digit is a 0, and each mark that
+// only groups digits is an apostrophe.
+fn numeral_of(char: Char) -> Char {
+  if Int(char) < 128 {
+    return if char is '0'..='9' { '0' } else { char }
+  }
+
+  match char {
+    '−' | '－' => '-'
+    '＋' => '+'
+    '\u{66b}' | '．' => '.'
+    '，' => ','
+    '’' | '＇' | '\u{66c}' | '\u{a0}' | '\u{2009}' | '\u{202f}' => '\''
+    else => if unicode.is_digit(char) { '0' } else { char }
+  }
 }
 
-// Whether this is the punctuation in the middle of 1.5, 10.0.0.1, 1,500, 1e-5 or 1.e-5.
-fn Boundaries.joins_digits(self, at: Int) -> Bool {
-  match @text.get(at) {
-    some('.') =>
-      is_digit_at(@text, at - 1) and (is_digit_at(@text, at + 1) or is_exponent_at(@text, at + 1))
-    some(',') => @grouping_commas.has(at)
-    some('+' | '-') => is_exponent_at(@text, at - 1) and ends_mantissa(@text, at - 2)
+pub fn numerals_of(text: Str) -> Text {
+  var numerals = ""
+  for char in text.chars { numerals.push_char(numeral_of(char)) }
+  numerals
+}
+
+// A text's first numeral, and what follows it.
+fn split_first(text: Str) -> (Char, Str)? {
+  var rest = text
+  first = try rest.next_char()
+  (numeral_of(first), rest)
+}
+
+// A text's last numeral, and what comes before it.
+fn split_last(text: Str) -> (Char, Str)? {
+  var rest = text
+  last = try rest.next_back()
+  (numeral_of(last), rest)
+}
+
+fn Boundaries.is_inside_number(self, at: Size) -> Bool {
+  (_, earlier) = split_last(@text[..at]) else return false
+  @joins_digits(at) or @joins_digits(earlier.size) or leads_number(@text, earlier.size)
+}
+
+// Whether this is the punctuation in the middle of 1.5, 10.0.0.1, 1,500, 1'500, 1e-5 or 1.e-5.
+fn Boundaries.joins_digits(self, at: Size) -> Bool {
+  before = @text[..at]
+  (mark, after) = split_first(@text[at..]) else return false
+  match mark {
+    '.' => ends_with_digit(before) and (starts_with_digit(after) or starts_with_exponent(after))
+    ',' => @grouping_commas.has(at)
+    '\'' => ends_with_digit(before) and starts_with_digit(after)
+    '+' | '-' => starts_with_digit(after)
+      and split_last(before) is some(('e' | 'E', mantissa))
+      and ends_with_mantissa(mantissa)
     else => false
   }
 }
 
-fn is_exponent_at(text: Str, at: Int) -> Bool {
-  text.get(at) is some('e' | 'E')
-    and is_digit_at(text, if text.get(at + 1) is some('+' | '-') { at + 2 } else { at + 1 })
+fn starts_with_exponent(text: Str) -> Bool {
+  ('e' | 'E', power) = split_first(text) else return false
+  starts_with_digit(if split_first(power) is some(('+' | '-', rest)) { rest } else { power })
 }
 
-fn ends_mantissa(text: Str, at: Int) -> Bool {
-  is_digit_at(text, at) or (text.get(at) == '.' and is_digit_at(text, at - 1))
+fn ends_with_mantissa(text: Str) -> Bool {
+  ends_with_digit(if split_last(text) is some(('.', rest)) { rest } else { text })
 }
 
 // Whether this is the sign or the point at the front of -5, .5 or -.5. It isn't in web-5 or 1..5.
-fn leads_number(text: Str, at: Int) -> Bool {
-  could_lead = match text.get(at) {
-    some('+' | '-') => is_digit_at(text, at + 1) or is_fraction_at(text, at + 1)
-    else => is_fraction_at(text, at) and text.get(at - 1) != '.'
+fn leads_number(text: Str, at: Size) -> Bool {
+  could_lead = match split_first(text[at..]) {
+    some(('+' | '-', after)) => starts_with_digit(after) or starts_with_fraction(after)
+    some(('.', after)) => starts_with_digit(after) and split_last(text[..at]) is not some(('.', _))
+    else => false
   }
 
   could_lead and not follows_term(text, at)
@@ -157,36 +198,48 @@ fn follows_term(text: Str, at: Int) -> Bool {
   char_before(text, at) is some(char) and (is_word_char(char) or char is ')' | ']' | '}')
 }
 
-fn is_fraction_at(text: Str, at: Int) -> Bool { text.get(at) == '.' and is_digit_at(text, at + 1) }
+fn starts_with_fraction(text: Str) -> Bool {
+  split_first(text) is some(('.', rest)) and starts_with_digit(rest)
+}
 
-fn is_digit_at(text: Str, at: Int) -> Bool { text.get(at) is some('0'..='9') }
+fn starts_with_digit(text: Str) -> Bool { split_first(text) is some(('0', _)) }
+
+fn ends_with_digit(text: Str) -> Bool { split_last(text) is some(('0', _)) }
 
 // Finds the commas that separate thousands. It takes the whole run of digits and punctuation to
 // tell those from the commas of a list, such as 22,80,443 or 10.0.0.1,192.168.0.1.
-pub fn find_grouping_commas(text: [u8]) -> Set<Int> {
-  var commas = Set<Int>(), start = text.find_in_or_end(digits)
-  while start < text.size {
-    end = end_of_run(text, start)
-    if is_grouped_number(text[start..end]) {
-      for at in start..end {
-        if text[at] == ',' { commas.add(at) }
+pub fn find_grouping_commas(text: Str) -> Set<Int> {
+  var commas = Set<Int>(), rest = skip_to_digit(text)
+  while not rest.is_empty() {
+    run = first_run(rest)
+    if is_grouped_number(numerals_of(run)) {
+      for (at, char) in unicode.char_indices(run) {
+        if numeral_of(char) == ',' { commas.add(text.size - rest.size + at) }
       }
     }
 
-    start = end + text[end..].find_in_or_end(digits)
+    rest = skip_to_digit(rest[run.size..])
   }
 
   commas
 }
 
 // Punctuation is only part of a run if a digit follows it, so 1,500..2,500 has two runs.
-fn end_of_run(text: [u8], start: Size) -> Size {
-  var end = text.skip(start, digits)
-  while text.get(end) is some('.' | ',') and text.get(end + 1) is some('0'..='9') {
-    end = text.skip(end + 1, digits)
+fn first_run(text: Str) -> Str {
+  var rest = skip_digits(text)
+  while split_first(rest) is some(('.' | ',', after)) and starts_with_digit(after) {
+    rest = skip_digits(after)
   }
 
-  end
+  text[..text.size - rest.size]
+}
+
+fn skip_to_digit(text: Str) -> Str {
+  unicode.split_prefix_where(text, char => numeral_of(char) != '0').1
+}
+
+fn skip_digits(text: Str) -> Str {
+  unicode.split_prefix_where(text, char => numeral_of(char) == '0').1
 }
 
 fn is_grouped_number(run: [u8]) -> Bool {

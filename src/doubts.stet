@@ -2,7 +2,7 @@
 
 import unicode
 import ./boundaries {
-  char_at, char_before, find_grouping_commas, is_letter_or_accent, is_word_char,
+  char_at, char_before, find_grouping_commas, is_letter_or_accent, is_word_char, numerals_of,
 }
 
 // A reason why a place might hold a variable's value only by chance.
@@ -60,14 +60,11 @@ fn is_plain_word(value: Str) -> Bool {
 }
 
 fn is_plain_number(value: Str) -> Bool {
-  if not value.contains(",") { return is_decimal(value) }
-  find_grouping_commas(value).size == value.count(",") and is_decimal(value.replace(",", ""))
-}
+  numerals = numerals_of(value)
 
-// A number that's too large for a float is still a number.
-fn is_decimal(text: Str) -> Bool {
-  _ = text.parse_float() catch problem { return problem is :too_large }
-  true
+  // One pass would miss every second mark in 0'0'0.
+  ungrouped = numerals.replace("0'0", "00").replace("0'0", "00").replace(",", "")
+  ungrouped.to_float() is not none and find_grouping_commas(numerals).size == numerals.count(",")
 }
 
 // Whether `start` follows a label such as `port = ` or `--db-port `, for a name such as DB_PORT.

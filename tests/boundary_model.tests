@@ -12,9 +12,9 @@ pub fn shape_of(text: Str) -> Text {
       'b' | 'f' | 'r' | 'u' => char
       'a'..='z' | 'A'..='Z' => 'a'
       'é' | '端' => 'L'
-      '0'..='9' => '0'
+      '0'..='9' | '٨' => '0'
       '\u{301}' | '\u{200d}' => '^'
-      '٨' | '²' => '_'
+      '²' => '_'
       '’' => '\''
       '—' | '😀' | '^' => '#'
       else => if Int(char) < 128 { char } else { panic("the model doesn't know this character") }
@@ -27,7 +27,7 @@ pub fn shape_of(text: Str) -> Text {
 pub const letters = ascii_set("abefruL^")
 pub const word_parts = ascii_set("abefruL^0_")
 
-const inner_numerals: List<Text> = ["0.0", "0e-0", "0e+0", "0.e0", "0.e-0", "0.e+0"]
+const inner_numerals: List<Text> = ["0.0", "0'0", "0e-0", "0e+0", "0.e0", "0.e-0", "0.e+0"]
 const leading_numerals: List<Text> = ["-0", "+0", ".0", "-.0", "+.0"]
 const quote_prefixes: List<Text> = ["b", "f", "r", "u", "br", "rb", "fr", "rf"]
 

@@ -58,8 +58,11 @@ fn is_word(shape: Str) -> Bool {
 
 // A sign, digits with one point and an exponent, or with commas that separate thousands.
 fn is_number(value: Str) -> Bool {
-  if model_boundaries(value).any(at => value.get(at) == ',') { return false }
-  shape = shape_of(value).replace("0,0", "00")
+  if model_boundaries(value).any(at => shape_of(value[at..]).get(0) is some(',' | '\'')) {
+    return false
+  }
+
+  shape = shape_of(value).replace(",", "").replace("'", "")
   (mantissa, exponent) = shape.cut('e')
   (whole, fraction) = unsigned(mantissa).cut('.')
   is_digits(whole + (fraction else "")) and is_digits(unsigned(exponent else "0"))

@@ -8,7 +8,7 @@ import ./doubt_model { model_doubts }
 
 // Each text is made from one of these, so that it has many near misses of one kind.
 const themes: List<List<Text>> = [
-  ["1", "80", "500", ",500", ",", ".", "-", "+", "e", "E", " ", ")", "\n"],
+  ["1", "80", "500", ",500", ",", ".", "-", "+", "e", "E", "'", " ", ")", "\n"],
   ["ann", "s", "b", "é", "e\u{301}", "\u{200d}", "端", "٨", "_", "'", "’", "-p", " ", "😀", "\r\n"],
   ["a", "A", "é", "_", "1", "1.1", "/", " ", "\n", "\r", "$", "\\", "`", "%", "#", `{`, `}`, "("],
   ["/", "/", "/", "a", "-"],
