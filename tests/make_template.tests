@@ -19,6 +19,11 @@ test "nor inside a number that's written with other marks or digits" {
   expect template_of(text, ["LIMIT=500", "A=١٤", "B=५००"]).text == text
 }
 
+test "nor inside a word that has other punctuation in it" {
+  text = each("col·legi", "Hawai‘i", "צה\u{5f4}ל", "prod＿db", "b’nai")
+  expect template_of(text, ["A=col", "B=Hawai", "C=צה", "D=prod", "E=nai"]).text == text
+}
+
 test "a value that ends in punctuation may have a word after it" {
   expect template_of("/opt/bin", ["ROOT=/opt/"]).text == `${ROOT}bin`
 }
