@@ -75,19 +75,27 @@ fn is_inside_word(text: Str, at: Size) -> Bool {
   after = char_at(text, at) else return false
   (is_word_char(before) and is_word_char(after))
     or is_attached(after)
-    or is_apostrophe(text, at, after)
-    or is_apostrophe(text, at - before.utf8_size(), before)
+    or joins_letters(text, at, after)
+    or joins_letters(text, at - before.utf8_size(), before)
 }
 
-// Whether `char`, which is at `at`, is an apostrophe as in can't or O'Brien, and not a quote as in
+// Whether `char`, which is at `at`, is within a word as in can't or col·legi, and not a quote as in
 // b'text' or -p'secret'.
-fn is_apostrophe(text: Str, at: Size, char: Char) -> Bool {
-  char is '\'' | '’'
+fn joins_letters(text: Str, at: Size, char: Char) -> Bool {
+  is_word_mark(char)
     and char_before(text, at) is some(before)
     and is_letter_or_accent(before)
     and char_at(text, at + char.utf8_size()) is some(after)
     and unicode.is_letter(after)
-    and not ends_with_quote_prefix(text[..at])
+    and not (char == '\'' and ends_with_quote_prefix(text[..at]))
+}
+
+// Punctuation that's part of a word when it's between letters: apostrophes, middle dots, and the
+// marks of Armenian and Hebrew.
+pub fn is_word_mark(char: Char) -> Bool {
+  char is '\'' | '‘' | '’' | '＇'
+    or char is '·' | '\u{387}' | '\u{2027}'
+    or char is '\u{55a}'..='\u{55c}' | '\u{55e}' | '\u{55f}' | '\u{5f3}' | '\u{5f4}'
 }
 
 fn ends_with_quote_prefix(text: Str) -> Bool {
@@ -105,6 +113,7 @@ pub fn is_word_char(char: Char) -> Bool {
   if Int(char) < 128 { return char is 'a'..='z' | 'A'..='Z' | '0'..='9' | '_' }
   unicode.is_letter(char)
     or unicode.category(char) is :decimal_number | :letter_number | :other_number
+      | :connector_punctuation
     or is_attached(char)
 }
 

@@ -2,7 +2,8 @@
 
 import unicode
 import ./boundaries {
-  char_at, char_before, find_grouping_commas, is_letter_or_accent, is_word_char, numerals_of,
+  char_at, char_before, find_grouping_commas, is_letter_or_accent, is_word_char, is_word_mark,
+  numerals_of,
 }
 
 // A reason why a place might hold a variable's value only by chance.
@@ -47,13 +48,13 @@ fn doubt_about_value(value: Str) -> Doubt? {
   none
 }
 
-// Letters and their accents, with apostrophes only between them.
+// Letters and their accents, with marks such as apostrophes only between them.
 fn is_plain_word(value: Str) -> Bool {
   var is_in_letters = false
   for char in value.chars {
-    is_apostrophe = is_in_letters and char is '\'' | '’'
-    if not is_apostrophe and not is_letter_or_accent(char) { return false }
-    is_in_letters = not is_apostrophe
+    is_mark = is_in_letters and is_word_mark(char)
+    if not is_mark and not is_letter_or_accent(char) { return false }
+    is_in_letters = not is_mark
   }
 
   is_in_letters

@@ -3,7 +3,8 @@
 
 // Gives each character one byte for its kind. An ASCII letter is `a`, unless it could be in an
 // exponent or a quote's prefix, and any other letter is `L`. A digit is `0`, an accent is `^`, and
-// any other part of a word is `_`. Outside ASCII, this knows only what the generated texts use.
+// any other part of a word is `_`. A curly apostrophe is `Q`. Outside ASCII, this knows only what
+// the generated texts use.
 pub fn shape_of(text: Str) -> Text {
   var shape = ""
   for char in text.chars {
@@ -15,7 +16,7 @@ pub fn shape_of(text: Str) -> Text {
       '0'..='9' | '٨' => '0'
       '\u{301}' | '\u{200d}' => '^'
       '²' => '_'
-      '’' => '\''
+      '’' => 'Q'
       '—' | '😀' | '^' => '#'
       else => if Int(char) < 128 { char } else { panic("the model doesn't know this character") }
     })
@@ -27,7 +28,7 @@ pub fn shape_of(text: Str) -> Text {
 pub const letters = ascii_set("abefruL^")
 pub const word_parts = ascii_set("abefruL^0_")
 
-const inner_numerals: List<Text> = ["0.0", "0'0", "0e-0", "0e+0", "0.e0", "0.e-0", "0.e+0"]
+const inner_numerals: List<Text> = ["0.0", "0'0", "0Q0", "0e-0", "0e+0", "0.e0", "0.e-0", "0.e+0"]
 const leading_numerals: List<Text> = ["-0", "+0", ".0", "-.0", "+.0"]
 const quote_prefixes: List<Text> = ["b", "f", "r", "u", "br", "rb", "fr", "rf"]
 
@@ -69,7 +70,7 @@ fn unit_size(before: Str, rest: Str) -> Int {
 }
 
 fn has_apostrophe(before: Str, rest: Str) -> Bool {
-  ['\'', next, ..] = rest.bytes else return false
+  ['\'' | 'Q', next, ..] = rest.bytes else return false
   if not letters.has(before[before.size - 1]) or not letters.has(next) or next == '^' {
     return false
   }
@@ -77,7 +78,7 @@ fn has_apostrophe(before: Str, rest: Str) -> Bool {
   word = before[before.trim_end_chars(word_parts).size..]
   is_option =
     word.size == 1 and word is not "L" | "^" and (" " + before).words().last() == "-" + word
-  not is_option and not quote_prefixes.has(word)
+  rest[0] == 'Q' or (not is_option and not quote_prefixes.has(word))
 }
 
 // The size of a number such as 1,500.25, if one is here and isn't part of a longer list.

@@ -53,16 +53,18 @@ fn has_label(before: Str, name: Str) -> Bool {
 
 // Letters with their accents, and single apostrophes between them.
 fn is_word(shape: Str) -> Bool {
-  shape.split('\'').all(part => part != "" and part.bytes.all(byte => letters.has(byte)))
+  shape.replace("Q", "'")
+    .split('\'')
+    .all(part => part != "" and part.bytes.all(byte => letters.has(byte)))
 }
 
 // A sign, digits with one point and an exponent, or with commas that separate thousands.
 fn is_number(value: Str) -> Bool {
-  if model_boundaries(value).any(at => shape_of(value[at..]).get(0) is some(',' | '\'')) {
+  if model_boundaries(value).any(at => shape_of(value[at..]).get(0) is some(',' | '\'' | 'Q')) {
     return false
   }
 
-  shape = shape_of(value).replace(",", "").replace("'", "")
+  shape = shape_of(value).replace(",", "").replace("'", "").replace("Q", "")
   (mantissa, exponent) = shape.cut('e')
   (whole, fraction) = unsigned(mantissa).cut('.')
   is_digits(whole + (fraction else "")) and is_digits(unsigned(exponent else "0"))
