@@ -91,3 +91,10 @@ test "a syntax of the caller's own may reserve names" {
   expect unexpand.make_template("2 1", variables, syntax) fails :reserved_name("end")
   expect unexpand.expand(each("$end", `${end}`), variables, syntax) fails :bad_markup(_)
 }
+
+test "ordinary punctuation isn't taken for markup outside ASCII" {
+  variables = variables_of(["PORT=8080"])
+  expect unexpand.make_template("ポート 8080 です。", variables, Syntax.new("【", "】")).text
+    == "ポート 【PORT】 です。"
+  expect unexpand.expand("it’s ‹PORT› — or…", variables, Syntax.new("‹", "›")) == "it’s 8080 — or…"
+}
