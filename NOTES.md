@@ -35,5 +35,5 @@
 - The text is plain text. Its own quoting isn't parsed, and the references that it already has are escaped. So a script's template is for expanding, and not for running as it is.
 - A bare reference gets braces before a letter, a digit, an underscore or anything outside ASCII.
 - A shell's backslash is also doubled before the characters 1 and 127, which bash uses as marks of its own.
-- Markup is recognized by its first two bytes, and the end of the text counts as a line end. So a syntax with a longer opening may escape or refuse more than its real tool would need.
+- Markup is recognized by its first two characters, or by its first alone if that isn't ASCII, and the end of the text counts as a line end. So a syntax with a longer opening may escape or refuse more than its real tool would need.
 - If several characters can't be escaped, the failure names the last.

@@ -4,7 +4,7 @@ part reader_proofs
 
 import ./names { is_name, name_part, name_start }
 import ./places { Place, place_of_char }
-import ./syntax { Escape, Syntax, after_end }
+import ./syntax { Escape, Syntax, following }
 import ./variables { Values }
 
 // `bad_markup` is a special character that starts neither a reference nor an escape. The real tool
@@ -67,7 +67,7 @@ fn first_token(rest: [u8], syntax: Syntax) -> Token? {
 
   claim if result is some(token) { 0 < token.size <= rest.size }
 
-  if not syntax.is_special(rest[0], rest.get(1) else after_end) {
+  if not syntax.is_special(rest[0], following(rest[1..])) {
     return Token { meaning: :literal(rest[0]), size: 1 }
   }
 

@@ -77,27 +77,59 @@ fn starts_name(text: Str, at: Size) -> Bool { at < text.size and name_start.has(
 
 pub fn Syntax.reserves(self, name: [u8]) -> Bool { @reserved.any(word => word.bytes == name) }
 
+// The next bytes of a template, which are enough to hold any character.
+pub type Following = [u8; 4]
+
+pub fn following(rest: [u8]) -> Following {
+  [
+    rest.get(0) else after_end,
+    rest.get(1) else after_end,
+    rest.get(2) else after_end,
+    rest.get(3) else after_end,
+  ]
+}
+
 // Whether `byte` means something other than itself when `next` follows it in a template.
-pub fn Syntax.is_special(self, byte: u8, next: u8) -> Bool {
+pub fn Syntax.is_special(self, byte: u8, next: Following) -> Bool {
   @starts_reference(byte, next) or @escapes.any(escape => escape.makes_special(byte, next))
 }
 
 // Whether a byte can be written literally whatever follows it.
 pub spec fn Syntax.can_write(self, byte: u8) -> Bool {
-  (any escape in @escapes { escape.char == byte }) or every next: u8 { not @is_special(byte, next) }
+  (any escape in @escapes { escape.char == byte })
+    or every next: Following { not @is_special(byte, next) }
 }
 
-fn Syntax.starts_reference(self, byte: u8, next: u8) -> Bool {
+fn Syntax.starts_reference(self, byte: u8, next: Following) -> Bool {
   name_may_follow = @open.size == 1 or @braces is :where_needed
-  byte == @open[0] and (@open.get(1) == next or (name_may_follow and name_start.has(next)))
+  starts_like(@open, byte, next)
+    or (byte == @open[0] and name_may_follow and name_start.has(next[0]))
 }
 
-fn Escape.makes_special(self, byte: u8, next: u8) -> Bool {
-  if byte == @written[0] and next == @written[1] { return true }
+fn Escape.makes_special(self, byte: u8, next: Following) -> Bool {
+  if starts_like(@written, byte, next) { return true }
   match @when {
     :always => byte == @char
-    :before(followers) => byte == @char and followers.has(next)
+    :before(followers) => byte == @char
+      and next.decode_char(0) is some((char, _))
+      and followers.chars.any(follower => follower == char)
   }
+}
+
+// Markup is recognized by its first two bytes, and the rest of the character that the second is in.
+fn starts_like(markup: Str, byte: u8, next: Following) -> Bool {
+  require markup.size > 0
+
+  claim never panics
+  claim terminates
+
+  if byte != markup[0] { return false }
+  for at in 0..next.size {
+    if markup.get(at + 1) != next[at] { return false }
+    if markup.is_boundary(at + 2) { break }
+  }
+
+  true
 }
 
 // What counts as following a template's last byte, since callers tend to add a line end there.

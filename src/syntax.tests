@@ -26,13 +26,13 @@ test "one escape can't start with another" {
 test "an escape may start as a reference does" { expect dollar_with([`${"$"}`]).escapes.size == 1 }
 
 test "a shell's backslash is special only where the shell would drop it" {
-  expect Syntax.shell().is_special('\\', each('$', '`', '\\', '\n'))
-  expect not Syntax.shell().is_special('\\', each('n', '"', ' '))
+  expect Syntax.shell().is_special('\\', following(each("$", "`", "\\", "\n")))
+  expect not Syntax.shell().is_special('\\', following(each("n", "\"", " ")))
 }
 
 test "without escapes, only the start of a reference is special" {
-  expect Syntax.envsubst().is_special('$', each('a', '_', '{'))
-  expect not Syntax.envsubst().is_special('$', each('1', '$', '('))
+  expect Syntax.envsubst().is_special('$', following(each("a", "_", `{`)))
+  expect not Syntax.envsubst().is_special('$', following(each("1", "$", "(")))
 }
 
 test "every preset but envsubst's has an escape for each byte that could be special" {
@@ -46,6 +46,8 @@ test "every preset but envsubst's has an escape for each byte that could be spec
   )
   for byte in 0..=255 {
     if syntax.escapes.any(escape => escape.char == byte) { continue }
-    for next in 0..=255 { expect not syntax.is_special(u8(byte), u8(next)) }
+    for next in 0..=255 {
+      expect not syntax.is_special(u8(byte), following([u8(next)]))
+    }
   }
 }

@@ -6,7 +6,7 @@
 import ./names { is_name, name_part }
 import ./places { Place, place_of_char }
 import ./reader { expansion }
-import ./syntax { Syntax, after_end }
+import ./syntax { Following, Syntax, after_end }
 import ./template { Replacement }
 import ./variables { Values, VariableError }
 
@@ -83,7 +83,9 @@ pub fn write(text: Str, replacements: [Replacement], values: Values, syntax: Syn
 // The end of a template, stored last byte first.
 type Tail { backward: List<u8> = [] }
 
-fn Tail.first_byte(self) -> u8 { @backward.last() else after_end }
+fn Tail.byte(self, at: Size) -> u8 { @backward.get(@backward.size - 1 - at) else after_end }
+
+fn Tail.first_bytes(self) -> Following { [@byte(0), @byte(1), @byte(2), @byte(3)] }
 
 spec fn Tail.expansion(self, values: Values, syntax: Syntax) -> [u8]? {
   expansion(@backward.reversed(), values, syntax)
@@ -126,7 +128,7 @@ fn Tail.prepend_byte(edit self, byte: u8, syntax: Syntax) -> Bool {
     }
   }
 
-  if syntax.is_special(byte, @first_byte()) {
+  if syntax.is_special(byte, @first_bytes()) {
     found = syntax.escapes.first_where(escape => escape.char == byte) else return false
     @prepend(found.written)
     proof reader.escape_reads_back(@backward.reversed(), found, syntax)
@@ -152,7 +154,7 @@ fn Tail.prepend_reference(edit self, name: Str, syntax: Syntax) {
   spec following = @backward.reversed()
 
   // In some locales, a shell takes bytes outside ASCII for more of the name.
-  would_run_on = name_part.has(@first_byte()) or @first_byte() >= 128
+  would_run_on = name_part.has(@byte(0)) or @byte(0) >= 128
   if syntax.braces is :always or would_run_on {
     @prepend(syntax.close)
     @prepend(name)
