@@ -137,6 +137,14 @@ pub fn make_template(
     text.get(refusal.place.start) is some(byte) and not syntax.can_write(byte)
   }
 
+  // That trusts the code to say what's special. Whatever it says, a refusal is never for a byte
+  // that starts no markup.
+  claim if fails CannotEscape(refusal) {
+    text.get(refusal.place.start) is some(byte)
+      and (syntax.open.get(0) == byte
+        or any escape in syntax.escapes { escape.written.get(0) == byte })
+  }
+
   values = values_by_name(variables)
   targets = targets_of(variables)
   chosen = choose(text, targets, keep, proof_only(variables))
