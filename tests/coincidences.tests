@@ -49,6 +49,11 @@ test "another setting's label doesn't settle them" {
   expect doubts("retry_timeout = 30", "TIMEOUT=30") == [:short]
 }
 
+test "a label doesn't settle a number that a decimal comma may continue" {
+  expect doubts("limit = 500,25", "LIMIT=500") == [:short]
+  expect doubts("limit = 500, 25", "LIMIT=500") == []
+}
+
 // Every name that up to three of these words make. Some are the ends of others.
 fn phrases() -> List<List<Text>> {
   words: List<Text> = ["db", "read", "port", "report"]
