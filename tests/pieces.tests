@@ -10,7 +10,7 @@ fn expect_no_silent_match(text: Str, piece: Str) {
 }
 
 // Every run of an item's parts, but for the whole item.
-fn pieces_of(parts: [Str]) -> List<Text> {
+fn pieces_of(parts: [Text]) -> List<Text> {
   var pieces = List<Text>()
   for end in 1..=parts.size {
     for start in 0..end {
@@ -30,10 +30,17 @@ test "a piece of an IPv6 address, a MAC address or a time is never replaced sile
 
 test "a piece of a host, a mailbox or a version is never replaced silently" {
   joints = [each(".", "-", "+", "~"), each(".", "-", "+", "~"), each(".", "-", "+", "~")]
-  parts = ["mary2", joints[0], "1.2.3", joints[1], "José7", joints[2], "rc10"]
+  parts: List<Text> = ["mary2", joints[0], "1.2.3", joints[1], "José7", joints[2], "rc10"]
   for piece in pieces_of(parts) {
     is_words = piece.trim_chars(ascii_set(".-+~")) == piece
     if is_words { expect_no_silent_match("x = {parts.join("")}", piece) }
+  }
+}
+
+test "a piece of a number is never replaced silently, even after its own label" {
+  number = each("500,25", "1.500,25", "12,34,567", "1\u{202f}500,5", "-0,5", "1'500.25", "١٢,٥")
+  for piece in pieces_of(number.char_list().map(char => "{char}")) {
+    if piece.trim_chars(",") == piece { expect_no_silent_match("a = {number}", piece) }
   }
 }
 
