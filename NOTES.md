@@ -26,7 +26,7 @@
 - Between letters, punctuation joins a word wherever Unicode's word rules say so, as in `col·legi`. Dots, colons, hyphens and double quotes are the exceptions.
 - The straight quote in `b'text'` (or after `f`, `r`, `u`, `br`, `rb`, `fr` or `rf`) and in `-p'text'` isn't an apostrophe. Nor is one between a digit and a letter, as in `80's`.
 - A number includes its sign, points, exponent and thousands commas, as in `1.e-05` and `-1,500.25`, and an apostrophe or a no-break or thin space between digits, as in `1'500`. That goes for any script's digits, the minus sign `−`, and the Arabic and full-width marks. A hyphen after a word or a closing bracket isn't a sign.
-- A plain word may have accents and marks such as apostrophes, and a plain number may have any of a number's marks.
+- A plain word may have accents and marks such as apostrophes, and a plain number may have any of a number's marks, and commas between any of its digits.
 - A `.`, `-`, `+` or `~` between words makes a longer name. A colon only does for a value made of colons and hexadecimal digits, so a host isn't doubted for its port.
 - A path is doubted after a quote that follows a word, so also in `f"/home/ann"`.
 - A label's words may be joined by `_`, `-` or `.`, and ASCII case is ignored. At least one space, tab, `=`, `:`, quote or `>` comes between it and the value, and nothing else does.

@@ -54,7 +54,7 @@ The call fails for a name that isn't an ASCII identifier, is given two values, o
 | `part_of_name` | `example.com` in `api.example.com`, `ann` in `ann-marie`, `fd00::1` in `fd00::1:2` |
 | `inside_path` | `/home/ann` in `/mnt/home/ann` or `"$ROOT"/home/ann` |
 
-The first three are dropped after a label that is the variable's name or its last words, such as `port =` or `--db-port` for DB_PORT. Another setting's label, such as `web_port =`, leaves them.
+The first three are dropped after a label that is the variable's name or its last words, such as `port =` or `--db-port` for DB_PORT. Another setting's label, such as `web_port =`, leaves them, and so do a comma and a digit after the value, as in `rate = 3,14`.
 
 ## Syntaxes
 | `Syntax.` | Reference | Escapes | For |

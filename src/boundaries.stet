@@ -217,7 +217,7 @@ fn ends_with_digit(text: Str) -> Bool { split_last(text) is some(('0', _)) }
 
 // Finds the commas that separate thousands. It takes the whole run of digits and punctuation to
 // tell those from the commas of a list, such as 22,80,443 or 10.0.0.1,192.168.0.1.
-pub fn find_grouping_commas(text: Str) -> Set<Int> {
+fn find_grouping_commas(text: Str) -> Set<Int> {
   var commas = Set<Int>(), rest = skip_to_digit(text)
   while not rest.is_empty() {
     run = first_run(rest)

@@ -2,8 +2,7 @@
 
 import unicode
 import ./boundaries {
-  char_at, char_before, find_grouping_commas, is_letter_or_accent, is_word_char, is_word_mark,
-  numerals_of,
+  char_at, char_before, is_letter_or_accent, is_word_char, is_word_mark, numerals_of,
 }
 
 // A reason why a place might hold a variable's value only by chance.
@@ -34,7 +33,10 @@ pub fn Judge.doubts_about(edit self, start: Size, end: Size, name: Str) -> List<
 
   value = @text[start..end]
   var doubts = List<Doubt>()
-  if doubt_about_value(value) is some(doubt) and not @is_labeled(start, name) { doubts.push(doubt) }
+  if doubt_about_value(value) is some(doubt)
+      and (may_have_fraction(@text, end) or not @is_labeled(start, name)) {
+    doubts.push(doubt)
+  }
 
   if continues_name(@text, start, end) { doubts.push(:part_of_name) }
   if value.starts_with("/") and continues_path(@text, start) { doubts.push(:inside_path) }
@@ -60,12 +62,17 @@ fn is_plain_word(value: Str) -> Bool {
   is_in_letters
 }
 
+// A comma or an apostrophe may be between any two digits, since countries place them differently.
 fn is_plain_number(value: Str) -> Bool {
-  numerals = numerals_of(value)
+  numerals = numerals_of(value).replace("'", ",")
 
-  // One pass would miss every second mark in 0'0'0.
-  ungrouped = numerals.replace("0'0", "00").replace("0'0", "00").replace(",", "")
-  ungrouped.to_float() is not none and find_grouping_commas(numerals).size == numerals.count(",")
+  // One pass would miss every second comma in 0,0,0.
+  numerals.replace("0,0", "00").replace("0,0", "00").to_float() is not none
+}
+
+// 3,14 may be a list or one number, so its label may not be about the 3.
+fn may_have_fraction(text: Str, end: Size) -> Bool {
+  numerals_of(text[end..].first_chars(2)) == ",0"
 }
 
 // Whether `start` follows a label such as `port = ` or `--db-port `, for a name such as DB_PORT.

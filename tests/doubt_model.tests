@@ -1,12 +1,12 @@
 // A slow model of the doubts, written from the table in README.md.
 
 import unexpand { Doubt }
-import ./boundary_model { letters, model_boundaries, shape_of, word_parts }
+import ./boundary_model { letters, shape_of, word_parts }
 
 // The doubts about `value` as the variable `name`, where it stands between `before` and `after`.
 pub fn model_doubts(before: Str, value: Str, after: Str, name: Str) -> List<Doubt> {
   var doubts = List<Doubt>()
-  if not has_label(before, name) {
+  if not has_label(before, name) or shape_of(after).starts_with(",0") {
     if value.char_list().size < 4 {
       doubts.push(:short)
     } else if is_word(shape_of(value)) {
@@ -58,13 +58,15 @@ fn is_word(shape: Str) -> Bool {
     .all(part => part != "" and part.bytes.all(byte => letters.has(byte)))
 }
 
-// A sign, digits with one point and an exponent, or with commas that separate thousands.
+// A sign, digits with one point and an exponent, and commas or apostrophes between any digits.
 fn is_number(value: Str) -> Bool {
-  if model_boundaries(value).any(at => shape_of(value[at..]).get(0) is some(',' | '\'' | 'Q')) {
-    return false
+  marked = shape_of(value)
+  var shape = ""
+  for at, kind in marked.bytes {
+    is_between_digits = marked.get(at - 1) == '0' and marked.get(at + 1) == '0'
+    if not (is_between_digits and kind is ',' | '\'' | 'Q') { shape.push(kind) }
   }
 
-  shape = shape_of(value).replace(",", "").replace("'", "").replace("Q", "")
   (mantissa, exponent) = shape.cut('e')
   (whole, fraction) = unsigned(mantissa).cut('.')
   is_digits(whole + (fraction else "")) and is_digits(unsigned(exponent else "0"))

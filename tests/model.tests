@@ -13,7 +13,7 @@ const themes: List<List<Text>> = [
   ["a", "A", "é", "_", "1", "1.1", "/", " ", "\n", "\r", "$", "\\", "`", "%", "#", `{`, `}`, "("],
   ["/", "/", "/", "a", "-"],
   ["port", "User", "A1", "é", "_", "80", " ", " ", "\t", "=", ":", "\"", "'", ">", "\n"],
-  ["port", "port", "db", "_", "-", ".", " ", "=", "80"],
+  ["port", "port", "db", "_", "-", ".", " ", "=", "80", ","],
   ["fd00", "1", "g", ":", ":", "+", "~", " ", "/a", "/", "\"", "'", "%"],
   ["/home", "/", "ann", "é", "80", ".", ".", "-", "~", "*", ")", `}`, "]", " "],
 ]
