@@ -1,11 +1,14 @@
 # Notes
 
 ## Open questions
-- **What is a longer word?** For now, underscores and apostrophes join a word, so `prod` isn't matched in `prod_db`. Hyphens and dots don't, so `ann` in `ann-marie` is replaced and listed as a coincidence.
-- **What is a longer number?** Whatever could be read as one is left alone, and isn't reported. That includes `80,443`, which may be a list, and the `-8080` in `${PORT:-8080}`.
-- **Should a possible coincidence be replaced?** It is, since the spec asks to cover the most text. The caller can pass its place in `keep`.
-- **What if a tie overlaps another value?** It competes like any other match. If it's chosen, all of it stays literal, even a shorter value inside it. If it loses, as `ann` does to `/home/ann`, it isn't reported.
+- **What is a longer word?** For now, underscores and apostrophes join a word, so `prod` isn't matched in `prod_db`. Hyphens and dots don't, so `ann` in `ann-marie` is replaced and listed as a coincidence. Nor do symbols or invisible direction marks, though Unicode's word rules keep some of those in a word.
+- **What is a longer number?** A comma is taken for a list's unless it groups digits in threes. So `3,14` and `12,34,567` come apart, and a piece of one is replaced and listed as a coincidence, as is the exponent in `0x1p-5` or `1.5d-5`.
+- **Should a value that was passed over be reported?** It isn't, so it silently stays literal where it could be read as part of a number or word. That includes the lists `80,443`, `web01,443` and `2024-01-15,500`, the port in `${PORT:-8080}`, and the name in SQL's `N'ann'`.
+- **How much should a label be trusted?** Only the label is read, and not its section. So `port = 5432` under `[cache]` becomes DB_PORT, and isn't listed.
+- **Should a possible coincidence be replaced?** It is, since the spec asks to cover the most text. The caller can pass its place in `keep`. That blocks the shorter values in it too, so keeping `/home/ann/app` in `/home/ann/app-old` also leaves `/home/ann` literal.
+- **What if a tie overlaps another value?** It competes like any other match. If it's chosen, all of it stays literal, even a shorter value inside it. If it loses, as `ann` does to `/home/ann`, it isn't reported, even if the winner is another tie or only overlaps part of it.
 - **Does rule 5 cover a tool's own settings and limits?** For now it doesn't, and README.md lists them under "Where a real tool differs". Escaping the last line feed for Jinja would mark nearly every template, refusing `PWD` for a shell would stop a fair use, and a NUL still expands back here.
+- **Should text that only begins like markup be refused?** It is, if there's no escape, since the real tool may have other markup that begins so. envsubst's syntax refuses `${A:-x}`, and an opening of `env(` refuses the word `open`.
 - **Should a Jinja template of a CRLF file be readable or exact?** It's exact, so each line ends with `{{ '\r' }}`.
 
 ## Rules that must always hold

@@ -82,17 +82,17 @@ go = Syntax.new(`{{.`, `}}`, [brace])
 - A makefile's own line rules still apply: Make joins continued lines, and drops comments and a carriage return at a line's end. It also expands a `$` in a value, so double that where you define the variable.
 
 ## Cost
-Time and memory grow with the text, the result and the number of places that hold a value, counting those that overlap or are inside words. An 11 MB file with 10,000 variables takes under a second. The search tables take up to a kilobyte for each byte of the values.
+Time and memory grow with the text, the result and the number of places that hold a value, counting those that overlap or are inside words. An 11 MB file with 10,000 variables takes about a second. The search tables take up to a kilobyte for each byte of the values.
 
 ## What's proved
 These hold for every call of `make_template` that returns or fails, in every syntax, including your own. They're about how `expand` reads a template, and not about the real tools.
 - Expanding a template with the same variables succeeds, and gives the original text exactly.
 - The template's references are exactly its `replacements`. Expanding it with other values changes those places and no others.
-- No replacement or tie starts or ends between two ASCII letters, digits or underscores, beside a point that's between two digits, or beside the sign in `1e-5`. Nor does one start or end just after the sign in `-5`, where that begins the text or follows a space, a tab, a line feed or `=`.
+- No replacement or tie starts or ends between two ASCII letters, digits or underscores, beside a point that's between two ASCII digits, or beside the sign in `1e-5`. Nor does one start or end just after the sign in `-5`, where that begins the text or follows a space, a tab, a line feed or `=`.
 - A variable is used only where the text has its value, and only if it outranks every other variable with that value.
 - A reported tie is left literal. It has two or more names, which are exactly those that share the top priority for the value there.
 - Both lists are in order, and nothing in them overlaps a place in `keep`.
-- Bad names and conflicting values are refused. Apart from `ValuesTooLarge`, a call can only be refused for those, for a reserved name, or for a character that could be markup and has no escape.
+- Bad names and conflicting values are refused. Apart from `ValuesTooLarge`, a call can only be refused for those, for a reserved name, or for a character that has no escape and begins with the same byte as the syntax's opening or one of its escapes. That it really looks like markup is only tested.
 
 These are proved **provided that the search misses no match**. That part is only tested, because the search library doesn't prove its overlapping mode. A match is a place that holds a value, starts and ends at boundaries, and isn't in `keep`.
 - No other choice of matches covers more of the text than the replacements and ties do.
@@ -105,8 +105,8 @@ That each chosen span from the search really holds its value, which the proofs a
 
 ## What's only tested
 - That no call panics, that the search misses nothing, and that ordinary values aren't `ValuesTooLarge`.
-- The other boundaries: other scripts, accents, apostrophes, thousands, and the other signs and points. They're compared with a slow model on every short text made from some sets of fragments.
-- The doubts, lines and columns, and which of two equal covers wins. They're compared with a slow model on generated texts, along with the places and ties.
+- The other boundaries: other scripts, accents, apostrophes, thousands, and the other signs and points. They're compared with a slow model on every short text made from some sets of fragments. Every script's digits are tried too, and every punctuation mark is compared with Unicode's rules for words.
+- The doubts, lines and columns, and which of two equal covers wins. They're compared with a slow model on generated texts, along with the places and ties. The doubts are rules of thumb, so a replacement that has none can still be a coincidence.
 - What counts as a name, what each syntax takes for markup, that the presets but envsubst's can escape any text, and that `expand` refuses a bad template.
 - That real tools read the templates the same way. test/real_tools.py tries Python's two formats, dash, bash, envsubst, Make and Jinja, if they're installed. It uses random texts, every ASCII character but NUL, and about a hundred names. Batch files, Compose and Ansible haven't been tried.
 - The time. test/large_texts.py limits it on large texts, and on long runs of each kind of character.
