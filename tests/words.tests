@@ -1,13 +1,13 @@
-// Compares what joins a word with Unicode's own rules for words, which share nothing with ours.
+// Compares what joins a word with Unicode's own rules for words (UAX #29).
 
 import unexpand { Doubt }
 import unicode
-import extra/ucd/breaks
 import /src/boundaries { Boundaries }
 import ./helpers { template_of }
 
-// Unicode keeps these inside a word too, but here dots, colons and hyphens are boundaries.
-const separators = ".\u{66b}\u{2024}\u{fe52}．:\u{fe13}\u{fe55}：\u{58a}"
+// The punctuation that Unicode 17 keeps between two Latin letters, besides its underscores. Its
+// dots, colons and hyphens are left out, since here those are boundaries.
+const inner_marks = "'·\u{387}\u{55a}\u{55b}\u{55c}\u{55e}\u{55f}\u{5f3}\u{5f4}‘’\u{2027}＇"
 
 fn punctuation() -> List<Char> {
   List
@@ -19,14 +19,14 @@ fn punctuation() -> List<Char> {
 test "punctuation joins two letters just where Unicode says so" {
   for mark in punctuation() {
     text = "an{mark}na"
-    is_word = breaks.split_word_bounds(text).count() == 1 and not separators.contains("{mark}")
+    is_plain = inner_marks.contains("{mark}")
+    is_word = is_plain or unicode.category(mark) is :connector_punctuation
     boundaries = Boundaries(text)
     cuts = [boundaries.has(2), boundaries.has(text.size - 2)]
     expect (text, cuts) == (text, [not is_word, not is_word])
 
     // A word with such a mark is plain, and a name with an underscore isn't.
     doubts = template_of(text, ["A={text}"]).replacements[0].doubts
-    is_plain = is_word and unicode.category(mark) is not :connector_punctuation
     expect (text, doubts.has(Doubt.plain_word)) == (text, is_plain)
 
     // Only a straight quote can open a string after a prefix.
