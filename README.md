@@ -81,6 +81,13 @@ go = Syntax.new(`{{.`, `}}`, [brace])
 - A tool ignores your value for a variable that it sets itself, such as a shell's `RANDOM`, `PWD` and `IFS`, or Make's `SHELL` and `CURDIR`. Batch files don't tell `a` from `A`.
 - A makefile's own line rules still apply: Make joins continued lines, and drops comments and a carriage return at a line's end. It also expands a `$` in a value, so double that where you define the variable.
 
+## Limits
+- Underscores and apostrophes join a word, and a comma that could group thousands joins a number. So nothing is replaced in `shop_prod`, `N'ann'` or the list `80,443`.
+- Hyphens, dots, symbols and invisible direction marks don't join a word, and other commas don't join a number. So a piece of `ann-marie` or `3,14` can be replaced.
+- A tie competes with overlapping values like any other match. If it wins, the shorter values inside it stay literal too.
+- Text that only begins like markup is refused if the syntax has no escape for it. `envsubst()` refuses `${A:-x}`, and an opening of `env(` refuses the word `open`.
+- A Jinja template of a CRLF file is exact, so each of its lines ends with `{{ '\r' }}`.
+
 ## Cost
 Time and memory grow with the text, the result and the number of places that hold a value, counting those that overlap or are inside words. An 11 MB file with 10,000 variables takes about a second. The search tables take up to a kilobyte for each byte of the values.
 
