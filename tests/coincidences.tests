@@ -49,6 +49,13 @@ test "another setting's label doesn't settle them" {
   expect doubts("retry_timeout = 30", "TIMEOUT=30") == [:short]
 }
 
+test "another section's setting is listed, since its label is only the end of the name" {
+  template = template_of("[db]\nhost = localhost\n[cache]\nhost = localhost", ["DB_HOST=localhost"])
+  expect template.text == "[db]\nhost = $DB_HOST\n[cache]\nhost = $DB_HOST"
+  expect template.coincidences().map(found => (found.place.line, found.place.column, found.doubts))
+    == [(2, 8, [Doubt.plain_word]), (4, 8, [Doubt.plain_word])]
+}
+
 test "a label doesn't settle a number that a decimal comma may continue" {
   expect doubts("limit = 500,25", "LIMIT=500") == [:short]
   expect doubts("limit = 500, 25", "LIMIT=500") == []
