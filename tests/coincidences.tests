@@ -30,9 +30,10 @@ test "a number is plain with commas, an exponent or any size" {
   expect doubts("pay {number}", "LIMIT={number}") == [:plain_number]
 }
 
-test "a label like the variable's name settles those doubts" {
-  line = each("port = 80", "--port 80", "WEB_PORT='80'", `"Port": 80`, "<port>80</port>")
-  expect doubts(line, "WEB_PORT=80") == []
+test "a label that is the variable's name settles those doubts" {
+  line = each("port = 80", "--port 80", "PORT='80'", `"Port": 80`, "<port>80</port>", "_port 80")
+  expect doubts(line, "PORT=80") == []
+  expect doubts(each("WEB_PORT='80'", "--web-port 80", "web.port = 80"), "WEB_PORT=80") == []
 }
 
 test "a label has to be a whole word, right before the value" {
@@ -69,7 +70,7 @@ fn phrases() -> List<List<Text>> {
   ones + twos + ones.flat_map(first => twos.map(rest => first + rest))
 }
 
-test "a label settles a doubt just when all of its words end the variable's name" {
+test "a label settles a doubt just when its words are the variable's whole name" {
   joint = each("_", "-", ".")
   front = each("", "x --", "x\n\"")
   for name in phrases() {
@@ -77,7 +78,19 @@ test "a label settles a doubt just when all of its words end the variable's name
       line = "{front}{label.join(joint)} = 80"
       setting = "{name.join("_").upper_ascii()}=80"
       is_settled = doubts(line, setting).is_empty()
-      expect (line, setting, is_settled) == (line, setting, name.last_items(label.size) == label)
+      expect (line, setting, is_settled) == (line, setting, name == label)
+    }
+  }
+}
+
+test "no part of a name settles a doubt, wherever it's cut" {
+  name = each("DB_HOST", "A_A_A", "_PORT", "__DB__PORT_", "HOST2")
+  front = each("", "--", "x\n.")
+  for end in 1..=name.size {
+    for start in 0..end {
+      line = "{front}{name[start..end]} = 80"
+      is_settled = doubts(line, "{name}=80").is_empty()
+      expect (line, name, is_settled) == (line, name, end - start == name.size)
     }
   }
 }

@@ -35,20 +35,19 @@ fn has_label(before: Str, name: Str) -> Bool {
 
   if chars.size == before.char_count() { return false }
 
-  var words: List<Text> = [""]
-  while chars.pop() is some(char) {
-    if char is '_' | '-' | '.' {
-      words.insert(0, "")
-    } else if word_parts.has(shape_of("{char}")[0]) {
-      words[0] = "{char.lower_ascii()}{words[0]}"
-    } else {
-      break
-    }
+  var label = ""
+  while chars.pop() is some(char) and (char is '-' | '.' or word_parts.has(shape_of("{char}")[0])) {
+    label = "{char.lower_ascii()}{label}"
   }
 
-  first = words.find_where(word => word != "") else return false
-  name.lower_ascii().split('_').list().last_items(words.size - first).join(" ")
-    == words[first..].join(" ")
+  // The name may start anywhere among the joints in front, but only an underscore stands for one
+  // that begins it.
+  words = label.trim_start_chars(ascii_set("_-."))
+  front = label[..label.size - words.size]
+  words != ""
+    and List
+      .filled_by(front.size + 1, at => front[at..])
+      .any(kept => kept + words.replace("-", "_").replace(".", "_") == name.lower_ascii())
 }
 
 // Letters with their accents, and single apostrophes between them.

@@ -18,7 +18,7 @@ const themes: List<List<Text>> = [
   ["/home", "/", "ann", "é", "80", ".", ".", "-", "~", "*", ")", `}`, "]", " "],
 ]
 
-const names: List<Text> = ["PORT", "DB_PORT", "user", "A", "A1", "_"]
+const names: List<Text> = ["PORT", "DB_PORT", "user", "A", "A1", "_", "_PORT"]
 
 type Sample { text: Text, variables: List<Variable>, keep: List<Place> }
 
