@@ -54,7 +54,7 @@ The call fails for a name that isn't an ASCII identifier, is given two values, o
 | `part_of_name` | `example.com` in `api.example.com`, `ann` in `ann-marie`, `fd00::1` in `fd00::1:2` |
 | `inside_path` | `/home/ann` in `/mnt/home/ann` or `"$ROOT"/home/ann` |
 
-The first three are dropped after a label that is the variable's name or its last words, such as `port =` or `--db-port` for DB_PORT. Another setting's label, such as `web_port =`, leaves them, and so do a comma and a digit after the value, as in `rate = 3,14`.
+The first three are dropped after a label that is the variable's whole name, such as `db.port =` or `--db-port` for DB_PORT. Any other label leaves them, even `port =`, and so do a comma and a digit after the value, as in `rate = 3,14`.
 
 ## Syntaxes
 | `Syntax.` | Reference | Escapes | For |
@@ -82,6 +82,7 @@ go = Syntax.new(`{{.`, `}}`, [brace])
 - A makefile's own line rules still apply: Make joins continued lines, and drops comments and a carriage return at a line's end. It also expands a `$` in a value, so double that where you define the variable.
 
 ## Limits
+- Sections aren't read, so `host =` is trusted for HOST anywhere.
 - Underscores and apostrophes join a word, and a comma that could group thousands joins a number. So nothing is replaced in `shop_prod`, `N'ann'` or the list `80,443`.
 - Hyphens, dots, symbols and invisible direction marks don't join a word, and other commas don't join a number. So a piece of `ann-marie` or `3,14` can be replaced.
 - A tie competes with overlapping values like any other match. If it wins, the shorter values inside it stay literal too.

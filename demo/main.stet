@@ -8,7 +8,7 @@ const settings = """
   log = /home/ann/logs/shop.log
   backup = /mnt/home/ann
   host = db.example.com
-  port = 5000
+  db_port = 5000
   timeout = 5000
   max_rows = 50000
   owner = ann

@@ -13,7 +13,7 @@ test "the demo reports the tie and both coincidences, and leaves them literal" {
     log = $HOME/logs/shop.log
     backup = /mnt/home/ann
     host = $DB_HOST
-    port = $DB_PORT
+    db_port = $DB_PORT
     timeout = 5000
     max_rows = 50000
     owner = ann

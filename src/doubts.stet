@@ -23,7 +23,11 @@ const address_parts = ascii_set("0123456789abcdefABCDEF:")
 
 // Judges spans in the order of their starts. It remembers the label that comes before `at`, so that
 // a long run of separators isn't read again for each match in it.
-pub type Judge { text: Str, at: Size = 0, label: Text = "" }
+pub type Judge { text: Str, at: Size = 0, label: Label = Label {} }
+
+// A label's words are in lower case and joined by underscores, as a name's are. `front` is the
+// joints that come before them, such as an option's dashes.
+type Label { front: Text = "", words: Text = "" }
 
 pub fn Judge.new(text: Str) -> Judge { Judge { text } }
 
@@ -75,8 +79,7 @@ fn may_have_fraction(text: Str, end: Size) -> Bool {
   numerals_of(text[end..].first_chars(2)) == ",0"
 }
 
-// Whether `start` follows a label such as `port = ` or `--db-port `, for a name such as DB_PORT.
-// The whole label has to fit, since `web_port` is another setting.
+// Whether `start` follows a label such as `db.port = ` or `--db-port `, for the name DB_PORT.
 fn Judge.is_labeled(edit self, start: Size, name: Str) -> Bool {
   // Without a separator, each match in a-a-a would read the whole run as its label.
   if start == 0 or not label_separators.has(@text[start - 1]) { return false }
@@ -84,15 +87,26 @@ fn Judge.is_labeled(edit self, start: Size, name: Str) -> Bool {
   unread = @text[@at..start].trim_end_chars(label_separators)
   if unread != "" { @label = last_label(@text[..@at + unread.size]) }
   @at = start
-  @label != ""
-    and "_{name.lower_ascii()}".strip_suffix(@label) is some(rest)
-    and rest.ends_with("_")
+  @label.is_whole_name(name)
 }
 
-// The words at the end of a text, in lower case and joined by underscores, as a name's are.
-fn last_label(text: Str) -> Text {
+// The words at the end of a text.
+fn last_label(text: Str) -> Label {
   (_, label) = unicode.split_suffix_where(text, char => is_word_char(char) or char is '-' | '.')
-  label.trim_start_chars(label_joints).lower_ascii().replace("-", "_").replace(".", "_")
+  words = label.trim_start_chars(label_joints)
+  Label {
+    front: label[..label.size - words.size],
+    words: words.lower_ascii().replace("-", "_").replace(".", "_"),
+  }
+}
+
+// Part of a name isn't enough, since `port` may be another section's setting. That goes for the
+// underscore in _PORT too.
+fn Label.is_whole_name(self, name: Str) -> Bool {
+  words = name.trim_start_chars("_")
+  @words != ""
+    and @words.equals_no_case_ascii(words)
+    and @front.ends_with(name[..name.size - words.size])
 }
 
 fn continues_name(text: Str, start: Size, end: Size) -> Bool {
