@@ -28,6 +28,7 @@ pub type When = syntaxes.When
 pub type Template = templates.Template
 pub type Replacement = templates.Replacement
 pub type Ambiguity = templates.Ambiguity
+pub type PassedOver = templates.PassedOver
 pub type Place = places.Place
 pub type Doubt = coincidence.Doubt
 
@@ -170,6 +171,7 @@ pub fn make_template(
     text: writer.write(text, replacements, values, syntax),
     replacements,
     ambiguities: report_ambiguities(text, tied, targets),
+    passed_over: [],
   }
 }
 

@@ -3,8 +3,13 @@
 import ./doubts { Doubt }
 import ./places { Place }
 
-// Both lists are in the order of the original text, which their places refer to.
-pub data Template { text: Text, replacements: List<Replacement>, ambiguities: List<Ambiguity> }
+// Each list is in the order of the original text, which its places refer to.
+pub data Template {
+  text: Text,
+  replacements: List<Replacement>,
+  ambiguities: List<Ambiguity>,
+  passed_over: List<PassedOver>,
+}
 
 // Returns the replacements that could be coincidences, for a person to check.
 pub fn Template.coincidences(self) -> List<Replacement> {
@@ -31,3 +36,7 @@ pub data Replacement { name: Text, place: Place, doubts: List<Doubt> }
 
 // A value that was left literal, because all of `names` have it and none of them has priority.
 pub data Ambiguity { names: List<Text>, place: Place }
+
+// A value that's written out, but isn't a replacement or a tie, or wholly inside one. `names` share
+// the top priority for it. These places may overlap each other, and those of the other lists.
+pub data PassedOver { names: List<Text>, place: Place }

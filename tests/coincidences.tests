@@ -1,5 +1,5 @@
-import unexpand { Doubt, Place }
-import ./helpers { template_of }
+import unexpand { Doubt }
+import ./helpers { span, template_of }
 
 fn doubts(text: Str, setting: Str) -> List<Doubt> {
   [only] = template_of(text, [setting]).replacements else panic("expected one replacement")
@@ -130,8 +130,6 @@ test "coincidences can be kept literal in a second call" {
   keep = template_of(text, ["PORT=5000"]).coincidences().map(found => found.place)
   expect template_of(text, ["PORT=5000"], keep).text == "wait=5000 port=$PORT size=5000"
 }
-
-fn span(start: Size, end: Size) -> Place { Place { start, end, line: 1, column: start + 1 } }
 
 test "kept places may be unsorted, nested or past the end" {
   keep = [span(5, 99), span(2, 3), span(1, 4)]

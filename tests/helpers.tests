@@ -11,3 +11,6 @@ pub fn variables_of(settings: [Str]) -> List<Variable> {
 pub fn template_of(text: Str, settings: [Str], keep: [Place] = []) -> Template {
   unexpand.make_template(text, variables_of(settings), Syntax.dollar(), keep)
 }
+
+// A place on the first line of an ASCII text.
+pub fn span(start: Size, end: Size) -> Place { Place { start, end, line: 1, column: start + 1 } }
