@@ -59,6 +59,13 @@ fn for_samples(seed: Int, check: fn(Sample, Template)) {
   }
 }
 
+// The names that share the top priority for a value, in the order that they were given.
+fn Sample.top_names(self, value: Str) -> List<Text> {
+  holders = @variables.filter(variable => variable.value == value)
+  top = holders.filter(a => holders.all(b => b.priority <= a.priority))
+  Set.of(top.map(variable => variable.name)).keys()
+}
+
 // A span that holds a value, and the names that have the top priority for it, sorted.
 type Candidate { start: Int, end: Int, names: List<Text> }
 
@@ -67,11 +74,9 @@ fn Sample.candidates(self) -> List<Candidate> {
   var candidates = List<Candidate>()
   for index, end in boundaries {
     for start in boundaries[..index] {
-      holders = @variables.filter(variable => variable.value == @text[start..end])
-      if holders.is_empty() or @keep.any(kept => kept.start < end and start < kept.end) { continue }
-      top = holders.filter(a => holders.all(b => b.priority <= a.priority))
-      top_names = Set.of(top.map(variable => variable.name)).keys().sorted()
-      candidates.push(Candidate { start, end, names: top_names })
+      top = @top_names(@text[start..end])
+      if top.is_empty() or @keep.any(kept => kept.start < end and start < kept.end) { continue }
+      candidates.push(Candidate { start, end, names: top.sorted() })
     }
   }
 
@@ -93,6 +98,12 @@ fn listed_in(template: Template) -> List<Candidate> {
   })
 
   (replaced + tied).sorted_by(listed => listed.start)
+}
+
+fn places_in(template: Template) -> List<Place> {
+  template.replacements.map(found => found.place)
+    + template.ambiguities.map(tie => tie.place)
+    + template.passed_over.map(passed => passed.place)
 }
 
 test "each listed place is one that the model allows, with the right names" (seed: Int) {
@@ -125,6 +136,50 @@ test "no choice of places is better" (seed: Int) {
   })
 }
 
+// The byte offsets that aren't between two letters or two digits, for the themes' characters.
+fn model_gaps(text: Str) -> List<Int> {
+  chars = text.char_list()
+  var gaps: List<Int> = [0], offset = 0
+  for index, char in chars {
+    offset += char.utf8_size()
+    pair = [char, chars.get(index + 1) else ' ']
+    are_letters = pair.all(side => side is 'a'..='z' | 'A'..='Z' | 'é' | '端' | '\u{301}')
+    are_digits = pair.all(side => side is '0'..='9' | '٨')
+    if not are_letters and not are_digits { gaps.push(offset) }
+  }
+
+  gaps
+}
+
+fn expect_passed_over_as_modeled(sample: Sample, template: Template) {
+  gaps = model_gaps(sample.text)
+  listed = listed_in(template)
+  var expected = List<(Int, Int, List<Text>)>()
+  for index, start in gaps {
+    for end in gaps[index + 1..] {
+      top = sample.top_names(sample.text[start..end])
+      is_told = listed.any(found => found.start <= start and end <= found.end)
+      is_kept = sample.keep.any(kept => kept.start == start and kept.end == end)
+      if not top.is_empty() and not is_told and not is_kept { expected.push((start, end, top)) }
+    }
+  }
+
+  found = template.passed_over.map(passed => (passed.place.start, passed.place.end, passed.names))
+  expect "{sample.text}: {found}" == "{sample.text}: {expected}"
+}
+
+test "every other place that holds a value is passed over, in order" (seed: Int) {
+  for_samples(seed, expect_passed_over_as_modeled)
+}
+
+test "that still holds when a second call keeps some of the listed places" (seed: Int) {
+  for_samples(seed, (sample, draft) => {
+    keep = places_in(draft).filter(place => place.start % 2 == 0).reversed()
+    template = unexpand.make_template(sample.text, sample.variables, Syntax.dollar(), keep)
+    expect_passed_over_as_modeled(Sample { ..sample, keep }, template)
+  })
+}
+
 test "other values change just the places that were replaced" (seed: Int) {
   others = names.map(name => Variable { name, value: "<{name}>" })
   for_samples(seed, (sample, template) => {
@@ -139,9 +194,7 @@ test "other values change just the places that were replaced" (seed: Int) {
 
 test "lines end at line feeds, and columns count characters" (seed: Int) {
   for_samples(seed, (sample, template) => {
-    places =
-      template.replacements.map(found => found.place) + template.ambiguities.map(tie => tie.place)
-    for place in places {
+    for place in places_in(template) {
       lines = sample.text[..place.start].split('\n').list()
       expect place.line == lines.size and place.column == lines[lines.size - 1].char_count() + 1
     }

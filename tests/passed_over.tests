@@ -60,3 +60,36 @@ test "a tie that's wholly inside a replacement isn't passed over" {
   expect template.text == "$HOME"
   expect template.ambiguities.is_empty() and template.passed_over.is_empty()
 }
+
+// Each kind has characters of several scripts and sizes.
+const letters: List<Text> = ["a", "Z", "é", "я", "端", "𐐀", "\u{301}", "\u{93e}", "\u{20dd}"]
+const digits: List<Text> = ["0", "9", "٨", "३", "１", "𝟗"]
+
+const others: List<Text> = [
+  "_",
+  "＿",
+  "'",
+  "·",
+  ".",
+  " ",
+  "²",
+  "Ⅷ",
+  "😀",
+  "\u{ad}",
+  "\u{200d}",
+  "\u{200e}",
+  "\u{fe0f}",
+]
+
+test "I'm told of a value beside any character, unless it cuts through letters or digits" {
+  for first in letters + digits + others {
+    for second in letters + digits + others {
+      is_cut = [letters, digits].any(kind => kind.has(first) and kind.has(second))
+      for value in ["#{first}", "{second}#"] {
+        template = template_of("#{first}{second}#", ["A={value}"])
+        reports = template.replacements.size + template.passed_over.size
+        expect (first, second, reports) == (first, second, if is_cut { 0 } else { 1 })
+      }
+    }
+  }
+}
