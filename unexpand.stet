@@ -10,6 +10,7 @@ import ./src/boundaries { is_whole }
 import ./src/candidates { choose, is_candidate, is_rival }
 import ./src/cover { Match }
 import ./src/doubts as coincidence { Judge }
+import ./src/passed_over { find_passed_over }
 import ./src/places { Locator, overlaps }
 import ./src/reader
 import ./src/search
@@ -104,7 +105,7 @@ pub fn make_template(
     }
   }
 
-  // A value is only passed over for another that overlaps it. proved.stet applies this to ties.
+  // A match is only left out for another that overlaps it. proved.stet applies this to ties.
   claim if succeeds and search.misses_nothing(text, targets_of(variables)) {
     every place: Place {
       if is_candidate(place.start, place.end, text, variables, keep) {
@@ -148,7 +149,8 @@ pub fn make_template(
 
   values = values_by_name(variables)
   targets = targets_of(variables)
-  chosen = choose(text, targets, keep, proof_only(variables))
+  occurrences = search.find_occurrences(text, targets)
+  chosen = choose(text, targets, occurrences, keep, proof_only(variables))
   settled = chosen.filter(found => not targets[found.target].is_tied())
   tied = chosen.filter(found => targets[found.target].is_tied())
 
@@ -171,7 +173,7 @@ pub fn make_template(
     text: writer.write(text, replacements, values, syntax),
     replacements,
     ambiguities: report_ambiguities(text, tied, targets),
-    passed_over: [],
+    passed_over: report_passed_over(text, find_passed_over(occurrences, chosen, keep), targets),
   }
 }
 
@@ -220,6 +222,14 @@ fn report_ambiguities(text: Str, tied: [Match], targets: [Target]) -> List<Ambig
 
   var locator = Locator(text)
   tied.map(found => Ambiguity {
+    names: targets[found.target].names,
+    place: locator.place(found.start, found.end),
+  })
+}
+
+fn report_passed_over(text: Str, passed: [Match], targets: [Target]) -> List<PassedOver> {
+  var locator = Locator(text)
+  passed.map(found => PassedOver {
     names: targets[found.target].names,
     place: locator.place(found.start, found.end),
   })

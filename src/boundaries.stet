@@ -70,6 +70,22 @@ pub spec fn is_whole(text: [u8], start: Int, end: Int) -> Bool {
   not splits_ascii_word(text, start) and not splits_ascii_word(text, end)
 }
 
+// Whether this offset is between two letters or two digits. A value that starts or ends there isn't
+// even reported. No boundary is such an offset.
+pub fn cuts_letters_or_digits(text: Str, at: Int) -> Bool {
+  if not text.is_boundary(at) { return false }
+  before = char_before(text, at) else return false
+  after = char_at(text, at) else return false
+  (counts_as_letter(before) and counts_as_letter(after))
+    or (unicode.is_digit(before) and unicode.is_digit(after))
+}
+
+// An accent does. An invisible character doesn't, or the selector that ends an emoji would hide the
+// word after it.
+fn counts_as_letter(char: Char) -> Bool {
+  unicode.is_letter(char) or (is_attached(char) and not unicode.is_default_ignorable(char))
+}
+
 fn is_inside_word(text: Str, at: Size) -> Bool {
   before = char_before(text, at) else return false
   after = char_at(text, at) else return false

@@ -3,27 +3,26 @@
 import ./boundaries { is_between_boundaries, is_whole }
 import ./cover { Match, are_apart, covered }
 import ./places { Place, is_clear, overlaps }
-import ./search { ValuesTooLarge, is_genuine, misses_nothing }
+import ./search { has_every_match, is_genuine }
 import ./variables { Target, Variable, have_same_values }
 
 // Returns the matches to replace or report, in order.
 pub fn choose(
   text: Str,
   targets: [Target],
+  occurrences: [Match],
   keep: [Place],
   variables: ProofOnly<[Variable]>,
-) -> List<Match> fails ValuesTooLarge {
+) -> List<Match> {
   proved require have_same_values(targets, variables)
 
-  claim if succeeds {
-    are_apart(result) and every found in result {
-      is_genuine(found, text, targets)
-        and is_whole(text, found.start, found.end)
-        and is_candidate(found.start, found.end, text, variables, keep)
-    }
+  claim are_apart(result) and every found in result {
+    is_genuine(found, text, targets)
+      and is_whole(text, found.start, found.end)
+      and is_candidate(found.start, found.end, text, variables, keep)
   }
 
-  claim if succeeds and misses_nothing(text, targets) {
+  claim if has_every_match(occurrences, text, targets) {
     every rival: List<Place> {
       if is_rival(rival, text, variables, keep) {
         rival.sum(place => place.end - place.start) <= covered(result)
@@ -31,7 +30,7 @@ pub fn choose(
     }
   }
 
-  claim if succeeds and misses_nothing(text, targets) {
+  claim if has_every_match(occurrences, text, targets) {
     every place: Place {
       if is_candidate(place.start, place.end, text, variables, keep) {
         any found in result { overlaps(place, found.start, found.end) }
@@ -39,15 +38,18 @@ pub fn choose(
     }
   }
 
-  matches = search.avoiding(search.find_matches(text, targets), keep)
+  matches = search.avoiding(search.at_boundaries(occurrences, text), keep)
   chosen = cover.best_cover(matches)
   if not chosen.all(found => is_genuine(found, text, targets)) {
     panic("the search only finds real matches")
   }
 
-  prove if misses_nothing(text, targets) { has_every_candidate(matches, text, variables, keep) }
+  prove if has_every_match(occurrences, text, targets) {
+    has_every_candidate(matches, text, variables, keep)
+  }
+
   prove every rival: List<Place> {
-    if misses_nothing(text, targets) and is_rival(rival, text, variables, keep) {
+    if has_every_match(occurrences, text, targets) and is_rival(rival, text, variables, keep) {
       rival.sum(place => place.end - place.start) <= covered(chosen)
     }
   } by {

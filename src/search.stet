@@ -1,7 +1,7 @@
 // Finds every place where a value is written out.
 
 import extra/multi_search
-import ./boundaries { Boundaries, is_between_boundaries, is_whole }
+import ./boundaries { Boundaries, cuts_letters_or_digits, is_between_boundaries, is_whole }
 import ./cover { Match }
 import ./places { Place, is_clear }
 import ./variables { Target }
@@ -13,15 +13,9 @@ pub ValuesTooLarge is Shown {
   fn text(self) -> Text { "searching for these values would take more than 4 GB" }
 }
 
-// Returns the matches that start and end at boundaries, even those that overlap, in order of their
-// ends.
-pub fn find_matches(text: Str, targets: [Target]) -> List<Match> fails ValuesTooLarge {
-  claim if succeeds {
-    every found in result {
-      is_whole(text, found.start, found.end) and is_between_boundaries(text, found.start, found.end)
-    }
-  }
-
+// Returns the spans that hold a value and don't cut through letters or digits, even those that
+// overlap, in order of their ends.
+pub fn find_occurrences(text: Str, targets: [Target]) -> List<Match> fails ValuesTooLarge {
   // The library doesn't prove that its overlapping search misses nothing.
   tested claim if succeeds { has_every_match(result, text, targets) }
 
@@ -30,30 +24,41 @@ pub fn find_matches(text: Str, targets: [Target]) -> List<Match> fails ValuesToo
   searcher = multi_search.compile(needles, :overlapping, ignore_case: false)
     else fail ValuesTooLarge {}
 
-  boundaries = Boundaries(text)
-  var matches = List<Match>()
+  var occurrences = List<Match>()
   searcher.each_end(text, (end, target) => {
-    invariant every found in matches {
-      is_whole(text, found.start, found.end) and is_between_boundaries(text, found.start, found.end)
-    }
-
     start = end - targets[target].value.size
-    if boundaries.has(start) and boundaries.has(end) { matches.push(Match { start, end, target }) }
+    if not cuts_letters_or_digits(text, start) and not cuts_letters_or_digits(text, end) {
+      occurrences.push(Match { start, end, target })
+    }
   })
 
-  matches
+  occurrences
+}
+
+// Returns the occurrences that start and end at boundaries.
+pub fn at_boundaries(occurrences: [Match], text: Str) -> List<Match> {
+  claim every found in result {
+    is_whole(text, found.start, found.end) and is_between_boundaries(text, found.start, found.end)
+  }
+
+  claim every found in occurrences {
+    if is_between_boundaries(text, found.start, found.end) { result.has(found) }
+  }
+
+  boundaries = Boundaries(text)
+  occurrences.filter(found => boundaries.has(found.start) and boundaries.has(found.end))
 }
 
 // What the claims about coverage assume of the search.
 pub spec fn misses_nothing(text: Str, targets: [Target]) -> Bool {
-  if find_matches(text, targets) returns matches {
-    has_every_match(matches, text, targets)
+  if find_occurrences(text, targets) returns occurrences {
+    has_every_match(occurrences, text, targets)
   } else {
     true
   }
 }
 
-spec fn has_every_match(matches: [Match], text: Str, targets: [Target]) -> Bool {
+pub spec fn has_every_match(matches: [Match], text: Str, targets: [Target]) -> Bool {
   every target in targets {
     every start in 0..text.size {
       end = start + target.value.size
