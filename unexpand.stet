@@ -10,8 +10,8 @@ import ./src/boundaries { is_whole }
 import ./src/candidates { choose, is_candidate, is_rival }
 import ./src/cover { Match }
 import ./src/doubts as coincidence { Judge }
-import ./src/passed_over { find_passed_over }
-import ./src/places { Locator, overlaps }
+import ./src/passed_over { is_inside_any, needs_report, report_passed_over }
+import ./src/places { Locator, is_exactly, overlaps }
 import ./src/reader
 import ./src/search
 import ./src/syntax as syntaxes
@@ -116,7 +116,7 @@ pub fn make_template(
     }
   }
 
-  // Each listed place holds a value, lies between boundaries and is outside the kept places.
+  // Each replacement and tie holds a value, lies between boundaries and is outside the kept places.
   claim if succeeds {
     (every replaced in result.replacements {
       is_candidate(replaced.place.start, replaced.place.end, text, variables, keep)
@@ -126,8 +126,34 @@ pub fn make_template(
       }
   }
 
-  // Both lists are in order, so no byte is counted twice.
+  // The replacements and the ties are in order, so no byte is counted twice.
   claim if succeeds { result.is_in_order() }
+
+  // No value stays written out without a report.
+  claim if succeeds and search.is_exact(text, targets_of(variables)) {
+    every place: Place {
+      if needs_report(place.start, place.end, text, variables, keep) {
+        result.accounts_for(place.start, place.end)
+          or any passed in result.passed_over { is_exactly(passed.place, place.start, place.end) }
+      }
+    }
+  }
+
+  // A place is only passed over if it needs a report, and has no other.
+  claim if succeeds and search.is_exact(text, targets_of(variables)) {
+    every passed in result.passed_over {
+      needs_report(passed.place.start, passed.place.end, text, variables, keep)
+        and not result.accounts_for(passed.place.start, passed.place.end)
+    }
+  }
+
+  // It really holds a value, and its names are exactly those that share the top priority for it.
+  claim if succeeds and search.is_exact(text, targets_of(variables)) {
+    every passed in result.passed_over {
+      text.slice(passed.place.start, passed.place.end) is some(value)
+        and are_top_names(passed.names, value, variables)
+    }
+  }
 
   // Bad variables are refused, and each refusal but ValuesTooLarge has its cause in the input.
   claim if succeeds { are_valid(variables) }
@@ -169,12 +195,34 @@ pub fn make_template(
     prove is_settled(settled[i], text, targets, variables)
   }
 
-  Template {
+  ambiguities = report_ambiguities(text, tied, targets)
+  prove every i, tie in ambiguities {
+    text.slice(tie.place.start, tie.place.end) is some(value)
+      and are_top_names(tie.names, value, variables)
+  } by {
+    prove search.is_genuine(tied[i], text, targets)
+  }
+
+  prove if search.misses_nothing(text, targets) {
+    search.has_every_match(occurrences, text, targets)
+  }
+
+  entries = report_passed_over(text, targets, occurrences, chosen, keep, proof_only(variables))
+  template = Template {
     text: writer.write(text, replacements, values, syntax),
     replacements,
-    ambiguities: report_ambiguities(text, tied, targets),
-    passed_over: report_passed_over(text, find_passed_over(occurrences, chosen, keep), targets),
+    ambiguities,
+    passed_over: entries,
   }
+
+  prove if search.is_exact(text, targets) { search.are_the_occurrences(occurrences, text, targets) }
+  prove every place: Place {
+    template.accounts_for(place.start, place.end) == is_inside_any(place.start, place.end, chosen)
+  } by {
+    accounts_for_chosen(template, chosen, settled, tied, place.start, place.end)
+  }
+
+  template
 }
 
 // Puts each variable's value in place of its references, and undoes the escapes. A value is copied
@@ -227,12 +275,28 @@ fn report_ambiguities(text: Str, tied: [Match], targets: [Target]) -> List<Ambig
   })
 }
 
-fn report_passed_over(text: Str, passed: [Match], targets: [Target]) -> List<PassedOver> {
-  var locator = Locator(text)
-  passed.map(found => PassedOver {
-    names: targets[found.target].names,
-    place: locator.place(found.start, found.end),
-  })
+// A template accounts for just what lies inside the matches that it reports.
+proof fn accounts_for_chosen(
+  template: Template,
+  chosen: [Match],
+  settled: [Match],
+  tied: [Match],
+  start: Int,
+  end: Int,
+) {
+  require every found in chosen { settled.has(found) or tied.has(found) }
+  require (every found in settled { chosen.has(found) })
+    and every found in tied { chosen.has(found) }
+  require template.replacements.size == settled.size and template.ambiguities.size == tied.size
+  require every i, found in settled {
+    is_exactly(template.replacements[i].place, found.start, found.end)
+  }
+
+  require every i, found in tied {
+    is_exactly(template.ambiguities[i].place, found.start, found.end)
+  }
+
+  claim template.accounts_for(start, end) == is_inside_any(start, end, chosen)
 }
 
 spec fn is_settled(found: Match, text: Str, targets: [Target], variables: [Variable]) -> Bool {

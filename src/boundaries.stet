@@ -73,11 +73,29 @@ pub spec fn is_whole(text: [u8], start: Int, end: Int) -> Bool {
 // Whether this offset is between two letters or two digits. A value that starts or ends there isn't
 // even reported. No boundary is such an offset.
 pub fn cuts_letters_or_digits(text: Str, at: Int) -> Bool {
+  // Beside an ASCII character, it takes a letter or a digit to hide a value.
+  claim if result { may_be_cut(text, at - 1) and may_be_cut(text, at) }
+  claim if text.get(at - 1) is some(before)
+      and text.get(at) is some(after)
+      and before < 128
+      and after < 128 {
+    result
+      == ((before.is_letter() and after.is_letter()) or (before.is_digit() and after.is_digit()))
+  }
+
   if not text.is_boundary(at) { return false }
   before = char_before(text, at) else return false
   after = char_at(text, at) else return false
   (counts_as_letter(before) and counts_as_letter(after))
     or (unicode.is_digit(before) and unicode.is_digit(after))
+}
+
+pub spec fn cuts_nothing(text: Str, start: Size, end: Size) -> Bool {
+  not cuts_letters_or_digits(text, start) and not cuts_letters_or_digits(text, end)
+}
+
+spec fn may_be_cut(text: [u8], at: Int) -> Bool {
+  text.get(at) is some('a'..='z' | 'A'..='Z' | '0'..='9' | 128..=255)
 }
 
 // An accent does. An invisible character doesn't, or the selector that ends an emoji would hide the

@@ -1,18 +1,92 @@
 // Finds the values that the replacements and the ties don't account for.
 
-import ./cover { Match }
-import ./places { Place }
+import ./boundaries { cuts_nothing }
+import ./cover { Match, are_apart }
+import ./places { Locator, Place, is_exactly }
+import ./search { are_the_occurrences }
+import ./template { PassedOver }
+import ./variables { Target, Variable, are_top_names, have_same_values }
+
+// Lists the places that need a report, and aren't inside a chosen match.
+pub fn report_passed_over(
+  text: Str,
+  targets: [Target],
+  occurrences: [Match],
+  chosen: [Match],
+  keep: [Place],
+  variables: ProofOnly<[Variable]>,
+) -> List<PassedOver> {
+  proved require are_apart(chosen) and have_same_values(targets, variables)
+  proved require every target in targets { are_top_names(target.names, target.value, variables) }
+  proved require every found in occurrences { cuts_nothing(text, found.start, found.end) }
+
+  claim if are_the_occurrences(occurrences, text, targets) {
+    every place: Place {
+      if needs_report(place.start, place.end, text, variables, keep) {
+        is_inside_any(place.start, place.end, chosen)
+          or any passed in result { is_exactly(passed.place, place.start, place.end) }
+      }
+    }
+  }
+
+  claim if are_the_occurrences(occurrences, text, targets) {
+    every passed in result {
+      needs_report(passed.place.start, passed.place.end, text, variables, keep)
+        and not is_inside_any(passed.place.start, passed.place.end, chosen)
+        and text.slice(passed.place.start, passed.place.end) is some(value)
+        and are_top_names(passed.names, value, variables)
+    }
+  }
+
+  entries_for(find_passed_over(occurrences, chosen, keep), text, targets)
+}
+
+fn entries_for(passed: [Match], text: Str, targets: [Target]) -> List<PassedOver> {
+  claim result.size == passed.size
+  claim every i, entry in result {
+    targets.get(passed[i].target) is some(target)
+      and target.names == entry.names
+      and is_exactly(entry.place, passed[i].start, passed[i].end)
+  }
+
+  var locator = Locator(text)
+  passed.map(found => PassedOver {
+    names: targets[found.target].names,
+    place: locator.place(found.start, found.end),
+  })
+}
 
 // Returns the occurrences that are neither wholly inside a chosen match nor exactly a kept place,
 // in order of their starts and then their ends.
-pub fn find_passed_over(occurrences: [Match], chosen: [Match], keep: [Place]) -> List<Match> {
+fn find_passed_over(occurrences: [Match], chosen: [Match], keep: [Place]) -> List<Match> {
   require every i in 1..occurrences.size { occurrences[i - 1].end <= occurrences[i].end }
+  proved require are_apart(chosen)
+
+  claim every found in result { occurrences.has(found) and is_left(found, chosen, keep) }
+  claim every found in occurrences {
+    if is_left(found, chosen, keep) { result.has(found) }
+  }
 
   kept = Set.of(keep.map(place => (place.start, place.end)))
   var passed = List<Match>(), next = 0
-  for found in occurrences {
+  for index, found in occurrences {
+    invariant 0 <= next <= chosen.size
+    invariant every earlier in chosen[..next] {
+      index > 0 and earlier.end < occurrences[index - 1].end
+    }
+
+    invariant every done in passed { occurrences.has(done) and is_left(done, chosen, keep) }
+    invariant every done in occurrences[..index] {
+      if is_left(done, chosen, keep) { passed.has(done) }
+    }
+
     // Only the first chosen match that reaches its end can hold it.
-    while next < chosen.size and chosen[next].end < found.end { next += 1 }
+    while next < chosen.size and chosen[next].end < found.end {
+      invariant every earlier in chosen[..next] { earlier.end < found.end }
+
+      next += 1
+    }
+
     is_inside = next < chosen.size and chosen[next].start <= found.start
     if not is_inside and not kept.has((found.start, found.end)) { passed.push(found) }
   }
@@ -20,4 +94,30 @@ pub fn find_passed_over(occurrences: [Match], chosen: [Match], keep: [Place]) ->
   // The sort is stable, so those with the same start stay in order of their ends.
   passed.sort_by_int(found => found.start)
   passed
+}
+
+spec fn is_left(found: Match, chosen: [Match], keep: [Place]) -> Bool {
+  not is_inside_any(found.start, found.end, chosen)
+    and every place in keep { not is_exactly(place, found.start, found.end) }
+}
+
+pub spec fn is_inside_any(start: Int, end: Int, chosen: [Match]) -> Bool {
+  any taken in chosen { taken.start <= start and end <= taken.end }
+}
+
+// Whether the caller has to be told of a span: it holds some variable's value, doesn't cut through
+// letters or digits, and isn't exactly a kept place.
+pub spec fn needs_report(
+  start: Size,
+  end: Size,
+  text: Str,
+  variables: [Variable],
+  keep: [Place],
+) -> Bool {
+  opaque
+
+  start < end
+    and (any variable in variables { text.slice(start, end) == variable.value })
+    and cuts_nothing(text, start, end)
+    and every place in keep { not is_exactly(place, start, end) }
 }

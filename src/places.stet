@@ -8,6 +8,14 @@ pub spec fn overlaps(place: Place, start: Int, end: Int) -> Bool {
   place.start < end and start < place.end
 }
 
+pub spec fn encloses(place: Place, start: Int, end: Int) -> Bool {
+  place.start <= start and end <= place.end
+}
+
+pub spec fn is_exactly(place: Place, start: Int, end: Int) -> Bool {
+  place.start == start and place.end == end
+}
+
 pub spec fn is_clear(start: Int, end: Int, places: [Place]) -> Bool {
   every place in places { not overlaps(place, start, end) }
 }

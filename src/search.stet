@@ -1,7 +1,9 @@
 // Finds every place where a value is written out.
 
 import extra/multi_search
-import ./boundaries { Boundaries, cuts_letters_or_digits, is_between_boundaries, is_whole }
+import ./boundaries {
+  Boundaries, cuts_letters_or_digits, cuts_nothing, is_between_boundaries, is_whole,
+}
 import ./cover { Match }
 import ./places { Place, is_clear }
 import ./variables { Target }
@@ -16,8 +18,13 @@ pub ValuesTooLarge is Shown {
 // Returns the spans that hold a value and don't cut through letters or digits, even those that
 // overlap, in order of their ends.
 pub fn find_occurrences(text: Str, targets: [Target]) -> List<Match> fails ValuesTooLarge {
-  // The library doesn't prove that its overlapping search misses nothing.
+  claim if succeeds {
+    every found in result { cuts_nothing(text, found.start, found.end) }
+  }
+
+  // The library doesn't prove that its overlapping search misses nothing, or invents nothing.
   tested claim if succeeds { has_every_match(result, text, targets) }
+  tested claim if succeeds { are_the_occurrences(result, text, targets) }
 
   var needles = List<[u8]>()
   for target in targets { needles.push(target.value.bytes) }
@@ -26,6 +33,8 @@ pub fn find_occurrences(text: Str, targets: [Target]) -> List<Match> fails Value
 
   var occurrences = List<Match>()
   searcher.each_end(text, (end, target) => {
+    invariant every found in occurrences { cuts_nothing(text, found.start, found.end) }
+
     start = end - targets[target].value.size
     if not cuts_letters_or_digits(text, start) and not cuts_letters_or_digits(text, end) {
       occurrences.push(Match { start, end, target })
@@ -64,6 +73,29 @@ pub spec fn has_every_match(matches: [Match], text: Str, targets: [Target]) -> B
       end = start + target.value.size
       if text.slice(start, end) == target.value and is_between_boundaries(text, start, end) {
         any found in matches { found.start == start and found.end == end }
+      }
+    }
+  }
+}
+
+// What the claims about places that are passed over assume of the search. To check each of those as
+// a chosen match is checked would take quadratic time, since long values can overlap at every byte.
+pub spec fn is_exact(text: Str, targets: [Target]) -> Bool {
+  if find_occurrences(text, targets) returns occurrences {
+    are_the_occurrences(occurrences, text, targets)
+  } else {
+    true
+  }
+}
+
+pub spec fn are_the_occurrences(occurrences: [Match], text: Str, targets: [Target]) -> Bool {
+  opaque
+
+  (every found in occurrences { is_genuine(found, text, targets) }) and every target in targets {
+    every start in 0..text.size {
+      end = start + target.value.size
+      if text.slice(start, end) == target.value and cuts_nothing(text, start, end) {
+        any found in occurrences { found.start == start and found.end == end }
       }
     }
   }

@@ -1,7 +1,7 @@
 // A template, and what's reported about it.
 
 import ./doubts { Doubt }
-import ./places { Place }
+import ./places { Place, encloses }
 
 // Each list is in the order of the original text, which its places refer to.
 pub data Template {
@@ -20,6 +20,12 @@ pub fn Template.coincidences(self) -> List<Replacement> {
 pub spec fn Template.covered(self) -> Int {
   @replacements.sum(replaced => replaced.place.end - replaced.place.start)
     + @ambiguities.sum(tie => tie.place.end - tie.place.start)
+}
+
+// Whether a span is a replacement or a tie, or lies wholly inside one.
+pub spec fn Template.accounts_for(self, start: Int, end: Int) -> Bool {
+  (any replaced in @replacements { encloses(replaced.place, start, end) })
+    or any tie in @ambiguities { encloses(tie.place, start, end) }
 }
 
 pub spec fn Template.is_in_order(self) -> Bool {
