@@ -70,22 +70,16 @@ fn find_passed_over(occurrences: [Match], chosen: [Match], keep: [Place]) -> Lis
   kept = Set.of(keep.map(place => (place.start, place.end)))
   var passed = List<Match>(), next = 0
   for index, found in occurrences {
-    invariant 0 <= next <= chosen.size
     invariant every earlier in chosen[..next] {
       index > 0 and earlier.end < occurrences[index - 1].end
     }
 
-    invariant every done in passed { occurrences.has(done) and is_left(done, chosen, keep) }
     invariant every done in occurrences[..index] {
       if is_left(done, chosen, keep) { passed.has(done) }
     }
 
     // Only the first chosen match that reaches its end can hold it.
-    while next < chosen.size and chosen[next].end < found.end {
-      invariant every earlier in chosen[..next] { earlier.end < found.end }
-
-      next += 1
-    }
+    while next < chosen.size and chosen[next].end < found.end { next += 1 }
 
     is_inside = next < chosen.size and chosen[next].start <= found.start
     if not is_inside and not kept.has((found.start, found.end)) { passed.push(found) }

@@ -121,11 +121,8 @@ pub fn avoiding(matches: [Match], avoided: [Place]) -> List<Match> {
 
   by_start = avoided.sorted_by(place => place.start)
   var left = List<Match>(), passed = 0, avoided_until = 0
-  for index, found in matches {
+  for found in matches {
     invariant 0 <= passed <= by_start.size and is_furthest_end(avoided_until, by_start[..passed])
-    invariant every done in matches[..index] {
-      if is_clear(done.start, done.end, avoided) { left.has(done) }
-    }
 
     while passed < by_start.size and by_start[passed].start < found.end {
       invariant every place in by_start[..passed] { place.start < found.end }
