@@ -8,7 +8,7 @@ or busy machine doesn't fail. Work that's quadratic passes the limits many times
 import itertools
 import resource
 
-from driver.client import built_driver, templates_for
+from driver.client import built_driver, outcomes_for
 
 SLOWEST_RATIO = 15
 
@@ -17,39 +17,43 @@ PIECES = ["=", " ", "'", "a", "1", ",111", ".", "-", "/", "_", "$", "\n", "é", 
 
 
 def timed(driver, text, variables):
-    """Returns the template, and the processor time for each byte of the text."""
+    """Returns the outcome, and the processor time for each byte of the text."""
     def used():
         return resource.getrusage(resource.RUSAGE_CHILDREN).ru_utime
 
     began = used()
-    [template] = templates_for(driver, [{"syntax": "dollar", "text": text, "variables": variables}])
-    return template, (used() - began) / len(text.encode())
+    [outcome] = outcomes_for(driver, [{"syntax": "dollar", "text": text, "variables": variables}])
+    return outcome, (used() - began) / len(text.encode())
 
 
 def large_cases():
-    """Yields a title, a text of a megabyte or more, its variables and the expected template."""
+    """Yields a title, a text of a megabyte or more, its variables, the expected template and the
+    number of places that are passed over."""
     hosts = {f"H{n}": f"host{n}.example.com" for n in range(10_000)}
     lines = "".join(f"url = http://{host}:8080/$id\n" for host in hosts.values())
     expected = "".join(f"url = http://${name}:$PORT/$$id\n" for name in hosts)
-    yield "10,000 variables", lines * 25, hosts | {"PORT": "8080"}, expected * 25
+    yield "10,000 variables", lines * 25, hosts | {"PORT": "8080"}, expected * 25, 0
 
     n = 1_000_000
-    yield "overlaps at every byte", "---" * n, {"A": "-", "B": "--", "C": "---"}, "$C" * n
-    yield "one long number", "1" + ",111" * n, {"A": "111"}, "1" + ",111" * n
-    yield "one long word", "a" * 5 * n + "'s", {"A": "a", "B": "s"}, "a" * 5 * n + "'s"
-    yield "a long value", "a " * 2 * n, {"A": "a " * 50_000}, "$A" * 40
-    yield "matches in a label's separators", "=" * n, {"A": "="}, "$A" * n
+    dashes = {"A": "-", "B": "--", "C": "---"}
+    yield "overlaps at every byte", "---" * n, dashes, "$C" * n, 3 * (n - 1)
+    yield "one long number", "1" + ",111" * n, {"A": "111"}, "1" + ",111" * n, n
+    yield "one long word", "a" * 5 * n + "'s", {"A": "a", "B": "s"}, "a" * 5 * n + "'s", 1
+    yield "a long value", "a " * 2 * n, {"A": "a " * 50_000}, "$A" * 40, 39 * 49_999
+    yield "matches in a label's separators", "=" * n, {"A": "="}, "$A" * n, 0
+    yield "a label's long front", "_" * n + "a" + "=" * n, {"A": "="}, "_" * n + "a" + "$A" * n, 0
 
     endings = {f"A{k}": "'s" + "-" * k for k in range(5000)}
     text = "é" * 5 * n + endings["A4999"]
-    yield "many matches at one apostrophe", text, endings, text
+    yield "many matches at one apostrophe", text, endings, text, 5000
 
 
 def check_large_texts(driver, plain):
-    for title, text, variables, expected in large_cases():
-        template, cost = timed(driver, text, variables)
+    for title, text, variables, expected, passed_over in large_cases():
+        outcome, cost = timed(driver, text, variables)
         print(f"{title}: {cost * 1e9:.0f} ns a byte")
-        assert template == expected, title
+        assert outcome["template"] == expected, title
+        assert outcome["passed_over_count"] == passed_over, title
         assert cost < SLOWEST_RATIO * plain, title
 
 

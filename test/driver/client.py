@@ -23,5 +23,9 @@ def built_driver():
         yield built
 
 
-def templates_for(driver, jobs):
+def outcomes_for(driver, jobs):
     return json.loads(output_of([driver], json.dumps(jobs, ensure_ascii=False)))
+
+
+def templates_for(driver, jobs):
+    return [outcome and outcome["template"] for outcome in outcomes_for(driver, jobs)]

@@ -1,4 +1,4 @@
-// Lets a script use the package. It reads a JSON list of jobs, and writes a list of templates, with
+// Lets a script use the package. It reads a JSON list of jobs, and writes a list of results, with
 // null for each text that can't be written in its syntax.
 
 import io
@@ -7,8 +7,10 @@ import unexpand { CannotEscape, Syntax, Variable, VariableError }
 
 type Preset = dollar | shell | envsubst | make | python_format | jinja
 data Job { syntax: Preset, text: Text, variables: Map<Text, Text> }
+data Outcome { template: Text, passed_over_count: Int }
 
 Job is Json
+Outcome is Json
 
 fn syntax_of(preset: Preset) -> Syntax {
   match preset {
@@ -21,7 +23,7 @@ fn syntax_of(preset: Preset) -> Syntax {
   }
 }
 
-fn run(job: Job) -> Text? {
+fn run(job: Job) -> Outcome? {
   variables = job.variables.map((name, value) => Variable { name, value })
   syntax = syntax_of(job.syntax)
   template = unexpand.make_template(job.text, variables, syntax) catch problem {
@@ -33,7 +35,7 @@ fn run(job: Job) -> Text? {
     panic("it didn't expand back")
   }
 
-  template.text
+  Outcome { template: template.text, passed_over_count: template.passed_over.size }
 }
 
 fn main() {
