@@ -7,7 +7,7 @@ Add it with `stet add PATH/TO/THIS/FOLDER text/unexpand`.
 import text/unexpand { Syntax, Variable }
 
 fn main() {
-  text = "/home/ann/bin/serve --port 5000 --wait 5000 --rows 50000 --fee $2"
+  text = "/home/ann/bin/serve --port 5000 --wait 5000 --rows 50000 --log web_5000 --fee $2"
   variables = [
     Variable { name: "HOME", value: "/home/ann" },
     Variable { name: "PORT", value: "5000" },
@@ -22,12 +22,17 @@ fn main() {
   for tie in template.ambiguities {
     Console.print("Column {tie.place.column} could be {tie.names.join(" or ")}.")
   }
+
+  for passed in template.passed_over {
+    Console.print("Column {passed.place.column} still has {passed.names.join(" or ")}.")
+  }
 }
 ```
 This prints:
 ```
-$HOME/bin/serve --port $PORT --wait $PORT --rows 50000 --fee $$2
+$HOME/bin/serve --port $PORT --wait $PORT --rows 50000 --log web_5000 --fee $$2
 Check PORT at column 40.
+Column 68 still has PORT.
 ```
 demo/main.stet goes on to leave the coincidences out.
 
@@ -40,8 +45,16 @@ demo/main.stet goes on to leave the coincidences out.
 | `replacements` | Each reference's `name`, `place` and `doubts`. |
 | `coincidences()` | The replacements that have doubts. They **are** in the template, so check them. |
 | `ambiguities` | Each `place` that was left literal because several `names` have its value. To settle one, give a Variable a higher `priority` (the default is 0). |
+| `passed_over` | Each other `place` that holds a value, and the `names` that share the top priority for it. They have no reference, so check them too. |
 
 A place is in the original text. It has byte offsets `start` and `end`, and a `line` and `column` that count from 1.
+
+Any place that holds a value, byte for byte, is passed over unless:
+- it starts or ends between two letters or between two digits, of any script, where an accent counts as a letter;
+- it lies wholly inside one replacement or one tie; or
+- it's exactly a place in `keep`.
+
+So the list has `prod` in `shop_prod`, `8080` in `${PORT:-8080}`, a shorter value inside a kept place, and a value or a tie that lost to one that overlaps part of it. Its entries may overlap, and are in order of their starts and then their ends. An empty value is never listed.
 
 The call fails for a name that isn't an ASCII identifier, is given two values, or would be written in a syntax that reserves it (`VariableError`), for markup in the text that the syntax can't escape (`CannotEscape`), and for values whose search tables would pass 4 GB (`ValuesTooLarge`).
 
@@ -83,14 +96,15 @@ go = Syntax.new(`{{.`, `}}`, [brace])
 
 ## Limits
 - Sections aren't read, so `host =` is trusted for HOST anywhere.
-- Underscores and apostrophes join a word, and a comma that could group thousands joins a number. So nothing is replaced in `shop_prod`, `N'ann'` or the list `80,443`.
+- Underscores and apostrophes join a word, and a comma that could group thousands joins a number. So nothing is replaced in `shop_prod`, `N'ann'` or the list `80,443`. Values there are passed over.
+- A value that cuts through letters or digits isn't reported at all. That includes one in unspaced Chinese, and `ann` straight after a written `\n`.
 - Hyphens, dots, symbols and invisible direction marks don't join a word, and other commas don't join a number. So a piece of `ann-marie` or `3,14` can be replaced.
-- A tie competes with overlapping values like any other match. If it wins, the shorter values inside it stay literal too.
+- A tie competes with overlapping values like any other match. If it wins, the shorter values inside it stay literal too, with no entries of their own.
 - Text that only begins like markup is refused if the syntax has no escape for it. `envsubst()` refuses `${A:-x}`, and an opening of `env(` refuses the word `open`.
 - A Jinja template of a CRLF file is exact, so each of its lines ends with `{{ '\r' }}`.
 
 ## Cost
-Time and memory grow with the text, the result and the number of places that hold a value, counting those that overlap or are inside words. An 11 MB file with 10,000 variables takes about a second. The search tables take up to a kilobyte for each byte of the values.
+Time and memory grow with the text, the result and the number of places that hold a value, counting those that overlap or are inside words. An 11 MB file with 10,000 variables takes about a second. Each place that's passed over takes about 120 bytes, and more for a tie. The search tables take up to a kilobyte for each byte of the values.
 
 ## What's proved
 These hold for every call of `make_template` that returns or fails, in every syntax, including your own. They're about how `expand` reads a template, and not about the real tools.
@@ -99,22 +113,28 @@ These hold for every call of `make_template` that returns or fails, in every syn
 - No replacement or tie starts or ends between two ASCII letters, digits or underscores, beside a point that's between two ASCII digits, or beside the sign in `1e-5`. Nor does one start or end just after the sign in `-5`, where that begins the text or follows a space, a tab, a line feed or `=`.
 - A variable is used only where the text has its value, and only if it outranks every other variable with that value.
 - A reported tie is left literal. It has two or more names, which are exactly those that share the top priority for the value there.
-- Both lists are in order, and nothing in them overlaps a place in `keep`.
+- The replacements and the ties are in order, and none of them overlaps a place in `keep`.
 - Bad names and conflicting values are refused. Apart from `ValuesTooLarge`, a call can only be refused for those, for a reserved name, or for a character that has no escape and begins with the same byte as the syntax's opening or one of its escapes. That it really looks like markup is only tested.
 
 These are proved **provided that the search misses no match**. That part is only tested, because the search library doesn't prove its overlapping mode. A match is a place that holds a value, starts and ends at boundaries, and isn't in `keep`.
 - No other choice of matches covers more of the text than the replacements and ties do.
-- Every match is listed, or overlaps one that is. So a tie is reported unless another match overlaps it.
+- Every match is a replacement or a tie, or overlaps one. So a tie is in `ambiguities` unless another match overlaps it.
 
 Of what counts as a boundary, it's proved that any gap does if it isn't inside a word and has only ASCII beside it, other than `.`, `,`, `+`, `-` and `'`. The rest is only tested.
 
+These are proved **provided that the search finds just the places that hold a value**, leaving out those that cut through letters or digits. That part is only tested too.
+- Wherever the text has a value, that place is a replacement or a tie, lies inside one, or is passed over. The only exceptions are a value that cuts through letters or digits, and exactly a place in `keep`.
+- Nothing else is passed over. Each entry really holds a value, and its names are exactly those that share the top priority for it.
+
+What cuts through letters or digits is proved between two ASCII characters, and so is that nothing does beside ASCII that's neither a letter nor a digit. The rest is only tested.
+
 ## What's checked on every call
-That each chosen span from the search really holds its value, which the proofs above rely on. The matches' order and the output's UTF-8 are checked too. A failed check would be a panic.
+That each replacement and tie really holds its value, which the proofs above rely on. The matches' order and the output's UTF-8 are checked too. A failed check would be a panic.
 
 ## What's only tested
-- That no call panics, that the search misses nothing, and that ordinary values aren't `ValuesTooLarge`.
+- That no call panics, that the search misses nothing and invents nothing, and that ordinary values aren't `ValuesTooLarge`.
 - The other boundaries: other scripts, accents, apostrophes, thousands, and the other signs and points. They're compared with a slow model on every short text made from some sets of fragments. Every script's digits are tried too, and every punctuation mark is compared with Unicode's rules for words.
-- The doubts, lines and columns, and which of two equal covers wins. They're compared with a slow model on generated texts, along with the places and ties. The doubts are rules of thumb, so a replacement that has none can still be a coincidence.
+- The doubts and labels, lines and columns, the order of `passed_over` and its names, and which of two equal covers wins. They're compared with a slow model on generated texts, along with the places in all three lists. The doubts are rules of thumb, so a replacement that has none can still be a coincidence.
 - What counts as a name, what each syntax takes for markup, that the presets but envsubst's can escape any text, and that `expand` refuses a bad template.
 - That real tools read the templates the same way. test/real_tools.py tries Python's two formats, dash, bash, envsubst, Make and Jinja, if they're installed. It uses random texts, every ASCII character but NUL, and about a hundred names. Batch files, Compose and Ansible haven't been tried.
 - The time. test/large_texts.py limits it on large texts, and on long runs of each kind of character.

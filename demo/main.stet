@@ -1,5 +1,5 @@
 // Turns a settings file into a template, shows what needs a second look, and then makes the
-// template again without the coincidences.
+// template again without the coincidences, and shows what that one passes over.
 
 import unexpand { Syntax, Variable }
 
@@ -12,6 +12,7 @@ const settings = """
   timeout = 5000
   max_rows = 50000
   owner = ann
+  socket = /run/db_5000.sock
   banner = Everything is $5
   """
 
@@ -39,5 +40,9 @@ fn main() {
 
   keep = doubted.map(found => found.place)
   template = unexpand.make_template(settings, variables, Syntax.dollar(), keep)
+  for passed in template.passed_over {
+    Console.print("Line {passed.place.line} still has the value of {passed.names.join(" or ")}.")
+  }
+
   Console.print("\n{template.text}")
 }
