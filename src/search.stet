@@ -55,7 +55,21 @@ pub fn at_boundaries(occurrences: [Match], text: Str) -> List<Match> {
   }
 
   boundaries = Boundaries(text)
-  occurrences.filter(found => boundaries.has(found.start) and boundaries.has(found.end))
+  var matches = List<Match>()
+  for index, found in occurrences {
+    // With a filter in place of this loop, the proof takes a long search.
+    invariant every done in occurrences[..index] {
+      if is_between_boundaries(text, done.start, done.end) { matches.has(done) }
+    }
+
+    invariant every done in matches {
+      is_whole(text, done.start, done.end) and is_between_boundaries(text, done.start, done.end)
+    }
+
+    if boundaries.has(found.start) and boundaries.has(found.end) { matches.push(found) }
+  }
+
+  matches
 }
 
 // What the claims about coverage assume of the search.
