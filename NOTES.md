@@ -4,23 +4,28 @@
 None.
 
 ## Rules that must always hold
-1. Expanding my template with the same variables gives my text back exactly.
-2. A value is never matched inside a longer number or word.
-3. When two variables have the same value and neither has priority, the place is reported and left literal.
-4. Where values overlap, no other choice of places would cover more of my text.
+1. Expanding my template with the same variables gives my text back exactly, whatever I decide.
+2. A value is never matched inside a longer number or word, unless I chose it there.
+3. When two variables have the same value and neither has priority, the place is reported and left literal, unless my decisions settle it.
+4. Where values overlap, no other set of places that my decisions allow would cover more of my text.
 5. The real tool reads my template as this package does, apart from its own settings and limits.
-6. A replacement that could be a coincidence is listed for me to check.
+6. A replacement that could be a coincidence is listed for me to check, unless I chose it.
 7. The template has a reference at each listed replacement, and nowhere else.
-8. Wherever my text has a value, I'm told of it: as a replacement, as a tie, as part of one of those, or as passed over. The only exceptions are a value that cuts through letters or through digits, and a place that I kept.
+8. Wherever my text has a value, I'm told of it: as a replacement, as a tie, as part of one of those, or as passed over. The only exceptions are a value that cuts through letters or through digits, a place that I kept, and a place where I turned down every variable that has the value.
 9. Every place that's listed as passed over really holds the value of each name given.
 10. A label that's only part of a variable's name never hides a coincidence.
+11. Every decision is followed exactly, or the call fails and tells me of one that's at fault.
+12. A place that I chose becomes a reference to that variable, with no doubts, and no other replacement or tie overlaps it.
+13. Where I turned a variable down, it's as if it didn't exist. Its other places are untouched.
+14. Repeating a decision is harmless, and their order never changes a result that succeeds.
+15. By deciding, I can always reach a report with nothing left to check.
 
 ## Other rules
 - Values match byte for byte, with no folding of case or accents. An empty value never matches.
-- Coverage is counted in bytes. Of choices that cover as much, the one with fewer matches wins, and then the one that ends earlier.
+- Coverage is counted in bytes. Of covers that are as large, the one with fewer matches wins, and then the one that ends earlier.
 - Priority only decides between variables with the same value.
 - A variable may be listed twice with the same value, and doesn't tie with itself.
-- A tie competes with overlapping values like any other match. If it's chosen, all of it stays literal, even a shorter value inside it. If it loses, it's passed over, unless it lies wholly inside the winner, as `ann` does in `/home/ann`.
+- A tie competes with overlapping values like any other match. If it wins, all of it stays literal, even a shorter value inside it. If it loses, it's passed over, unless it lies wholly inside the winner, as `ann` does in `/home/ann`.
 - A possible coincidence is replaced, and listed.
 - Letters and digits of every script make words, along with their accents. So nothing is matched inside unspaced Chinese, in `-p8080`, or straight after a written `\n`.
 - Underscores and apostrophes join a word. Hyphens and dots don't, so `ann` in `ann-marie` is replaced and listed as a coincidence. Nor do symbols or invisible direction marks.
@@ -36,6 +41,11 @@ None.
 - A label drops a doubt only if it's the variable's whole name. A `_`, `-` or `.` in front of the label is ignored, but underscores that begin the name have to be there: `_port` is the label of PORT and of _PORT, and `--port` only of PORT.
 - Only a line feed ends a line. An accent that's a character of its own takes a column.
 - A place in `keep` blocks every match that overlaps it, and an empty one blocks a match that it's inside. Only its `start` and `end` are read.
+- Two decisions are the same if their kinds, names, starts and ends are. So two names that are chosen at one place are choices that overlap.
+- Turning down a variable that's listed twice turns down both entries, whatever their priorities.
+- A decision about a variable whose value is empty always fails, since no place holds that value.
+- Bad variables are refused before bad decisions. If several decisions or reasons are at fault, the failure may give any one, but a choice is never blamed for overlapping one that has the wrong name or place.
+- A reserved name may be turned down, since the template doesn't write it there.
 - The text is plain text. Its own quoting isn't parsed, and the references that it already has are escaped. So a script's template is for expanding, and not for running as it is.
 - A bare reference gets braces before a letter, a digit, an underscore or anything outside ASCII.
 - A shell's backslash is also doubled before the characters 1 and 127, which bash uses as marks of its own.
