@@ -7,7 +7,7 @@
 pub module
 
 import ./src/boundaries { is_whole }
-import ./src/candidates { choose, is_candidate, is_rival }
+import ./src/candidates { is_candidate, is_rival, pick }
 import ./src/cover { Match }
 import ./src/doubts as coincidence { Judge }
 import ./src/passed_over { is_inside_any, needs_report, report_passed_over }
@@ -176,9 +176,9 @@ pub fn make_template(
   values = values_by_name(variables)
   targets = targets_of(variables)
   occurrences = search.find_occurrences(text, targets)
-  chosen = choose(text, targets, occurrences, keep, proof_only(variables))
-  settled = chosen.filter(found => not targets[found.target].is_tied())
-  tied = chosen.filter(found => targets[found.target].is_tied())
+  picked = pick(text, targets, occurrences, keep, proof_only(variables))
+  settled = picked.filter(found => not targets[found.target].is_tied())
+  tied = picked.filter(found => targets[found.target].is_tied())
 
   prove cover.are_apart(settled) and cover.are_apart(tied)
   prove every found in settled { is_settled(found, text, targets, variables) } by {
@@ -186,7 +186,7 @@ pub fn make_template(
     variable_index.sole_name_has_priority(target.names, target.value, variables)
   }
 
-  prove cover.covered(chosen) == cover.covered(settled) + cover.covered(tied)
+  prove cover.covered(picked) == cover.covered(settled) + cover.covered(tied)
 
   replacements = report_replacements(text, settled, targets)
 
@@ -207,7 +207,7 @@ pub fn make_template(
     search.has_every_match(occurrences, text, targets)
   }
 
-  entries = report_passed_over(text, targets, occurrences, chosen, keep, proof_only(variables))
+  entries = report_passed_over(text, targets, occurrences, picked, keep, proof_only(variables))
   template = Template {
     text: writer.write(text, replacements, values, syntax),
     replacements,
@@ -217,9 +217,9 @@ pub fn make_template(
 
   prove if search.is_exact(text, targets) { search.are_the_occurrences(occurrences, text, targets) }
   prove every place: Place {
-    template.accounts_for(place.start, place.end) == is_inside_any(place.start, place.end, chosen)
+    template.accounts_for(place.start, place.end) == is_inside_any(place.start, place.end, picked)
   } by {
-    accounts_for_chosen(template, chosen, settled, tied, place.start, place.end)
+    accounts_for_picked(template, picked, settled, tied, place.start, place.end)
   }
 
   template
@@ -276,17 +276,17 @@ fn report_ambiguities(text: Str, tied: [Match], targets: [Target]) -> List<Ambig
 }
 
 // A template accounts for just what lies inside the matches that it reports.
-proof fn accounts_for_chosen(
+proof fn accounts_for_picked(
   template: Template,
-  chosen: [Match],
+  picked: [Match],
   settled: [Match],
   tied: [Match],
   start: Int,
   end: Int,
 ) {
-  require every found in chosen { settled.has(found) or tied.has(found) }
-  require (every found in settled { chosen.has(found) })
-    and every found in tied { chosen.has(found) }
+  require every found in picked { settled.has(found) or tied.has(found) }
+  require (every found in settled { picked.has(found) })
+    and every found in tied { picked.has(found) }
   require template.replacements.size == settled.size and template.ambiguities.size == tied.size
   require every i, found in settled {
     is_exactly(template.replacements[i].place, found.start, found.end)
@@ -296,7 +296,7 @@ proof fn accounts_for_chosen(
     is_exactly(template.ambiguities[i].place, found.start, found.end)
   }
 
-  claim template.accounts_for(start, end) == is_inside_any(start, end, chosen)
+  claim template.accounts_for(start, end) == is_inside_any(start, end, picked)
 }
 
 spec fn is_settled(found: Match, text: Str, targets: [Target], variables: [Variable]) -> Bool {

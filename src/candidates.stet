@@ -1,4 +1,4 @@
-// Chooses the places that a template lists, and says in the caller's terms which those could be.
+// Picks the places that a template lists, and says in the caller's terms which those could be.
 
 import ./boundaries { is_between_boundaries, is_whole }
 import ./cover { Match, are_apart, covered }
@@ -7,7 +7,7 @@ import ./search { has_every_match, is_genuine }
 import ./variables { Target, Variable, have_same_values }
 
 // Returns the matches to replace or report, in order.
-pub fn choose(
+pub fn pick(
   text: Str,
   targets: [Target],
   occurrences: [Match],
@@ -39,8 +39,8 @@ pub fn choose(
   }
 
   matches = search.avoiding(search.at_boundaries(occurrences, text), keep)
-  chosen = cover.best_cover(matches)
-  if not chosen.all(found => is_genuine(found, text, targets)) {
+  picked = cover.best_cover(matches)
+  if not picked.all(found => is_genuine(found, text, targets)) {
     panic("the search only finds real matches")
   }
 
@@ -50,13 +50,13 @@ pub fn choose(
 
   prove every rival: List<Place> {
     if has_every_match(occurrences, text, targets) and is_rival(rival, text, variables, keep) {
-      rival.sum(place => place.end - place.start) <= covered(chosen)
+      rival.sum(place => place.end - place.start) <= covered(picked)
     }
   } by {
     prove cover.is_choice(matches_at(rival, matches), matches)
   }
 
-  chosen
+  picked
 }
 
 // Whether a span holds some variable's value, starts and ends at boundaries, and isn't kept.

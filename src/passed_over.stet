@@ -7,23 +7,23 @@ import ./search { are_the_occurrences }
 import ./template { PassedOver }
 import ./variables { Target, Variable, are_top_names, have_same_values }
 
-// Lists the places that need a report, and aren't inside a chosen match.
+// Lists the places that need a report, and aren't inside a picked match.
 pub fn report_passed_over(
   text: Str,
   targets: [Target],
   occurrences: [Match],
-  chosen: [Match],
+  picked: [Match],
   keep: [Place],
   variables: ProofOnly<[Variable]>,
 ) -> List<PassedOver> {
-  proved require are_apart(chosen) and have_same_values(targets, variables)
+  proved require are_apart(picked) and have_same_values(targets, variables)
   proved require every target in targets { are_top_names(target.names, target.value, variables) }
   proved require every found in occurrences { cuts_nothing(text, found.start, found.end) }
 
   claim if are_the_occurrences(occurrences, text, targets) {
     every place: Place {
       if needs_report(place.start, place.end, text, variables, keep) {
-        is_inside_any(place.start, place.end, chosen)
+        is_inside_any(place.start, place.end, picked)
           or any passed in result { is_exactly(passed.place, place.start, place.end) }
       }
     }
@@ -32,13 +32,13 @@ pub fn report_passed_over(
   claim if are_the_occurrences(occurrences, text, targets) {
     every passed in result {
       needs_report(passed.place.start, passed.place.end, text, variables, keep)
-        and not is_inside_any(passed.place.start, passed.place.end, chosen)
+        and not is_inside_any(passed.place.start, passed.place.end, picked)
         and text.slice(passed.place.start, passed.place.end) is some(value)
         and are_top_names(passed.names, value, variables)
     }
   }
 
-  entries_for(find_passed_over(occurrences, chosen, keep), text, targets)
+  entries_for(find_passed_over(occurrences, picked, keep), text, targets)
 }
 
 fn entries_for(passed: [Match], text: Str, targets: [Target]) -> List<PassedOver> {
@@ -56,32 +56,32 @@ fn entries_for(passed: [Match], text: Str, targets: [Target]) -> List<PassedOver
   })
 }
 
-// Returns the occurrences that are neither wholly inside a chosen match nor exactly a kept place,
+// Returns the occurrences that are neither wholly inside a picked match nor exactly a kept place,
 // in order of their starts and then their ends.
-fn find_passed_over(occurrences: [Match], chosen: [Match], keep: [Place]) -> List<Match> {
+fn find_passed_over(occurrences: [Match], picked: [Match], keep: [Place]) -> List<Match> {
   require every i in 1..occurrences.size { occurrences[i - 1].end <= occurrences[i].end }
-  proved require are_apart(chosen)
+  proved require are_apart(picked)
 
-  claim every found in result { occurrences.has(found) and is_left(found, chosen, keep) }
+  claim every found in result { occurrences.has(found) and is_left(found, picked, keep) }
   claim every found in occurrences {
-    if is_left(found, chosen, keep) { result.has(found) }
+    if is_left(found, picked, keep) { result.has(found) }
   }
 
   kept = Set.of(keep.map(place => (place.start, place.end)))
   var passed = List<Match>(), next = 0
   for index, found in occurrences {
-    invariant every earlier in chosen[..next] {
+    invariant every earlier in picked[..next] {
       index > 0 and earlier.end < occurrences[index - 1].end
     }
 
     invariant every done in occurrences[..index] {
-      if is_left(done, chosen, keep) { passed.has(done) }
+      if is_left(done, picked, keep) { passed.has(done) }
     }
 
-    // Only the first chosen match that reaches its end can hold it.
-    while next < chosen.size and chosen[next].end < found.end { next += 1 }
+    // Only the first picked match that reaches its end can hold it.
+    while next < picked.size and picked[next].end < found.end { next += 1 }
 
-    is_inside = next < chosen.size and chosen[next].start <= found.start
+    is_inside = next < picked.size and picked[next].start <= found.start
     if not is_inside and not kept.has((found.start, found.end)) { passed.push(found) }
   }
 
@@ -90,13 +90,13 @@ fn find_passed_over(occurrences: [Match], chosen: [Match], keep: [Place]) -> Lis
   passed
 }
 
-spec fn is_left(found: Match, chosen: [Match], keep: [Place]) -> Bool {
-  not is_inside_any(found.start, found.end, chosen)
+spec fn is_left(found: Match, picked: [Match], keep: [Place]) -> Bool {
+  not is_inside_any(found.start, found.end, picked)
     and every place in keep { not is_exactly(place, found.start, found.end) }
 }
 
-pub spec fn is_inside_any(start: Int, end: Int, chosen: [Match]) -> Bool {
-  any taken in chosen { taken.start <= start and end <= taken.end }
+pub spec fn is_inside_any(start: Int, end: Int, picked: [Match]) -> Bool {
+  any taken in picked { taken.start <= start and end <= taken.end }
 }
 
 // Whether the caller has to be told of a span: it holds some variable's value, doesn't cut through

@@ -93,7 +93,7 @@ pub spec fn has_every_match(matches: [Match], text: Str, targets: [Target]) -> B
 }
 
 // What the claims about places that are passed over assume of the search. To check each of those as
-// a chosen match is checked would take quadratic time, since long values can overlap at every byte.
+// a picked match is checked would take quadratic time, since long values can overlap at every byte.
 pub spec fn is_exact(text: Str, targets: [Target]) -> Bool {
   if find_occurrences(text, targets) returns occurrences {
     are_the_occurrences(occurrences, text, targets)
