@@ -9,8 +9,9 @@ pub module
 import ./src/boundaries { is_whole }
 import ./src/candidates { is_candidate, is_rival, pick }
 import ./src/cover { Match }
+import ./src/decisions as decided { checked_choices }
 import ./src/doubts as coincidence { Judge }
-import ./src/passed_over { is_inside_any, needs_report, report_passed_over }
+import ./src/passed_over { needs_report, report_passed_over }
 import ./src/places { Locator, is_exactly, overlaps }
 import ./src/reader
 import ./src/search
@@ -32,21 +33,26 @@ pub type Ambiguity = templates.Ambiguity
 pub type PassedOver = templates.PassedOver
 pub type Place = places.Place
 pub type Doubt = coincidence.Doubt
+pub type Decision = decided.Decision
+pub type Fault = decided.Fault
 
 pub type VariableError = variable_index.VariableError
+pub type BadDecision = decided.BadDecision
 pub type SyntaxError = syntaxes.SyntaxError
 pub type ExpandError = reader.ExpandError
 pub type CannotEscape = writer.CannotEscape
 pub type ValuesTooLarge = search.ValuesTooLarge
 
 // Turns a text into a template that expands back to it. Nothing is matched in the places in `keep`,
-// such as the coincidences of an earlier call on the same text.
+// such as the coincidences of an earlier call on the same text. Each of the `decisions` is followed
+// exactly, or the call fails.
 pub fn make_template(
   text: Str,
   variables: [Variable],
   syntax: Syntax,
   keep: [Place] = [],
-) -> Template fails VariableError | CannotEscape | ValuesTooLarge {
+  decisions: [Decision] = [],
+) -> Template fails VariableError | BadDecision | CannotEscape | ValuesTooLarge {
   // The template stands for the text. proved.stet says the same in terms of `expand`.
   claim if succeeds {
     reader.expansion(result.text, values_by_name(variables), syntax) == text.bytes
@@ -176,7 +182,9 @@ pub fn make_template(
   values = values_by_name(variables)
   targets = targets_of(variables)
   occurrences = search.find_occurrences(text, targets)
-  picked = pick(text, targets, occurrences, keep, proof_only(variables))
+  choices = checked_choices(decisions, text, values, keep)
+  avoided = keep + choices.map(choice => choice.place)
+  picked = pick(text, targets, occurrences, avoided, proof_only(variables))
   settled = picked.filter(found => not targets[found.target].is_tied())
   tied = picked.filter(found => targets[found.target].is_tied())
 
@@ -188,12 +196,9 @@ pub fn make_template(
 
   prove cover.covered(picked) == cover.covered(settled) + cover.covered(tied)
 
-  replacements = report_replacements(text, settled, targets)
-
-  // This is what makes the template expand back.
-  prove every i, replaced in replacements { writer.is_true(replaced, text, values) } by {
-    prove is_settled(settled[i], text, targets, variables)
-  }
+  var replacements = report_replacements(text, settled, targets)
+  replacements.append(report_choices(text, choices))
+  replacements.sort_by_int(replaced => replaced.place.start)
 
   ambiguities = report_ambiguities(text, tied, targets)
   prove every i, tie in ambiguities {
@@ -207,7 +212,15 @@ pub fn make_template(
     search.has_every_match(occurrences, text, targets)
   }
 
-  entries = report_passed_over(text, targets, occurrences, picked, keep, proof_only(variables))
+  entries = report_passed_over(
+    text,
+    targets,
+    occurrences,
+    replacements,
+    ambiguities,
+    keep,
+    proof_only(variables),
+  )
   template = Template {
     text: writer.write(text, replacements, values, syntax),
     replacements,
@@ -216,12 +229,6 @@ pub fn make_template(
   }
 
   prove if search.is_exact(text, targets) { search.are_the_occurrences(occurrences, text, targets) }
-  prove every place: Place {
-    template.accounts_for(place.start, place.end) == is_inside_any(place.start, place.end, picked)
-  } by {
-    accounts_for_picked(template, picked, settled, tied, place.start, place.end)
-  }
-
   template
 }
 
@@ -258,6 +265,16 @@ fn report_replacements(text: Str, settled: [Match], targets: [Target]) -> List<R
   })
 }
 
+fn report_choices(text: Str, choices: [Decision]) -> List<Replacement> {
+  var locator = Locator(text)
+  choices.map(choice => Replacement {
+    name: choice.name,
+    place: locator.place(choice.place.start, choice.place.end),
+    doubts: [],
+    is_chosen: true,
+  })
+}
+
 fn report_ambiguities(text: Str, tied: [Match], targets: [Target]) -> List<Ambiguity> {
   claim result.size == tied.size
   claim result.sum(tie => tie.place.end - tie.place.start) == cover.covered(tied)
@@ -273,30 +290,6 @@ fn report_ambiguities(text: Str, tied: [Match], targets: [Target]) -> List<Ambig
     names: targets[found.target].names,
     place: locator.place(found.start, found.end),
   })
-}
-
-// A template accounts for just what lies inside the matches that it reports.
-proof fn accounts_for_picked(
-  template: Template,
-  picked: [Match],
-  settled: [Match],
-  tied: [Match],
-  start: Int,
-  end: Int,
-) {
-  require every found in picked { settled.has(found) or tied.has(found) }
-  require (every found in settled { picked.has(found) })
-    and every found in tied { picked.has(found) }
-  require template.replacements.size == settled.size and template.ambiguities.size == tied.size
-  require every i, found in settled {
-    is_exactly(template.replacements[i].place, found.start, found.end)
-  }
-
-  require every i, found in tied {
-    is_exactly(template.ambiguities[i].place, found.start, found.end)
-  }
-
-  claim template.accounts_for(start, end) == is_inside_any(start, end, picked)
 }
 
 spec fn is_settled(found: Match, text: Str, targets: [Target], variables: [Variable]) -> Bool {

@@ -1,29 +1,30 @@
 // Finds the values that the replacements and the ties don't account for.
 
 import ./boundaries { cuts_nothing }
-import ./cover { Match, are_apart }
+import ./cover { Match }
 import ./places { Locator, Place, is_exactly }
 import ./search { are_the_occurrences }
-import ./template { PassedOver }
+import ./template { Ambiguity, PassedOver, Replacement, is_inside_any }
 import ./variables { Target, Variable, are_top_names, have_same_values }
 
-// Lists the places that need a report, and aren't inside a picked match.
+// Lists the places that need a report, and aren't inside a replacement or a tie.
 pub fn report_passed_over(
   text: Str,
   targets: [Target],
   occurrences: [Match],
-  picked: [Match],
+  replacements: [Replacement],
+  ties: [Ambiguity],
   keep: [Place],
   variables: ProofOnly<[Variable]>,
 ) -> List<PassedOver> {
-  proved require are_apart(picked) and have_same_values(targets, variables)
+  proved require have_same_values(targets, variables)
   proved require every target in targets { are_top_names(target.names, target.value, variables) }
   proved require every found in occurrences { cuts_nothing(text, found.start, found.end) }
 
   claim if are_the_occurrences(occurrences, text, targets) {
     every place: Place {
       if needs_report(place.start, place.end, text, variables, keep) {
-        is_inside_any(place.start, place.end, picked)
+        is_inside_any(place.start, place.end, replacements, ties)
           or any passed in result { is_exactly(passed.place, place.start, place.end) }
       }
     }
@@ -32,13 +33,13 @@ pub fn report_passed_over(
   claim if are_the_occurrences(occurrences, text, targets) {
     every passed in result {
       needs_report(passed.place.start, passed.place.end, text, variables, keep)
-        and not is_inside_any(passed.place.start, passed.place.end, picked)
+        and not is_inside_any(passed.place.start, passed.place.end, replacements, ties)
         and text.slice(passed.place.start, passed.place.end) is some(value)
         and are_top_names(passed.names, value, variables)
     }
   }
 
-  entries_for(find_passed_over(occurrences, picked, keep), text, targets)
+  entries_for(find_passed_over(occurrences, replacements, ties, keep), text, targets)
 }
 
 fn entries_for(passed: [Match], text: Str, targets: [Target]) -> List<PassedOver> {
@@ -56,32 +57,49 @@ fn entries_for(passed: [Match], text: Str, targets: [Target]) -> List<PassedOver
   })
 }
 
-// Returns the occurrences that are neither wholly inside a picked match nor exactly a kept place,
-// in order of their starts and then their ends.
-fn find_passed_over(occurrences: [Match], picked: [Match], keep: [Place]) -> List<Match> {
+// Returns the occurrences that are neither wholly inside a replacement or a tie nor exactly a kept
+// place, in order of their starts and then their ends.
+fn find_passed_over(
+  occurrences: [Match],
+  replacements: [Replacement],
+  ties: [Ambiguity],
+  keep: [Place],
+) -> List<Match> {
   require every i in 1..occurrences.size { occurrences[i - 1].end <= occurrences[i].end }
-  proved require are_apart(picked)
 
-  claim every found in result { occurrences.has(found) and is_left(found, picked, keep) }
+  claim every found in result {
+    occurrences.has(found) and is_left(found, replacements, ties, keep)
+  }
+
   claim every found in occurrences {
-    if is_left(found, picked, keep) { result.has(found) }
+    if is_left(found, replacements, ties, keep) { result.has(found) }
   }
 
   kept = Set.of(keep.map(place => (place.start, place.end)))
-  var passed = List<Match>(), next = 0
+  var passed = List<Match>(), next_replaced = 0, next_tie = 0
   for index, found in occurrences {
-    invariant every earlier in picked[..next] {
-      index > 0 and earlier.end < occurrences[index - 1].end
+    invariant every earlier in replacements[..next_replaced] {
+      index > 0 and earlier.place.end < occurrences[index - 1].end
+    }
+
+    invariant every earlier in ties[..next_tie] {
+      index > 0 and earlier.place.end < occurrences[index - 1].end
     }
 
     invariant every done in occurrences[..index] {
-      if is_left(done, picked, keep) { passed.has(done) }
+      if is_left(done, replacements, ties, keep) { passed.has(done) }
     }
 
-    // Only the first picked match that reaches its end can hold it.
-    while next < picked.size and picked[next].end < found.end { next += 1 }
+    // Of each list, only the first place that reaches its end can hold it.
+    while replacements.get(next_replaced) is some(replaced) and replaced.place.end < found.end {
+      next_replaced += 1
+    }
 
-    is_inside = next < picked.size and picked[next].start <= found.start
+    while ties.get(next_tie) is some(tie) and tie.place.end < found.end { next_tie += 1 }
+
+    is_inside = (replacements.get(next_replaced) is some(replaced)
+        and replaced.place.start <= found.start)
+      or (ties.get(next_tie) is some(tie) and tie.place.start <= found.start)
     if not is_inside and not kept.has((found.start, found.end)) { passed.push(found) }
   }
 
@@ -90,13 +108,14 @@ fn find_passed_over(occurrences: [Match], picked: [Match], keep: [Place]) -> Lis
   passed
 }
 
-spec fn is_left(found: Match, picked: [Match], keep: [Place]) -> Bool {
-  not is_inside_any(found.start, found.end, picked)
+spec fn is_left(
+  found: Match,
+  replacements: [Replacement],
+  ties: [Ambiguity],
+  keep: [Place],
+) -> Bool {
+  not is_inside_any(found.start, found.end, replacements, ties)
     and every place in keep { not is_exactly(place, found.start, found.end) }
-}
-
-pub spec fn is_inside_any(start: Int, end: Int, picked: [Match]) -> Bool {
-  any taken in picked { taken.start <= start and end <= taken.end }
 }
 
 // Whether the caller has to be told of a span: it holds some variable's value, doesn't cut through

@@ -24,8 +24,17 @@ pub spec fn Template.covered(self) -> Int {
 
 // Whether a span is a replacement or a tie, or lies wholly inside one.
 pub spec fn Template.accounts_for(self, start: Int, end: Int) -> Bool {
-  (any replaced in @replacements { encloses(replaced.place, start, end) })
-    or any tie in @ambiguities { encloses(tie.place, start, end) }
+  is_inside_any(start, end, @replacements, @ambiguities)
+}
+
+pub spec fn is_inside_any(
+  start: Int,
+  end: Int,
+  replacements: [Replacement],
+  ties: [Ambiguity],
+) -> Bool {
+  (any replaced in replacements { encloses(replaced.place, start, end) })
+    or any tie in ties { encloses(tie.place, start, end) }
 }
 
 pub spec fn Template.is_in_order(self) -> Bool {
@@ -37,8 +46,8 @@ pub spec fn Template.is_in_order(self) -> Bool {
     }
 }
 
-// A value that became a reference to `name`.
-pub data Replacement { name: Text, place: Place, doubts: List<Doubt> }
+// A value that became a reference to `name`. One that the caller chose has no doubts.
+pub data Replacement { name: Text, place: Place, doubts: List<Doubt>, is_chosen: Bool = false }
 
 // A value that was left literal, because all of `names` have it and none of them has priority.
 pub data Ambiguity { names: List<Text>, place: Place }

@@ -1,8 +1,8 @@
-import unexpand { Syntax }
-import ./helpers { variables_of }
+import unexpand { Decision, Syntax }
+import ./helpers { choose, variables_of }
 
-fn refusal(text: Str, settings: [Str], syntax: Syntax) -> Text {
-  _ = unexpand.make_template(text, variables_of(settings), syntax) catch problem {
+fn refusal(text: Str, settings: [Str], syntax: Syntax, decisions: [Decision] = []) -> Text {
+  _ = unexpand.make_template(text, variables_of(settings), syntax, [], decisions) catch problem {
     return "{problem}"
   }
 
@@ -16,4 +16,6 @@ test "a refusal says which name or place is at fault" {
     == "true means something else in this syntax, so it needs another name"
   expect refusal("$a\né $b", [], Syntax.envsubst())
     == "line 2, column 3: the syntax has no escape for this character"
+  expect refusal("port 8080", ["PORT=8080"], Syntax.dollar(), [choose("PORT", 4, 8)])
+    == "PORT at bytes 4 to 8: the place doesn't hold that variable's value"
 }

@@ -1,4 +1,4 @@
-import unexpand { Place, Syntax, Template, Variable }
+import unexpand { Decision, Place, Syntax, Template, Variable }
 
 // Makes variables from settings such as "PORT=8080".
 pub fn variables_of(settings: [Str]) -> List<Variable> {
@@ -8,9 +8,18 @@ pub fn variables_of(settings: [Str]) -> List<Variable> {
   })
 }
 
-pub fn template_of(text: Str, settings: [Str], keep: [Place] = []) -> Template {
-  unexpand.make_template(text, variables_of(settings), Syntax.dollar(), keep)
+pub fn template_of(
+  text: Str,
+  settings: [Str],
+  keep: [Place] = [],
+  decisions: [Decision] = [],
+) -> Template {
+  unexpand.make_template(text, variables_of(settings), Syntax.dollar(), keep, decisions)
 }
 
 // A place on the first line of an ASCII text.
 pub fn span(start: Size, end: Size) -> Place { Place { start, end, line: 1, column: start + 1 } }
+
+pub fn choose(name: Str, start: Size, end: Size) -> Decision {
+  Decision.choose(name, span(start, end))
+}
