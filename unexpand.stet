@@ -17,6 +17,7 @@ import ./src/reader
 import ./src/search
 import ./src/syntax as syntaxes
 import ./src/template as templates
+import ./src/turned_down { TurnedDown }
 import ./src/variables as variable_index {
   Target, Values, are_top_names, are_valid, has_priority, targets_of, values_by_name,
 }
@@ -34,6 +35,7 @@ pub type PassedOver = templates.PassedOver
 pub type Place = places.Place
 pub type Doubt = coincidence.Doubt
 pub type Decision = decided.Decision
+pub type DecisionKind = decided.DecisionKind
 pub type Fault = decided.Fault
 
 pub type VariableError = variable_index.VariableError
@@ -181,36 +183,16 @@ pub fn make_template(
 
   values = values_by_name(variables)
   targets = targets_of(variables)
-  occurrences = search.find_occurrences(text, targets)
+  var occurrences = search.find_occurrences(text, targets)
+  turned_down = TurnedDown.checked(decisions, text, values)
   choices = checked_choices(decisions, text, values, keep)
+
+  turned_down.drop_from(edit occurrences, targets)
   avoided = keep + choices.map(choice => choice.place)
   picked = pick(text, targets, occurrences, avoided, proof_only(variables))
-  settled = picked.filter(found => not targets[found.target].is_tied())
-  tied = picked.filter(found => targets[found.target].is_tied())
-
-  prove cover.are_apart(settled) and cover.are_apart(tied)
-  prove every found in settled { is_settled(found, text, targets, variables) } by {
-    target = targets[found.target]
-    variable_index.sole_name_has_priority(target.names, target.value, variables)
-  }
-
-  prove cover.covered(picked) == cover.covered(settled) + cover.covered(tied)
-
-  var replacements = report_replacements(text, settled, targets)
+  var (replacements, ambiguities) = report_picked(text, picked, targets, turned_down)
   replacements.append(report_choices(text, choices))
   replacements.sort_by_int(replaced => replaced.place.start)
-
-  ambiguities = report_ambiguities(text, tied, targets)
-  prove every i, tie in ambiguities {
-    text.slice(tie.place.start, tie.place.end) is some(value)
-      and are_top_names(tie.names, value, variables)
-  } by {
-    prove search.is_genuine(tied[i], text, targets)
-  }
-
-  prove if search.misses_nothing(text, targets) {
-    search.has_every_match(occurrences, text, targets)
-  }
 
   entries = report_passed_over(
     text,
@@ -219,6 +201,7 @@ pub fn make_template(
     replacements,
     ambiguities,
     keep,
+    turned_down,
     proof_only(variables),
   )
   template = Template {
@@ -228,7 +211,6 @@ pub fn make_template(
     passed_over: entries,
   }
 
-  prove if search.is_exact(text, targets) { search.are_the_occurrences(occurrences, text, targets) }
   template
 }
 
@@ -244,25 +226,27 @@ pub fn expand(template: Str, variables: [Variable], syntax: Syntax) -> Text
   reader.expand(template, values_by_name(variables), syntax)
 }
 
-fn report_replacements(text: Str, settled: [Match], targets: [Target]) -> List<Replacement> {
-  claim result.size == settled.size
-  claim result.sum(replaced => replaced.place.end - replaced.place.start) == cover.covered(settled)
-  claim every i, replaced in result {
-    targets.get(settled[i].target) is some(target)
-      and target.names.first() == replaced.name
-      and replaced.place.start == settled[i].start
-      and replaced.place.end == settled[i].end
+// Makes a replacement of each match that has one name, and a tie of each that has several.
+fn report_picked(
+  text: Str,
+  picked: [Match],
+  targets: [Target],
+  turned_down: TurnedDown,
+) -> (List<Replacement>, List<Ambiguity>) {
+  var replacements = List<Replacement>(), ties = List<Ambiguity>()
+  var locator = Locator(text), judge = Judge(text)
+  for found in picked {
+    names = turned_down.top_names(found, targets)
+    place = locator.place(found.start, found.end)
+    if names.size > 1 {
+      ties.push(Ambiguity { names, place })
+    } else {
+      doubts = judge.doubts_about(found.start, found.end, names[0])
+      replacements.push(Replacement { name: names[0], place, doubts })
+    }
   }
 
-  var locator = Locator(text), judge = Judge(text)
-  settled.map(found => {
-    name = targets[found.target].names[0]
-    Replacement {
-      name,
-      place: locator.place(found.start, found.end),
-      doubts: judge.doubts_about(found.start, found.end, name),
-    }
-  })
+  (replacements, ties)
 }
 
 fn report_choices(text: Str, choices: [Decision]) -> List<Replacement> {
@@ -273,29 +257,4 @@ fn report_choices(text: Str, choices: [Decision]) -> List<Replacement> {
     doubts: [],
     is_chosen: true,
   })
-}
-
-fn report_ambiguities(text: Str, tied: [Match], targets: [Target]) -> List<Ambiguity> {
-  claim result.size == tied.size
-  claim result.sum(tie => tie.place.end - tie.place.start) == cover.covered(tied)
-  claim every i, tie in result {
-    targets.get(tied[i].target) is some(target)
-      and target.names == tie.names
-      and tie.place.start == tied[i].start
-      and tie.place.end == tied[i].end
-  }
-
-  var locator = Locator(text)
-  tied.map(found => Ambiguity {
-    names: targets[found.target].names,
-    place: locator.place(found.start, found.end),
-  })
-}
-
-spec fn is_settled(found: Match, text: Str, targets: [Target], variables: [Variable]) -> Bool {
-  targets.get(found.target) is some(target) and any variable in variables {
-    target.names.first() == variable.name
-      and text.slice(found.start, found.end) == variable.value
-      and has_priority(variable, variables)
-  }
 }

@@ -4,11 +4,20 @@ import ./boundaries { cuts_letters_or_digits }
 import ./places { Place }
 import ./variables { Values }
 
+pub type DecisionKind = choose | turn_down
+
 // Only the place's `start` and `end` are read.
-pub data Decision { name: Text, place: Place }
+pub data Decision { kind: DecisionKind, name: Text, place: Place }
 
 // Makes the place a reference to this variable, whatever else could be there.
-pub fn Decision.choose(take name: Text, place: Place) -> Decision { Decision { name, place } }
+pub fn Decision.choose(take name: Text, place: Place) -> Decision {
+  Decision { kind: :choose, name, place }
+}
+
+// At exactly this place, acts as if the variable didn't exist.
+pub fn Decision.turn_down(take name: Text, place: Place) -> Decision {
+  Decision { kind: :turn_down, name, place }
+}
 
 // Why a decision can't be followed.
 pub table Fault          | description: Str {
@@ -17,6 +26,7 @@ pub table Fault          | description: Str {
   cuts_letters_or_digits | "the place starts or ends between two letters or two digits"
   overlaps_choice        | "it overlaps a different choice"
   kept                   | "a kept place is in the way"
+  chosen_and_turned_down | "it's both chosen and turned down"
 }
 
 pub data BadDecision { decision: Decision, reason: Fault }
@@ -35,7 +45,7 @@ pub fn checked_choices(
   values: Values,
   keep: [Place],
 ) -> List<Decision> fails BadDecision {
-  var by_start = copy decisions
+  var by_start = decisions.filter(decision => decision.kind is :choose)
   by_start.sort_by_int(choice => choice.place.start)
 
   var choices = List<Decision>()
@@ -58,7 +68,7 @@ fn Decision.is_repeated_by(self, other: Decision) -> Bool {
 }
 
 // Refuses a decision unless its variable's value is there, and could be reported.
-fn check_place(decision: Decision, text: Str, values: Values) fails BadDecision {
+pub fn check_place(decision: Decision, text: Str, values: Values) fails BadDecision {
   Place { start, end, .. } = decision.place
   value = values.get(decision.name.bytes)
     else fail BadDecision { decision, reason: :unknown_variable }

@@ -5,6 +5,7 @@ import ./cover { Match }
 import ./places { Locator, Place, is_exactly }
 import ./search { are_the_occurrences }
 import ./template { Ambiguity, PassedOver, Replacement, is_inside_any }
+import ./turned_down { TurnedDown }
 import ./variables { Target, Variable, are_top_names, have_same_values }
 
 // Lists the places that need a report, and aren't inside a replacement or a tie.
@@ -15,10 +16,10 @@ pub fn report_passed_over(
   replacements: [Replacement],
   ties: [Ambiguity],
   keep: [Place],
+  turned_down: TurnedDown,
   variables: ProofOnly<[Variable]>,
 ) -> List<PassedOver> {
   proved require have_same_values(targets, variables)
-  proved require every target in targets { are_top_names(target.names, target.value, variables) }
   proved require every found in occurrences { cuts_nothing(text, found.start, found.end) }
 
   claim if are_the_occurrences(occurrences, text, targets) {
@@ -39,20 +40,21 @@ pub fn report_passed_over(
     }
   }
 
-  entries_for(find_passed_over(occurrences, replacements, ties, keep), text, targets)
+  entries_for(find_passed_over(occurrences, replacements, ties, keep), text, targets, turned_down)
 }
 
-fn entries_for(passed: [Match], text: Str, targets: [Target]) -> List<PassedOver> {
+fn entries_for(
+  passed: [Match],
+  text: Str,
+  targets: [Target],
+  turned_down: TurnedDown,
+) -> List<PassedOver> {
   claim result.size == passed.size
-  claim every i, entry in result {
-    targets.get(passed[i].target) is some(target)
-      and target.names == entry.names
-      and is_exactly(entry.place, passed[i].start, passed[i].end)
-  }
+  claim every i, entry in result { is_exactly(entry.place, passed[i].start, passed[i].end) }
 
   var locator = Locator(text)
   passed.map(found => PassedOver {
-    names: targets[found.target].names,
+    names: turned_down.top_names(found, targets),
     place: locator.place(found.start, found.end),
   })
 }

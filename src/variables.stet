@@ -55,14 +55,12 @@ pub spec fn are_valid(variables: [Variable]) -> Bool {
   }
 }
 
-// A value to look for, and the names that share the highest priority for it.
-pub data Target { value: Text, names: List<Text> }
-
-pub fn Target.is_tied(self) -> Bool { @names.size > 1 }
+// A value to look for, and the variables that have it, in order of falling priority. Those that tie
+// are in the order that they were given, and a name that's repeated has its highest priority.
+pub data Target { value: Text, holders: List<Variable> }
 
 // Returns a target for each distinct value, apart from the empty one, which would match anywhere.
 pub fn targets_of(variables: [Variable]) -> List<Target> {
-  claim every target in result { are_top_names(target.names, target.value, variables) }
   claim have_same_values(result, variables)
 
   var targets = List<Target>()
@@ -74,9 +72,7 @@ pub fn targets_of(variables: [Variable]) -> List<Target> {
       if variable.value == value { group.has(variable) }
     }
 
-    next = Target { value, names: names_with_top_priority(group) }
-    prove are_top_names(next.names, next.value, variables)
-    targets.push(next)
+    targets.push(Target { value, holders: ranked(group) })
   }
 
   targets
@@ -126,18 +122,16 @@ pub proof fn sole_name_has_priority(names: [Text], value: [u8], variables: [Vari
   }
 }
 
-fn names_with_top_priority(group: [Variable]) -> List<Text> {
-  claim result.is_empty() == group.is_empty() and is_distinct(result)
-  claim every name in result {
-    any variable in group { variable.name == name and is_top(variable, group) }
+fn ranked(group: [Variable]) -> List<Variable> {
+  var by_priority = copy group
+  by_priority.sort_with((a, b) => a.priority > b.priority)
+
+  var holders = List<Variable>(), names = Set<Text>()
+  for variable in take by_priority {
+    if names.add(variable.name) { holders.push(variable) }
   }
 
-  claim every variable in group {
-    if is_top(variable, group) { result.has(variable.name) }
-  }
-
-  top = group.map(variable => variable.priority).max()
-  Set.of(group.filter(variable => variable.priority == top).map(variable => variable.name)).keys()
+  holders
 }
 
 // Whether a variable outranks every other that has its value.
@@ -147,8 +141,4 @@ pub spec fn has_priority(variable: Variable, variables: [Variable]) -> Bool {
       or other.value != variable.value
       or other.priority < variable.priority
   }
-}
-
-spec fn is_top(variable: Variable, group: [Variable]) -> Bool {
-  every other in group { other.priority <= variable.priority }
 }

@@ -11,7 +11,7 @@ test "a name may be repeated only with the same value" {
   expect values_by_name([variable("A", "1"), variable("A", "2")]) fails :conflicting_values("A")
 }
 
-test "a value belongs to the names with its highest priority" {
+test "a value's variables are ranked by priority, and then as they were given" {
   targets = targets_of([
     variable("A", "x", -1),
     variable("B", "x"),
@@ -20,12 +20,14 @@ test "a value belongs to the names with its highest priority" {
     variable("E", "y", 2),
   ])
 
-  expect targets == [Target { value: "x", names: ["B"] }, Target { value: "y", names: ["C", "E"] }]
+  expect targets.map(target => target.value) == ["x", "y"]
+  expect targets[0].holders.map(holder => holder.name) == ["B", "A"]
+  expect targets[1].holders.map(holder => holder.name) == ["C", "E", "D"]
 }
 
 test "a repeated variable doesn't tie with itself" {
-  expect targets_of([variable("A", "x"), variable("A", "x")])
-    == [Target { value: "x", names: ["A"] }]
+  expect targets_of([variable("A", "x", each(-1, 0)), variable("A", "x")])
+    == [Target { value: "x", holders: [variable("A", "x")] }]
 }
 
 test "an empty value isn't looked for" { expect targets_of([variable("A", "")]).is_empty() }

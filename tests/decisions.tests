@@ -1,7 +1,7 @@
 import unexpand {
   Ambiguity, BadDecision, Decision, Fault, PassedOver, Place, Replacement, Syntax, Template,
 }
-import ./helpers { choose, span, template_of, variables_of }
+import ./helpers { choose, span, template_of, turn_down, variables_of }
 
 const folders: List<Str> = ["HOME=/home/ann", "APP=/home/ann/app"]
 
@@ -32,12 +32,21 @@ fn is_done(template: Template) -> Bool {
     and template.passed_over.is_empty()
 }
 
-test "a choice settles one tie, and leaves another" {
+test "a tie is settled by choosing one variable, or by turning the other down" {
   text = "serve --port 8080 --admin-port 8080"
   settings = ["PORT=8080", "ADMIN_PORT=8080"]
   template = decided(text, settings, [choose("ADMIN_PORT", 31, 35)])
   expect template.text == "serve --port 8080 --admin-port $ADMIN_PORT"
   expect template.ambiguities == [Ambiguity { names: ["PORT", "ADMIN_PORT"], place: span(13, 17) }]
+
+  done = decided(text, settings, [choose("ADMIN_PORT", 31, 35), turn_down("ADMIN_PORT", 13, 17)])
+  expect done.text == "serve --port $PORT --admin-port $ADMIN_PORT" and is_done(done)
+  expect done.replacements.map(found => found.is_chosen) == [false, true]
+}
+
+test "a shorter value takes over from one that's turned down" {
+  template = decided("/home/ann/app-old", folders, [turn_down("APP", 0, 13)])
+  expect template.text == "$HOME/app-old" and is_done(template)
 }
 
 test "a choice beats a longer value, which is then passed over" {
@@ -61,6 +70,39 @@ test "a choice takes a place inside a longer word or number" {
   expect template.text == `${ENV}_db $${PORT:-$PORT} $HTTP,443`
   expect template.coincidences().is_empty()
   expect template.passed_over == [passed(["HTTPS"], 25, 28)]
+
+  done = decided(text, settings, choices + [turn_down("HTTPS", 25, 28)])
+  expect done.text == template.text and is_done(done)
+}
+
+test "the others go by their priorities where one is turned down, and nowhere else" {
+  var variables = variables_of(["A=5000", "B=5000", "C=5000"])
+  variables[0].priority = 1
+  decisions = [turn_down("A", 0, 4), choose("C", 5, 9)]
+  template = unexpand.make_template("5000 5000 5000", variables, Syntax.dollar(), [], decisions)
+  expect template.text == "5000 $C $A"
+  expect template.ambiguities == [Ambiguity { names: ["B", "C"], place: span(0, 4) }]
+  expect template.coincidences().map(found => (found.name, found.place)) == [("A", span(10, 14))]
+  expect template.passed_over.is_empty()
+}
+
+test "a lower priority takes over with its own doubts, however far apart they are" {
+  var variables = variables_of(["B=5000", "A=5000", "A=5000"])
+  variables[0].priority = Int.min_value()
+  variables[2].priority = Int.max_value()
+  decisions = [turn_down("A", 2, 6), turn_down("A", 9, 13), turn_down("A", 15, 19)]
+  text = "a=5000 b=5000 _5000"
+  template = unexpand.make_template(text, variables, Syntax.dollar(), [], decisions)
+  expect template.text == "a=$B b=$B _5000"
+  expect template.coincidences().map(found => found.place) == [span(2, 6)]
+  expect template.passed_over == [passed(["B"], 15, 19)]
+}
+
+test "a variable may be turned down inside a kept or a chosen place" {
+  decisions = [turn_down("HOME", 0, 9)]
+  kept = template_of("/home/ann/app", folders, [span(0, 13)], decisions)
+  expect kept.text == "/home/ann/app" and is_done(kept)
+  expect decided("/home/ann/app", folders, decisions + [choose("APP", 0, 13)]).text == "$APP"
 }
 
 test "the rest of the text gets the best cover that a choice leaves" {
@@ -95,13 +137,13 @@ test "a decision fails unless its variable's value stands at its place" {
     ("PART", 0, 2, Fault.cuts_letters_or_digits),
   )
 
-  decision = choose(name, start, end)
+  decision = each(choose(name, start, end), turn_down(name, start, end))
   settings = ["PORT=8080", "EMPTY=", "PART=po"]
   expect refusal("port 8080 18080", settings, [decision]) == (decision, reason)
 }
 
 test "a place that cuts a character in two doesn't hold a value" {
-  decision = choose("A", 1, 3)
+  decision = each(choose("A", 1, 3), turn_down("A", 1, 3))
   expect refusal("éé", ["A=é"], [decision]) == (decision, :value_not_there)
 }
 
@@ -129,6 +171,12 @@ test "a choice fails just where a kept place would block a match" {
   expect template_of("/home/ann/app", folders, beside, [choice]).text == "$HOME/app"
 }
 
+test "a variable can't be both chosen and turned down at one place" {
+  both = [choose("HOME", 0, 9), turn_down("HOME", 0, 9)]
+  expect refusal("/home/ann/app", folders, each(both[..], both.reversed()[..]))
+    == (both[0], :chosen_and_turned_down)
+}
+
 test "a choice may be repeated" {
   again = Decision.choose("HOME", Place { start: 0, end: 9, line: each(1, 2), column: 1 })
   template = decided("/home/ann/app", folders, [choose("HOME", 0, 9), again])
@@ -144,6 +192,12 @@ test "a reserved name can't be chosen" {
     [],
     [choose("self", 2, 6)],
   ) fails :reserved_name("self")
+}
+
+test "a reserved name may be turned down" {
+  variables = variables_of(["self=prod"])
+  decisions = [turn_down("self", 0, 4)]
+  expect unexpand.make_template("prod", variables, Syntax.jinja(), [], decisions).text == "prod"
 }
 
 test "bad variables are refused before bad decisions" {

@@ -23,3 +23,7 @@ pub fn span(start: Size, end: Size) -> Place { Place { start, end, line: 1, colu
 pub fn choose(name: Str, start: Size, end: Size) -> Decision {
   Decision.choose(name, span(start, end))
 }
+
+pub fn turn_down(name: Str, start: Size, end: Size) -> Decision {
+  Decision.turn_down(name, span(start, end))
+}
