@@ -2,7 +2,7 @@
 // Values are cut out of the text, so that matches, overlaps and ties are common.
 
 import random { Rng }
-import unexpand { Place, Syntax, Template, Variable }
+import unexpand { BadDecision, Decision, DecisionKind, Fault, Place, Syntax, Template, Variable }
 import ./boundary_model { model_boundaries }
 import ./doubt_model { model_doubts }
 
@@ -20,7 +20,12 @@ const themes: List<List<Text>> = [
 
 const names: List<Text> = ["PORT", "DB_PORT", "user", "A", "A1", "_", "_PORT"]
 
-type Sample { text: Text, variables: List<Variable>, keep: List<Place> }
+type Sample {
+  text: Text,
+  variables: List<Variable>,
+  keep: List<Place>,
+  decisions: List<Decision> = [],
+}
 
 fn draw_sample(edit rng: Rng) -> Sample {
   theme = themes[rng.below(themes.size)]
@@ -48,20 +53,102 @@ fn draw_sample(edit rng: Rng) -> Sample {
   Sample { text, variables, keep }
 }
 
-fn for_samples(seed: Int, check: fn(Sample, Template)) {
-  var rng = random.new(seed)
-  for _ in 0..50 {
-    sample = draw_sample(edit rng)
-    check(
-      sample,
-      unexpand.make_template(sample.text, sample.variables, Syntax.dollar(), sample.keep),
-    )
+// Most are about a place that holds the variable's value, and the rest are anywhere.
+fn Sample.draw_decision(self, edit rng: Rng) -> Decision {
+  variable = rng.choice(@variables) else Variable { name: "A", value: "a" }
+  size = variable.value.size
+  starts =
+    List.filled_by(@text.size, at => at).filter(at => @text.slice(at, at + size) == variable.value)
+  start = rng.choice(starts) else 0
+  place = if rng.chance(0.9) {
+    Place { start, end: start + size, line: rng.below(3), column: 0 }
+  } else {
+    Place { start: rng.below(@text.size + 2), end: rng.below(@text.size + 2), line: 0, column: 0 }
+  }
+
+  name = if rng.chance(0.9) { variable.name } else { names[rng.below(names.size)] }
+  Decision { kind: if rng.chance(0.3) { :choose } else { :turn_down }, name, place }
+}
+
+// Adds some decisions, leaving out any that would make the call fail.
+fn Sample.decide(edit self, edit rng: Rng) {
+  for _ in 0..rng.below(12) {
+    decision = @draw_decision(edit rng)
+    if @faults_of(decision).is_empty() { @decisions.push(decision) }
   }
 }
 
-// The names that share the top priority for a value, in the order that they were given.
-fn Sample.top_names(self, value: Str) -> List<Text> {
-  holders = @variables.filter(variable => variable.value == value)
+fn Sample.template(self) -> Template {
+  unexpand.make_template(@text, @variables, Syntax.dollar(), @keep, @decisions)
+}
+
+// Checks each sample without decisions, and then with some.
+fn for_samples(seed: Int, check: fn(Sample, Template)) {
+  var rng = random.new(seed)
+  for _ in 0..50 {
+    var sample = draw_sample(edit rng)
+    check(sample, sample.template())
+    sample.decide(edit rng)
+    check(sample, sample.template())
+  }
+}
+
+fn Sample.has_decision(self, kind: DecisionKind, name: Str, start: Int, end: Int) -> Bool {
+  @decisions.any(
+    made => made.kind == kind
+      and made.name == name
+      and made.place.start == start
+      and made.place.end == end
+  )
+}
+
+// Each different choice, as a candidate with just that name.
+fn Sample.choices(self) -> List<Candidate> {
+  var choices = List<Candidate>()
+  for made in @decisions.filter(made => made.kind is :choose) {
+    choices.push_unique(Candidate {
+      start: made.place.start,
+      end: made.place.end,
+      names: [made.name],
+    })
+  }
+
+  choices.sorted_by(choice => choice.start)
+}
+
+// Every reason why a decision can't be followed along with the sample's own.
+fn Sample.faults_of(self, decision: Decision) -> List<Fault> {
+  Place { start, end, .. } = decision.place
+  variable =
+    @variables.first_where(known => known.name == decision.name) else return [:unknown_variable]
+  if start >= end or @text.bytes.slice(start, end) != variable.value.bytes {
+    return [:value_not_there]
+  }
+
+  var faults = List<Fault>()
+  gaps = model_gaps(@text)
+  if not gaps.has(start) or not gaps.has(end) { faults.push(:cuts_letters_or_digits) }
+
+  opposite = if decision.kind is :choose { DecisionKind.turn_down } else { :choose }
+  if @has_decision(opposite, decision.name, start, end) { faults.push(:chosen_and_turned_down) }
+  if decision.kind is :choose {
+    others = @choices().filter(other => other != Candidate { start, end, names: [decision.name] })
+    if others.any(other => other.start < end and start < other.end) {
+      faults.push(:overlaps_choice)
+    }
+
+    if @keep.any(kept => kept.start < end and start < kept.end) { faults.push(:kept) }
+  }
+
+  faults
+}
+
+// The names that share the top priority at a place, in the order that they were given.
+fn Sample.top_names(self, start: Int, end: Int) -> List<Text> {
+  holders = @variables.filter(
+    variable => variable.value == @text[start..end]
+      and not @has_decision(:turn_down, variable.name, start, end)
+  )
   top = holders.filter(a => holders.all(b => b.priority <= a.priority))
   Set.of(top.map(variable => variable.name)).keys()
 }
@@ -71,11 +158,13 @@ type Candidate { start: Int, end: Int, names: List<Text> }
 
 fn Sample.candidates(self) -> List<Candidate> {
   boundaries = model_boundaries(@text)
+  choices = @choices()
   var candidates = List<Candidate>()
   for index, end in boundaries {
     for start in boundaries[..index] {
-      top = @top_names(@text[start..end])
+      top = @top_names(start, end)
       if top.is_empty() or @keep.any(kept => kept.start < end and start < kept.end) { continue }
+      if choices.any(choice => choice.start < end and start < choice.end) { continue }
       candidates.push(Candidate { start, end, names: top.sorted() })
     }
   }
@@ -108,7 +197,7 @@ fn places_in(template: Template) -> List<Place> {
 
 test "each listed place is one that the model allows, with the right names" (seed: Int) {
   for_samples(seed, (sample, template) => {
-    candidates = sample.candidates()
+    candidates = sample.candidates() + sample.choices()
     listed = listed_in(template)
     for found in listed { expect candidates.has(found) }
     for i in 1..listed.size { expect listed[i - 1].end <= listed[i].start }
@@ -132,7 +221,8 @@ test "no choice of places is better" (seed: Int) {
       choices.push((earlier.max_by(score) else panic("the empty choice fits")) + [found])
     }
 
-    expect score(listed_in(template)) == choices.map(score).max()
+    undecided = listed_in(template).filter(found => not sample.choices().has(found))
+    expect score(undecided) == choices.map(score).max()
   })
 }
 
@@ -157,7 +247,7 @@ fn expect_passed_over_as_modeled(sample: Sample, template: Template) {
   var expected = List<(Int, Int, List<Text>)>()
   for index, start in gaps {
     for end in gaps[index + 1..] {
-      top = sample.top_names(sample.text[start..end])
+      top = sample.top_names(start, end)
       is_told = listed.any(found => found.start <= start and end <= found.end)
       is_kept = sample.keep.any(kept => kept.start == start and kept.end == end)
       if not top.is_empty() and not is_told and not is_kept { expected.push((start, end, top)) }
@@ -175,8 +265,9 @@ test "every other place that holds a value is passed over, in order" (seed: Int)
 test "that still holds when a second call keeps some of the listed places" (seed: Int) {
   for_samples(seed, (sample, draft) => {
     keep = places_in(draft).filter(place => place.start % 2 == 0).reversed()
-    template = unexpand.make_template(sample.text, sample.variables, Syntax.dollar(), keep)
-    expect_passed_over_as_modeled(Sample { ..sample, keep }, template)
+    var second = Sample { ..sample, keep }
+    second.decisions = second.decisions.filter(made => second.faults_of(made).is_empty())
+    expect_passed_over_as_modeled(second, second.template())
   })
 }
 
@@ -207,7 +298,8 @@ test "the doubts are the model's, and each doubted replacement is a coincidence"
     var doubted = List<Place>()
     for found in template.replacements {
       Place { start, end, .. } = found.place
-      expected = model_doubts(text[..start], text[start..end], text[end..], found.name)
+      var expected = model_doubts(text[..start], text[start..end], text[end..], found.name)
+      if sample.has_decision(:choose, found.name, start, end) { expected.clear() }
       seen = "{text[..start]}[{text[start..end]}]{text[end..]} as {found.name}"
       expect "{seen}: {found.doubts}" == "{seen}: {expected}"
       if not expected.is_empty() { doubted.push(found.place) }
@@ -215,4 +307,67 @@ test "the doubts are the model's, and each doubted replacement is a coincidence"
 
     expect template.coincidences().map(found => found.place) == doubted
   })
+}
+
+test "the replacements that are marked as chosen are just my choices" (seed: Int) {
+  for_samples(seed, (sample, template) => {
+    marked = template.replacements.filter(found => found.is_chosen)
+    expect listed_in(Template { ..template, replacements: marked, ambiguities: [] })
+      == sample.choices()
+  })
+}
+
+test "a call fails just if a decision is at fault, and gives a true reason" (seed: Int) {
+  var rng = random.new(seed)
+  for _ in 0..100 {
+    var sample = draw_sample(edit rng)
+    sample.decide(edit rng)
+    for _ in 0..rng.below(4) { sample.decisions.push(sample.draw_decision(edit rng)) }
+    rng.shuffle(edit sample.decisions)
+
+    _ = sample.template() catch BadDecision(bad) {
+      expect sample.decisions.has(bad.decision) and sample.faults_of(bad.decision).has(bad.reason)
+      continue
+    }
+
+    for made in sample.decisions { expect sample.faults_of(made) == [] }
+  }
+}
+
+test "neither repeats nor the order of the decisions change the result" (seed: Int) {
+  var rng = random.new(seed)
+  for_samples(seed, (sample, template) => {
+    var decisions = sample.decisions + sample.decisions.filter(_ => rng.chance(0.5))
+    rng.shuffle(edit decisions)
+    expect Sample { ..sample, decisions }.template() == template
+  })
+}
+
+// Answers one entry of a report, if any is left. A place that's passed over is only turned down,
+// since it may overlap a choice.
+fn answer_to(report: Template, edit rng: Rng) -> Decision? {
+  kind = if rng.chance(0.5) { DecisionKind.choose } else { :turn_down }
+  if report.coincidences().first() is some(found) {
+    return Decision { kind, name: found.name, place: found.place }
+  }
+
+  if report.ambiguities.first() is some(tie) {
+    return Decision { kind, name: tie.names[0], place: tie.place }
+  }
+
+  report.passed_over.first().map(passed => Decision.turn_down(passed.names[0], passed.place))
+}
+
+test "answering the reports always leads to one with nothing to check" (seed: Int) {
+  var rng = random.new(seed)
+  for _ in 0..10 {
+    var sample = draw_sample(edit rng)
+    while answer_to(sample.template(), edit rng) is some(answer) {
+      // There are only so many decisions, so this ends if each is new.
+      expect not sample.decisions.has(answer)
+      sample.decisions.push(answer)
+    }
+
+    expect unexpand.expand(sample.template().text, sample.variables, Syntax.dollar()) == sample.text
+  }
 }
