@@ -6,23 +6,28 @@ or busy machine doesn't fail. Work that's quadratic passes the limits many times
 """
 
 import itertools
+import random
 import resource
 
 from driver.client import built_driver, outcomes_for
 
 SLOWEST_RATIO = 15
 
+# This is against the same text with no decisions, and includes reading them from JSON.
+SLOWEST_DECIDED_RATIO = 3
+
 # One of each kind that the boundaries, the doubts or the escapes treat differently.
 PIECES = ["=", " ", "'", "a", "1", ",111", ".", "-", "/", "_", "$", "\n", "é", "\u0301"]
 
 
-def timed(driver, text, variables):
+def timed(driver, text, variables, **more):
     """Returns the outcome, and the processor time for each byte of the text."""
     def used():
         return resource.getrusage(resource.RUSAGE_CHILDREN).ru_utime
 
     began = used()
-    [outcome] = outcomes_for(driver, [{"syntax": "dollar", "text": text, "variables": variables}])
+    job = {"syntax": "dollar", "text": text, "variables": variables, **more}
+    [outcome] = outcomes_for(driver, [job])
     return outcome, (used() - began) / len(text.encode())
 
 
@@ -57,6 +62,43 @@ def check_large_texts(driver, plain):
         assert cost < SLOWEST_RATIO * plain, title
 
 
+def decided_cases():
+    """Yields a title, a text, its variables, their priorities, 100,000 decisions, the expected
+    template and the number of places that are passed over."""
+    n = 100_000
+    filler = " # The rest of this line is only here to make it as long as a real one.\n"
+
+    line = "8080 a_prod" + filler
+    starts = range(0, n * len(line), len(line))
+    decisions = {
+        "choose": [("ENV", at + 7, at + 11) for at in starts[: n // 2]],
+        "turn_down": [("B", at, at + 4) for at in starts[: n // 2]],
+    }
+    variables = {"A": "8080", "B": "8080", "ENV": "prod"}
+    expected = ("$A a_$ENV" + filler) * (n // 2) + line * (n // 2)
+    yield "both kinds", line * n, variables, {}, decisions, expected, n // 2
+
+    crowd = {f"V{i}": "8080" for i in range(10_000)}
+    decisions = {"turn_down": [("V0", at, at + 4) for at in starts]}
+    expected = ("$V1 a_prod" + filler) * n
+    yield "many lower priorities", line * n, crowd, {"V0": 2, "V1": 1}, decisions, expected, 0
+
+    variables, expected = crowd | {"ALL": "8080 a_prod"}, ("$ALL" + filler) * n
+    yield "a large tie inside a longer value", line * n, variables, {}, decisions, expected, 0
+
+
+def check_decisions(driver):
+    rng = random.Random(1)
+    for title, text, variables, priorities, decisions, expected, passed_over in decided_cases():
+        shuffled = {kind: rng.sample(spots, len(spots)) for kind, spots in decisions.items()}
+        _, undecided = timed(driver, text, variables, priorities=priorities)
+        outcome, cost = timed(driver, text, variables, priorities=priorities, **shuffled)
+        print(f"{title}: {cost / undecided:.1f} times as long with decisions")
+        assert outcome["template"] == expected, title
+        assert outcome["passed_over_count"] == passed_over, title
+        assert cost < SLOWEST_DECIDED_RATIO * undecided, title
+
+
 def check_long_runs(driver, plain):
     """Looks for a rule that reads a long run again for each match in it or beside it."""
     n = 50_000
@@ -71,4 +113,5 @@ with built_driver() as built:
     _, plain_cost = timed(built, "* " * 1_000_000, {"A": "*"})
     print(f"a plain text: {plain_cost * 1e9:.0f} ns a byte")
     check_large_texts(built, plain_cost)
+    check_decisions(built)
     check_long_runs(built, plain_cost)

@@ -81,6 +81,22 @@ def random_job(rng, syntax):
     return {"syntax": syntax, "text": "".join(parts), "variables": variables}
 
 
+def chosen_job(rng, syntax):
+    """Chooses a value in each place that allows it, which may be inside a word or a number."""
+    job = random_job(rng, syntax)
+    name, value = rng.choice(list(job["variables"].items()))
+    text, choices = job["text"], []
+    for found in re.finditer(re.escape(value), text):
+        if not any(is_cut(text, at) for at in found.span()):
+            choices.append([name, *(len(text[:at].encode()) for at in found.span())])
+    return job | {"choose": choices}
+
+
+def is_cut(text, at):
+    pair = text[max(at - 1, 0):at + 1]
+    return len(pair) == 2 and (pair.isalpha() or pair.isdigit())
+
+
 def character_job(char, syntax):
     """Puts a character on each side of a reference, and of everything that could be markup."""
     text = " ".join(char + other + char for other in [*"\\`%#{}(\n$", "/x/"])
@@ -101,6 +117,7 @@ def check_tools(driver):
     rng = random.Random(1)
     for tool, syntax, expand in installed_tools():
         jobs = [random_job(rng, syntax) for _ in range(1000)]
+        jobs += [chosen_job(rng, syntax) for _ in range(300)]
         jobs += [character_job(char, syntax) for char in CHARACTERS]
         jobs += [name_job(name, syntax) for name in NAMES]
         for job, template in zip(jobs, templates_for(driver, jobs), strict=True):

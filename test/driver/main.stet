@@ -3,10 +3,22 @@
 
 import io
 import json { Json }
-import unexpand { CannotEscape, Syntax, Variable, VariableError }
+import unexpand { CannotEscape, Decision, Place, Syntax, Variable, VariableError }
 
 type Preset = dollar | shell | envsubst | make | python_format | jinja
-data Job { syntax: Preset, text: Text, variables: Map<Text, Text> }
+
+// A name, a start and an end.
+type Spot = (Text, Size, Size)
+
+data Job {
+  syntax: Preset,
+  text: Text,
+  variables: Map<Text, Text>,
+  priorities: Map<Text, Int> = Map(),
+  choose: List<Spot> = [],
+  turn_down: List<Spot> = [],
+}
+
 data Outcome { template: Text, passed_over_count: Int }
 
 Job is Json
@@ -23,10 +35,19 @@ fn syntax_of(preset: Preset) -> Syntax {
   }
 }
 
+fn place_of(spot: Spot) -> Place { Place { start: spot.1, end: spot.2, line: 1, column: 1 } }
+
 fn run(job: Job) -> Outcome? {
-  variables = job.variables.map((name, value) => Variable { name, value })
+  variables = job.variables.map((name, value) => Variable {
+    name,
+    value,
+    priority: job.priorities.get(name) else 0,
+  })
+
+  decisions = job.choose.map(spot => Decision.choose(spot.0, place_of(spot)))
+    + job.turn_down.map(spot => Decision.turn_down(spot.0, place_of(spot)))
   syntax = syntax_of(job.syntax)
-  template = unexpand.make_template(job.text, variables, syntax) catch problem {
+  template = unexpand.make_template(job.text, variables, syntax, [], decisions) catch problem {
     if problem is CannotEscape(_) | VariableError(:reserved_name(_)) { return none }
     panic("{problem}")
   }
