@@ -184,7 +184,7 @@ pub fn make_template(
   values = values_by_name(variables)
   targets = targets_of(variables)
   var occurrences = search.find_occurrences(text, targets)
-  turned_down = TurnedDown.checked(decisions, text, values)
+  turned_down = TurnedDown.checked(decisions, text, values, targets, occurrences)
   choices = checked_choices(decisions, text, values, keep)
 
   turned_down.drop_from(edit occurrences, targets)

@@ -86,6 +86,11 @@ def decided_cases():
     variables, expected = crowd | {"ALL": "8080 a_prod"}, ("$ALL" + filler) * n
     yield "a large tie inside a longer value", line * n, variables, {}, decisions, expected, 0
 
+    size = 1_000_000
+    decisions = {"turn_down": [("A", at, at + size) for at in range(2, 2 * n + 2, 2)]}
+    text, variables = "a " * 2 * size, {"A": "a " * (size // 2)}
+    yield "a long value that overlaps itself", text, variables, {}, decisions, "$A" * 4, 1_399_997
+
 
 def check_decisions(driver):
     rng = random.Random(1)

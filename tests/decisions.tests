@@ -128,6 +128,7 @@ test "a decision's line and column aren't read" {
 test "a decision fails unless its variable's value stands at its place" {
   (name, start, end, reason) = each(
     ("HOST", 5, 9, Fault.unknown_variable),
+    ("PART", 5, 9, Fault.value_not_there),
     ("PORT", 4, 8, Fault.value_not_there),
     ("PORT", 9, 5, Fault.value_not_there),
     ("PORT", 20, 24, Fault.value_not_there),
