@@ -1,44 +1,55 @@
 // Laws that follow from the package's claims, which are here only to be proved.
 
 import ./src/candidates { is_candidate }
+import ./src/decisions as decided { variables_at }
 import ./src/places { overlaps }
 import ./src/search { misses_nothing }
 import ./src/variables as variable_index { has_priority, targets_of }
-import ./unexpand { Place, Syntax, Variable }
+import ./unexpand { Decision, Place, Syntax, Variable }
 
 // Expanding a template with the same variables never fails, and gives the original text exactly.
-pub fn expands_back(text: Str, variables: [Variable], syntax: Syntax, keep: [Place]) -> Bool {
+pub fn expands_back(
+  text: Str,
+  variables: [Variable],
+  syntax: Syntax,
+  keep: [Place],
+  decisions: [Decision],
+) -> Bool {
   claim result
 
-  template = unexpand.make_template(text, variables, syntax, keep) catch _ { return true }
+  template = unexpand.make_template(text, variables, syntax, keep, decisions) catch _ {
+    return true
+  }
+
   expanded = unexpand.expand(template.text, variables, syntax) catch _ { return false }
   expanded == text
 }
 
-// Where no variable has priority for a value, and no other value competes for its place, that very
-// place is reported.
+// Where none of the variables that are left has priority for a value, and no other value competes
+// for its place, that very place is reported.
 pub proof fn tie_is_reported(
   place: Place,
   text: Str,
   variables: [Variable],
   syntax: Syntax,
   keep: [Place],
+  decisions: [Decision],
 ) {
-  require is_candidate(place.start, place.end, text, variables, keep)
-  require every variable in variables {
+  require is_candidate(place.start, place.end, text, variables, keep, decisions)
+  require every variable in variables_at(place.start, place.end, variables, decisions) {
     if text.slice(place.start, place.end) == variable.value {
-      not has_priority(variable, variables)
+      not has_priority(variable, variables_at(place.start, place.end, variables, decisions))
     }
   }
 
   require every other: Place {
-    if is_candidate(other.start, other.end, text, variables, keep)
+    if is_candidate(other.start, other.end, text, variables, keep, decisions)
         and overlaps(place, other.start, other.end) {
       other.start == place.start and other.end == place.end
     }
   }
 
-  claim if unexpand.make_template(text, variables, syntax, keep) returns template
+  claim if unexpand.make_template(text, variables, syntax, keep, decisions) returns template
       and misses_nothing(text, targets_of(variables)) {
     any tie in template.ambiguities {
       tie.place.start == place.start and tie.place.end == place.end

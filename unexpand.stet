@@ -9,17 +9,19 @@ pub module
 import ./src/boundaries { is_whole }
 import ./src/candidates { is_candidate, is_rival, pick }
 import ./src/cover { Match }
-import ./src/decisions as decided { checked_choices }
+import ./src/decisions as decided {
+  are_choices_of, checked_choices, is_chosen, is_turned_down, variables_at,
+}
 import ./src/doubts as coincidence { Judge }
 import ./src/passed_over { needs_report, report_passed_over }
-import ./src/places { Locator, is_exactly, overlaps }
+import ./src/places { Locator, is_clear, is_exactly, overlaps }
 import ./src/reader
 import ./src/search
 import ./src/syntax as syntaxes
-import ./src/template as templates
-import ./src/turned_down { TurnedDown }
+import ./src/template as templates { are_in_order, are_ties_in_order, picked_bytes }
+import ./src/turned_down { TurnedDown, are_names_at, is_dropped }
 import ./src/variables as variable_index {
-  Target, Values, are_top_names, are_valid, has_priority, targets_of, values_by_name,
+  Target, Values, are_targets_of, are_valid, has_priority, targets_of, values_by_name,
 }
 import ./src/writer { filled }
 
@@ -67,31 +69,49 @@ pub fn make_template(
     }
   }
 
-  // Nothing is replaced inside a longer word or number.
+  // Each choice is a replacement with no doubts, and no other is marked as chosen.
   claim if succeeds {
-    every replaced in result.replacements {
-      is_whole(text, replaced.place.start, replaced.place.end)
-    }
-  }
-
-  // A tie is never settled by guessing: each variable that's used has priority for that value.
-  claim if succeeds {
-    every replaced in result.replacements {
-      any variable in variables {
-        variable.name == replaced.name
-          and text.slice(replaced.place.start, replaced.place.end) == variable.value
-          and has_priority(variable, variables)
+    (every made in decisions {
+      made.kind is :turn_down or any replaced in result.replacements {
+        made.is_about(replaced.name, replaced.place.start, replaced.place.end)
+          and replaced.is_chosen
+          and replaced.doubts.is_empty()
       }
+    })
+      and every replaced in result.replacements {
+        replaced.is_chosen
+          == is_chosen(replaced.name, replaced.place.start, replaced.place.end, decisions)
+      }
+  }
+
+  // A variable is never used where it was turned down.
+  claim if succeeds {
+    every replaced in result.replacements {
+      not is_turned_down(replaced.name, replaced.place.start, replaced.place.end, decisions)
     }
   }
 
-  // A reported tie is real, and names exactly the variables that share the top priority.
+  // Nothing is replaced inside a longer word or number, unless it was chosen.
+  claim if succeeds {
+    every replaced in result.replacements {
+      replaced.is_chosen or is_whole(text, replaced.place.start, replaced.place.end)
+    }
+  }
+
+  // A tie is never settled by guessing: each variable that's used was chosen, or has priority among
+  // those that are left there.
+  claim if succeeds {
+    every replaced in result.replacements {
+      replaced.is_chosen or is_settled(replaced, text, variables, decisions)
+    }
+  }
+
+  // A reported tie is real, and names exactly the variables that share the top priority there.
   claim if succeeds {
     every tie in result.ambiguities {
       is_whole(text, tie.place.start, tie.place.end)
         and tie.names.size >= 2
-        and text.slice(tie.place.start, tie.place.end) is some(value)
-        and are_top_names(tie.names, value, variables)
+        and are_names_at(tie.names, tie.place.start, tie.place.end, text, variables, decisions)
     }
   }
 
@@ -104,10 +124,10 @@ pub fn make_template(
     }
   }
 
-  // No other choice of places covers more of the text.
+  // No other set of places covers more of the text that the choices leave.
   claim if succeeds and search.misses_nothing(text, targets_of(variables)) {
     every rival: List<Place> {
-      if is_rival(rival, text, variables, keep) {
+      if is_rival(rival, text, variables, keep, decisions) {
         rival.sum(place => place.end - place.start) <= result.covered()
       }
     }
@@ -116,7 +136,7 @@ pub fn make_template(
   // A match is only left out for another that overlaps it. proved.stet applies this to ties.
   claim if succeeds and search.misses_nothing(text, targets_of(variables)) {
     every place: Place {
-      if is_candidate(place.start, place.end, text, variables, keep) {
+      if is_candidate(place.start, place.end, text, variables, keep, decisions) {
         (any replaced in result.replacements {
           overlaps(place, replaced.place.start, replaced.place.end)
         }) or any tie in result.ambiguities { overlaps(place, tie.place.start, tie.place.end) }
@@ -124,13 +144,18 @@ pub fn make_template(
     }
   }
 
-  // Each replacement and tie holds a value, lies between boundaries and is outside the kept places.
+  // Each replacement and tie holds a value, lies between boundaries and is outside the kept and
+  // the chosen places. A choice is only outside the kept ones.
   claim if succeeds {
     (every replaced in result.replacements {
-      is_candidate(replaced.place.start, replaced.place.end, text, variables, keep)
+      if replaced.is_chosen {
+        is_clear(replaced.place.start, replaced.place.end, keep)
+      } else {
+        is_candidate(replaced.place.start, replaced.place.end, text, variables, keep, decisions)
+      }
     })
       and every tie in result.ambiguities {
-        is_candidate(tie.place.start, tie.place.end, text, variables, keep)
+        is_candidate(tie.place.start, tie.place.end, text, variables, keep, decisions)
       }
   }
 
@@ -140,7 +165,7 @@ pub fn make_template(
   // No value stays written out without a report.
   claim if succeeds and search.is_exact(text, targets_of(variables)) {
     every place: Place {
-      if needs_report(place.start, place.end, text, variables, keep) {
+      if needs_report(place.start, place.end, text, variables, keep, decisions) {
         result.accounts_for(place.start, place.end)
           or any passed in result.passed_over { is_exactly(passed.place, place.start, place.end) }
       }
@@ -150,7 +175,7 @@ pub fn make_template(
   // A place is only passed over if it needs a report, and has no other.
   claim if succeeds and search.is_exact(text, targets_of(variables)) {
     every passed in result.passed_over {
-      needs_report(passed.place.start, passed.place.end, text, variables, keep)
+      needs_report(passed.place.start, passed.place.end, text, variables, keep, decisions)
         and not result.accounts_for(passed.place.start, passed.place.end)
     }
   }
@@ -158,9 +183,23 @@ pub fn make_template(
   // It really holds a value, and its names are exactly those that share the top priority for it.
   claim if succeeds and search.is_exact(text, targets_of(variables)) {
     every passed in result.passed_over {
-      text.slice(passed.place.start, passed.place.end) is some(value)
-        and are_top_names(passed.names, value, variables)
+      are_names_at(passed.names, passed.place.start, passed.place.end, text, variables, decisions)
     }
+  }
+
+  // A bad decision is refused. The place of one that turns down is checked by the search.
+  claim if succeeds {
+    every made in decisions {
+      if made.kind is :choose or search.is_exact(text, targets_of(variables)) {
+        every reason: Fault { not made.has_fault(reason, text, variables, keep, decisions) }
+      }
+    }
+  }
+
+  // The decision that's blamed is one of the caller's, and the reason is true.
+  claim if fails BadDecision(bad) {
+    decisions.has(bad.decision)
+      and bad.decision.has_fault(bad.reason, text, variables, keep, decisions)
   }
 
   // Bad variables are refused, and each refusal but ValuesTooLarge has its cause in the input.
@@ -184,15 +223,28 @@ pub fn make_template(
   values = values_by_name(variables)
   targets = targets_of(variables)
   var occurrences = search.find_occurrences(text, targets)
-  turned_down = TurnedDown.checked(decisions, text, values, targets, occurrences)
-  choices = checked_choices(decisions, text, values, keep)
+  turned_down =
+    TurnedDown.checked(decisions, text, values, targets, occurrences, proof_only(variables))
+  choices = checked_choices(decisions, text, values, keep, proof_only(variables))
 
-  turned_down.drop_from(edit occurrences, targets)
-  avoided = keep + choices.map(choice => choice.place)
-  picked = pick(text, targets, occurrences, avoided, proof_only(variables))
-  var (replacements, ambiguities) = report_picked(text, picked, targets, turned_down)
-  replacements.append(report_choices(text, choices))
-  replacements.sort_by_int(replaced => replaced.place.start)
+  spec all = occurrences
+  prove if search.misses_nothing(text, targets) { search.has_every_match(all, text, targets) }
+  prove if search.is_exact(text, targets) { search.are_the_occurrences(all, text, targets) }
+
+  turned_down.drop_from(edit occurrences, targets, proof_only(decisions))
+  proof candidates.no_candidate_is_dropped(
+    all, occurrences, text, targets, variables, keep, decisions,
+  )
+  proof passed_over.dropping_leaves_those(all, occurrences, text, targets, variables, decisions)
+
+  picked =
+    pick(text, targets, occurrences, keep, choices, proof_only(variables), proof_only(decisions))
+  (settled, ambiguities) =
+    report_picked(text, picked, targets, turned_down, proof_only(variables), proof_only(decisions))
+  replacements = merged(settled, report_choices(text, choices))
+
+  // This is what makes the template expand back.
+  prove every replaced in replacements { writer.is_true(replaced, text, values) }
 
   entries = report_passed_over(
     text,
@@ -203,15 +255,14 @@ pub fn make_template(
     keep,
     turned_down,
     proof_only(variables),
+    proof_only(decisions),
   )
-  template = Template {
+  Template {
     text: writer.write(text, replacements, values, syntax),
     replacements,
     ambiguities,
     passed_over: entries,
   }
-
-  template
 }
 
 // Puts each variable's value in place of its references, and undoes the escapes. A value is copied
@@ -232,15 +283,47 @@ fn report_picked(
   picked: [Match],
   targets: [Target],
   turned_down: TurnedDown,
+  variables: ProofOnly<[Variable]>,
+  decisions: ProofOnly<[Decision]>,
 ) -> (List<Replacement>, List<Ambiguity>) {
+  proved require are_targets_of(targets, variables) and turned_down.is_from(decisions)
+  proved require cover.are_apart(picked) and every found in picked {
+    search.is_genuine(found, text, targets) and not is_dropped(found, targets, decisions)
+  }
+
+  claim are_reports_of(result.0, result.1, picked)
+  claim every replaced in result.0 {
+    not replaced.is_chosen and is_settled(replaced, text, variables, decisions)
+  }
+
+  claim every tie in result.1 {
+    tie.names.size >= 2
+      and are_names_at(tie.names, tie.place.start, tie.place.end, text, variables, decisions)
+  }
+
   var replacements = List<Replacement>(), ties = List<Ambiguity>()
   var locator = Locator(text), judge = Judge(text)
-  for found in picked {
-    names = turned_down.top_names(found, targets)
+  for index, found in picked {
+    invariant are_reports_of(replacements, ties, picked[..index])
+    invariant every replaced in replacements {
+      not replaced.is_chosen and is_settled(replaced, text, variables, decisions)
+    }
+
+    invariant every tie in ties {
+      tie.names.size >= 2
+        and are_names_at(tie.names, tie.place.start, tie.place.end, text, variables, decisions)
+    }
+
+    names = turned_down.top_names(found, targets, variables, decisions)
     place = locator.place(found.start, found.end)
     if names.size > 1 {
       ties.push(Ambiguity { names, place })
     } else {
+      proof variable_index.sole_name_has_priority(
+        names,
+        targets[found.target].value,
+        variables_at(found.start, found.end, variables, decisions),
+      )
       doubts = judge.doubts_about(found.start, found.end, names[0])
       replacements.push(Replacement { name: names[0], place, doubts })
     }
@@ -250,6 +333,13 @@ fn report_picked(
 }
 
 fn report_choices(text: Str, choices: [Decision]) -> List<Replacement> {
+  claim result.size == choices.size
+  claim every i, replaced in result {
+    choices[i].is_about(replaced.name, replaced.place.start, replaced.place.end)
+      and replaced.is_chosen
+      and replaced.doubts.is_empty()
+  }
+
   var locator = Locator(text)
   choices.map(choice => Replacement {
     name: choice.name,
@@ -257,4 +347,57 @@ fn report_choices(text: Str, choices: [Decision]) -> List<Replacement> {
     doubts: [],
     is_chosen: true,
   })
+}
+
+fn merged(take settled: List<Replacement>, take chosen: List<Replacement>) -> List<Replacement> {
+  proved require are_in_order(settled) and are_in_order(chosen)
+  proved require every replaced in settled {
+    every choice in chosen {
+      not overlaps(choice.place, replaced.place.start, replaced.place.end)
+    }
+  }
+
+  claim are_in_order(result) and is_permutation(result, old settled + old chosen)
+
+  settled.append(chosen)
+  settled.sort_by_int(replaced => replaced.place.start)
+  settled
+}
+
+// Whether the replacements and the ties share out the matches' places between them.
+spec fn are_reports_of(replacements: [Replacement], ties: [Ambiguity], picked: [Match]) -> Bool {
+  are_in_order(replacements)
+    and are_ties_in_order(ties)
+    and picked_bytes(replacements) + ties.sum(tie => tie.place.end - tie.place.start)
+      == cover.covered(picked)
+    and (every replaced in replacements {
+      any found in picked { is_exactly(replaced.place, found.start, found.end) }
+    })
+    and (every tie in ties {
+      any found in picked { is_exactly(tie.place, found.start, found.end) }
+    })
+    and (every found in picked {
+      (any replaced in replacements { is_exactly(replaced.place, found.start, found.end) })
+        or any tie in ties { is_exactly(tie.place, found.start, found.end) }
+    })
+    and every tie in ties {
+      every replaced in replacements {
+        not overlaps(tie.place, replaced.place.start, replaced.place.end)
+      }
+    }
+}
+
+// Whether the place holds the variable's value, and no other that's left there is its equal.
+spec fn is_settled(
+  replaced: Replacement,
+  text: Str,
+  variables: [Variable],
+  decisions: [Decision],
+) -> Bool {
+  left = variables_at(replaced.place.start, replaced.place.end, variables, decisions)
+  any variable in left {
+    variable.name == replaced.name
+      and text.slice(replaced.place.start, replaced.place.end) == variable.value
+      and has_priority(variable, left)
+  }
 }

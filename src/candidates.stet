@@ -2,54 +2,74 @@
 
 import ./boundaries { is_between_boundaries, is_whole }
 import ./cover { Match, are_apart, covered }
+import ./decisions { Decision, are_choices_of, holds_a_value, overlaps_no_choice }
 import ./places { Place, is_clear, overlaps }
 import ./search { has_every_match, is_genuine }
-import ./variables { Target, Variable, have_same_values }
+import ./turned_down { dropped_unless_held, is_dropped }
+import ./variables { Target, Variable, are_targets_of }
 
-// Returns the matches to replace or report, in order.
+// Returns the matches to replace or report besides the choices, in order.
 pub fn pick(
   text: Str,
   targets: [Target],
   occurrences: [Match],
   keep: [Place],
+  choices: [Decision],
   variables: ProofOnly<[Variable]>,
+  decisions: ProofOnly<[Decision]>,
 ) -> List<Match> {
-  proved require have_same_values(targets, variables)
+  proved require are_targets_of(targets, variables) and are_choices_of(choices, decisions)
+  proved require every found in occurrences { not is_dropped(found, targets, decisions) }
 
   claim are_apart(result) and every found in result {
     is_genuine(found, text, targets)
+      and not is_dropped(found, targets, decisions)
       and is_whole(text, found.start, found.end)
-      and is_candidate(found.start, found.end, text, variables, keep)
+      and is_candidate(found.start, found.end, text, variables, keep, decisions)
   }
 
-  claim if has_every_match(occurrences, text, targets) {
+  claim if has_every_candidate(occurrences, text, variables, keep, decisions) {
     every rival: List<Place> {
-      if is_rival(rival, text, variables, keep) {
+      if is_rival(rival, text, variables, keep, decisions) {
         rival.sum(place => place.end - place.start) <= covered(result)
       }
     }
   }
 
-  claim if has_every_match(occurrences, text, targets) {
+  claim if has_every_candidate(occurrences, text, variables, keep, decisions) {
     every place: Place {
-      if is_candidate(place.start, place.end, text, variables, keep) {
+      if is_candidate(place.start, place.end, text, variables, keep, decisions) {
         any found in result { overlaps(place, found.start, found.end) }
       }
     }
   }
 
-  matches = search.avoiding(search.at_boundaries(occurrences, text), keep)
+  avoided = keep + choices.map(choice => choice.place)
+  prove every place: Place {
+    is_clear(place.start, place.end, avoided)
+      == (is_clear(place.start, place.end, keep)
+        and overlaps_no_choice(place.start, place.end, decisions))
+  }
+
+  matches = search.avoiding(search.at_boundaries(occurrences, text), avoided)
   picked = cover.best_cover(matches)
   if not picked.all(found => is_genuine(found, text, targets)) {
     panic("the search only finds real matches")
   }
 
-  prove if has_every_match(occurrences, text, targets) {
-    has_every_candidate(matches, text, variables, keep)
+  prove every found in picked {
+    is_candidate(found.start, found.end, text, variables, keep, decisions)
+  } by {
+    dropped_unless_held(found, text, targets, variables, decisions)
+  }
+
+  prove if has_every_candidate(occurrences, text, variables, keep, decisions) {
+    has_every_candidate(matches, text, variables, keep, decisions)
   }
 
   prove every rival: List<Place> {
-    if has_every_match(occurrences, text, targets) and is_rival(rival, text, variables, keep) {
+    if has_every_candidate(occurrences, text, variables, keep, decisions)
+        and is_rival(rival, text, variables, keep, decisions) {
       rival.sum(place => place.end - place.start) <= covered(picked)
     }
   } by {
@@ -59,37 +79,74 @@ pub fn pick(
   picked
 }
 
-// Whether a span holds some variable's value, starts and ends at boundaries, and isn't kept.
+// Whether a span holds the value of a variable that's left there, starts and ends at boundaries,
+// and is clear of the places that are kept or chosen.
 pub spec fn is_candidate(
   start: Size,
   end: Size,
   text: Str,
   variables: [Variable],
   keep: [Place],
+  decisions: [Decision],
 ) -> Bool {
-  start < end
-    and (any variable in variables { text.slice(start, end) == variable.value })
+  holds_a_value(start, end, text, variables, decisions)
     and is_between_boundaries(text, start, end)
     and is_clear(start, end, keep)
+    and overlaps_no_choice(start, end, decisions)
 }
 
 // Some candidates, in order and without overlaps.
-pub spec fn is_rival(places: [Place], text: Str, variables: [Variable], keep: [Place]) -> Bool {
-  (every place in places { is_candidate(place.start, place.end, text, variables, keep) })
-    and every i in 1..places.size { places[i - 1].end <= places[i].start }
+pub spec fn is_rival(
+  places: [Place],
+  text: Str,
+  variables: [Variable],
+  keep: [Place],
+  decisions: [Decision],
+) -> Bool {
+  (every place in places {
+    is_candidate(place.start, place.end, text, variables, keep, decisions)
+  }) and every i in 1..places.size { places[i - 1].end <= places[i].start }
 }
 
 // Whether there's a match for each candidate.
-spec fn has_every_candidate(
+pub spec fn has_every_candidate(
   matches: [Match],
   text: Str,
   variables: [Variable],
   keep: [Place],
+  decisions: [Decision],
 ) -> Bool {
   every place: Place {
-    if is_candidate(place.start, place.end, text, variables, keep) {
+    if is_candidate(place.start, place.end, text, variables, keep, decisions) {
       any found in matches { found.start == place.start and found.end == place.end }
     }
+  }
+}
+
+// Dropping what's turned down loses no candidate.
+pub proof fn no_candidate_is_dropped(
+  all: [Match],
+  left: [Match],
+  text: Str,
+  targets: [Target],
+  variables: [Variable],
+  keep: [Place],
+  decisions: [Decision],
+) {
+  require are_targets_of(targets, variables)
+  require every found in all { is_dropped(found, targets, decisions) or left.has(found) }
+
+  claim if has_every_match(all, text, targets) {
+    has_every_candidate(left, text, variables, keep, decisions)
+  }
+
+  prove every found in all {
+    if is_genuine(found, text, targets)
+        and holds_a_value(found.start, found.end, text, variables, decisions) {
+      left.has(found)
+    }
+  } by {
+    dropped_unless_held(found, text, targets, variables, decisions)
   }
 }
 

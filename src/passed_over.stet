@@ -2,11 +2,14 @@
 
 import ./boundaries { cuts_nothing }
 import ./cover { Match }
+import ./decisions { Decision, holds_a_value, variables_at }
 import ./places { Locator, Place, is_exactly }
-import ./search { are_the_occurrences }
-import ./template { Ambiguity, PassedOver, Replacement, is_inside_any }
-import ./turned_down { TurnedDown }
-import ./variables { Target, Variable, are_top_names, have_same_values }
+import ./search { are_the_occurrences, is_genuine }
+import ./template {
+  Ambiguity, PassedOver, Replacement, are_in_order, are_ties_in_order, is_inside_any,
+}
+import ./turned_down { TurnedDown, are_names_at, dropped_unless_held, is_dropped }
+import ./variables { Target, Variable, are_targets_of, are_top_names }
 
 // Lists the places that need a report, and aren't inside a replacement or a tie.
 pub fn report_passed_over(
@@ -18,29 +21,39 @@ pub fn report_passed_over(
   keep: [Place],
   turned_down: TurnedDown,
   variables: ProofOnly<[Variable]>,
+  decisions: ProofOnly<[Decision]>,
 ) -> List<PassedOver> {
-  proved require have_same_values(targets, variables)
-  proved require every found in occurrences { cuts_nothing(text, found.start, found.end) }
+  proved require are_in_order(replacements) and are_ties_in_order(ties)
+  proved require are_targets_of(targets, variables) and turned_down.is_from(decisions)
+  proved require every found in occurrences { not is_dropped(found, targets, decisions) }
 
-  claim if are_the_occurrences(occurrences, text, targets) {
+  claim if are_those_left(occurrences, text, targets, variables, decisions) {
     every place: Place {
-      if needs_report(place.start, place.end, text, variables, keep) {
+      if needs_report(place.start, place.end, text, variables, keep, decisions) {
         is_inside_any(place.start, place.end, replacements, ties)
           or any passed in result { is_exactly(passed.place, place.start, place.end) }
       }
     }
   }
 
-  claim if are_the_occurrences(occurrences, text, targets) {
+  claim if are_those_left(occurrences, text, targets, variables, decisions) {
     every passed in result {
-      needs_report(passed.place.start, passed.place.end, text, variables, keep)
+      needs_report(passed.place.start, passed.place.end, text, variables, keep, decisions)
         and not is_inside_any(passed.place.start, passed.place.end, replacements, ties)
-        and text.slice(passed.place.start, passed.place.end) is some(value)
-        and are_top_names(passed.names, value, variables)
+        and are_names_at(
+          passed.names, passed.place.start, passed.place.end, text, variables, decisions,
+        )
     }
   }
 
-  entries_for(find_passed_over(occurrences, replacements, ties, keep), text, targets, turned_down)
+  entries_for(
+    find_passed_over(occurrences, replacements, ties, keep),
+    text,
+    targets,
+    turned_down,
+    variables,
+    decisions,
+  )
 }
 
 fn entries_for(
@@ -48,13 +61,26 @@ fn entries_for(
   text: Str,
   targets: [Target],
   turned_down: TurnedDown,
+  variables: ProofOnly<[Variable]>,
+  decisions: ProofOnly<[Decision]>,
 ) -> List<PassedOver> {
+  proved require are_targets_of(targets, variables) and turned_down.is_from(decisions)
+  proved require every found in passed { not is_dropped(found, targets, decisions) }
+
   claim result.size == passed.size
-  claim every i, entry in result { is_exactly(entry.place, passed[i].start, passed[i].end) }
+  claim every i, entry in result {
+    is_exactly(entry.place, passed[i].start, passed[i].end)
+      and targets.get(passed[i].target) is some(target)
+      and are_top_names(
+        entry.names,
+        target.value,
+        variables_at(passed[i].start, passed[i].end, variables, decisions),
+      )
+  }
 
   var locator = Locator(text)
   passed.map(found => PassedOver {
-    names: turned_down.top_names(found, targets),
+    names: turned_down.top_names(found, targets, variables, decisions),
     place: locator.place(found.start, found.end),
   })
 }
@@ -68,6 +94,7 @@ fn find_passed_over(
   keep: [Place],
 ) -> List<Match> {
   require every i in 1..occurrences.size { occurrences[i - 1].end <= occurrences[i].end }
+  proved require are_in_order(replacements) and are_ties_in_order(ties)
 
   claim every found in result {
     occurrences.has(found) and is_left(found, replacements, ties, keep)
@@ -120,19 +147,70 @@ spec fn is_left(
     and every place in keep { not is_exactly(place, found.start, found.end) }
 }
 
-// Whether the caller has to be told of a span: it holds some variable's value, doesn't cut through
-// letters or digits, and isn't exactly a kept place.
+// Whether the caller has to be told of a span: it holds the value of a variable that's left there,
+// doesn't cut through letters or digits, and isn't exactly a kept place.
 pub spec fn needs_report(
   start: Size,
   end: Size,
   text: Str,
   variables: [Variable],
   keep: [Place],
+  decisions: [Decision],
 ) -> Bool {
   opaque
 
-  start < end
-    and (any variable in variables { text.slice(start, end) == variable.value })
+  holds_a_value(start, end, text, variables, decisions)
     and cuts_nothing(text, start, end)
     and every place in keep { not is_exactly(place, start, end) }
+}
+
+// Whether these are just the spans that cut nothing, and hold the value of a variable that's left.
+pub spec fn are_those_left(
+  occurrences: [Match],
+  text: Str,
+  targets: [Target],
+  variables: [Variable],
+  decisions: [Decision],
+) -> Bool {
+  opaque
+
+  (every found in occurrences {
+    is_genuine(found, text, targets)
+      and holds_a_value(found.start, found.end, text, variables, decisions)
+      and cuts_nothing(text, found.start, found.end)
+  })
+    and every place: Place {
+      if holds_a_value(place.start, place.end, text, variables, decisions)
+          and cuts_nothing(text, place.start, place.end) {
+        any found in occurrences { is_exactly(place, found.start, found.end) }
+      }
+    }
+}
+
+// An exact search leaves those, once what's turned down is dropped.
+pub proof fn dropping_leaves_those(
+  all: [Match],
+  left: [Match],
+  text: Str,
+  targets: [Target],
+  variables: [Variable],
+  decisions: [Decision],
+) {
+  require are_targets_of(targets, variables)
+  require every found in all { cuts_nothing(text, found.start, found.end) }
+  require every found in all { is_dropped(found, targets, decisions) or left.has(found) }
+  require every found in left { all.has(found) and not is_dropped(found, targets, decisions) }
+
+  claim if are_the_occurrences(all, text, targets) {
+    are_those_left(left, text, targets, variables, decisions)
+  }
+
+  prove every found in all {
+    if is_genuine(found, text, targets) {
+      is_dropped(found, targets, decisions)
+        != holds_a_value(found.start, found.end, text, variables, decisions)
+    }
+  } by {
+    dropped_unless_held(found, text, targets, variables, decisions)
+  }
 }

@@ -47,7 +47,9 @@ pub fn find_occurrences(text: Str, targets: [Target]) -> List<Match> fails Value
 // Returns the occurrences that start and end at boundaries.
 pub fn at_boundaries(occurrences: [Match], text: Str) -> List<Match> {
   claim every found in result {
-    is_whole(text, found.start, found.end) and is_between_boundaries(text, found.start, found.end)
+    occurrences.has(found)
+      and is_whole(text, found.start, found.end)
+      and is_between_boundaries(text, found.start, found.end)
   }
 
   claim every found in occurrences {
@@ -63,7 +65,9 @@ pub fn at_boundaries(occurrences: [Match], text: Str) -> List<Match> {
     }
 
     invariant every done in matches {
-      is_whole(text, done.start, done.end) and is_between_boundaries(text, done.start, done.end)
+      occurrences.has(done)
+        and is_whole(text, done.start, done.end)
+        and is_between_boundaries(text, done.start, done.end)
     }
 
     if boundaries.has(found.start) and boundaries.has(found.end) { matches.push(found) }
@@ -86,7 +90,9 @@ pub spec fn has_every_match(matches: [Match], text: Str, targets: [Target]) -> B
     every start in 0..text.size {
       end = start + target.value.size
       if text.slice(start, end) == target.value and is_between_boundaries(text, start, end) {
-        any found in matches { found.start == start and found.end == end }
+        any found in matches {
+          found.start == start and found.end == end and is_genuine(found, text, targets)
+        }
       }
     }
   }

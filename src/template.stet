@@ -16,10 +16,17 @@ pub fn Template.coincidences(self) -> List<Replacement> {
   @replacements.filter(replacement => not replacement.doubts.is_empty())
 }
 
-// The bytes of the original text that were replaced, or reported as ties.
+// The bytes of the original text that were replaced without being chosen, or reported as ties.
 pub spec fn Template.covered(self) -> Int {
-  @replacements.sum(replaced => replaced.place.end - replaced.place.start)
-    + @ambiguities.sum(tie => tie.place.end - tie.place.start)
+  picked_bytes(@replacements) + @ambiguities.sum(tie => tie.place.end - tie.place.start)
+}
+
+pub spec fn picked_bytes(replacements: [Replacement]) -> Int {
+  replacements.sum(replaced => if replaced.is_chosen {
+    0
+  } else {
+    replaced.place.end - replaced.place.start
+  })
 }
 
 // Whether a span is a replacement or a tie, or lies wholly inside one.
@@ -38,12 +45,21 @@ pub spec fn is_inside_any(
 }
 
 pub spec fn Template.is_in_order(self) -> Bool {
-  (every i in 1..@replacements.size {
-    @replacements[i - 1].place.end <= @replacements[i].place.start
-  })
-    and every i in 1..@ambiguities.size {
-      @ambiguities[i - 1].place.end <= @ambiguities[i].place.start
-    }
+  are_in_order(@replacements) and are_ties_in_order(@ambiguities)
+}
+
+pub spec fn are_in_order(replacements: [Replacement]) -> Bool {
+  every j in 0..replacements.size {
+    replacements[j].place.start < replacements[j].place.end
+      and every i in 0..j { replacements[i].place.end <= replacements[j].place.start }
+  }
+}
+
+pub spec fn are_ties_in_order(ties: [Ambiguity]) -> Bool {
+  every j in 0..ties.size {
+    ties[j].place.start < ties[j].place.end
+      and every i in 0..j { ties[i].place.end <= ties[j].place.start }
+  }
 }
 
 // A value that became a reference to `name`. One that the caller chose has no doubts.

@@ -1,12 +1,62 @@
 // Which variables are left at a place, once the caller has turned some down.
 
+import ./boundaries { cuts_nothing }
 import ./cover { Match }
-import ./decisions { BadDecision, Decision, check_place }
+import ./decisions {
+  BadDecision, Decision, check_place, holds_a_value, is_turned_down, variables_at,
+}
 import ./places { Place }
-import ./variables { Target, Values }
+import ./search { is_genuine }
+import ./variables {
+  Target, Values, Variable, are_targets_of, are_top_names, are_values_of, is_distinct,
+}
 
 // Each entry is a start, an end and a name.
 pub type TurnedDown { entries: Set<(Size, Size, Str)> }
+
+pub spec fn TurnedDown.is_from(self, decisions: [Decision]) -> Bool {
+  (every made in decisions {
+    made.kind is :choose or @entries.has((made.place.start, made.place.end, made.name[..]))
+  })
+    and every entry in @entries {
+      any made in decisions {
+        made.kind is :turn_down and entry == (made.place.start, made.place.end, made.name[..])
+      }
+    }
+}
+
+// Whether every variable that has the occurrence's value is turned down there.
+pub spec fn is_dropped(found: Match, targets: [Target], decisions: [Decision]) -> Bool {
+  targets.get(found.target) is some(target) and every holder in target.holders {
+    is_turned_down(holder.name, found.start, found.end, decisions)
+  }
+}
+
+pub proof fn dropped_unless_held(
+  found: Match,
+  text: Str,
+  targets: [Target],
+  variables: [Variable],
+  decisions: [Decision],
+) {
+  require are_targets_of(targets, variables) and is_genuine(found, text, targets)
+
+  claim is_dropped(found, targets, decisions)
+    != holds_a_value(found.start, found.end, text, variables, decisions)
+}
+
+// Whether these names share the top priority among the variables that are left at a place.
+pub spec fn are_names_at(
+  names: [Text],
+  start: Int,
+  end: Int,
+  text: Str,
+  variables: [Variable],
+  decisions: [Decision],
+) -> Bool {
+  text.slice(start, end) is some(value)
+    and are_top_names(names, value, variables_at(start, end, variables, decisions))
+}
 
 pub fn TurnedDown.checked(
   decisions: [Decision],
@@ -14,14 +64,42 @@ pub fn TurnedDown.checked(
   values: Values,
   targets: [Target],
   occurrences: [Match],
+  variables: ProofOnly<[Variable]>,
 ) -> TurnedDown fails BadDecision {
+  proved require are_values_of(values, variables) and are_targets_of(targets, variables)
+  proved require every found in occurrences { cuts_nothing(text, found.start, found.end) }
+
+  claim if succeeds {
+    result.is_from(decisions) and every made in decisions {
+      made.kind is :turn_down
+        or not is_turned_down(made.name, made.place.start, made.place.end, decisions)
+    }
+  }
+
+  claim if succeeds and every found in occurrences { is_genuine(found, text, targets) } {
+    every made in decisions { made.kind is :choose or made.is_well_placed(text, variables) }
+  }
+
+  claim if fails BadDecision(bad) {
+    decisions.has(bad.decision)
+      and bad.reason is not :kept
+      and bad.decision.has_fault(bad.reason, text, variables, [], decisions)
+  }
+
   var entries = Set<(Size, Size, Str)>()
   if decisions.all(decision => decision.kind is :choose) { return TurnedDown { entries } }
 
   sightings = Sightings.at(decisions, targets, occurrences)
-  for decision in decisions {
+  for index, decision in decisions {
+    invariant TurnedDown { entries }.is_from(decisions[..index])
+    invariant if every found in occurrences { is_genuine(found, text, targets) } {
+      every made in decisions[..index] {
+        made.kind is :choose or made.is_well_placed(text, variables)
+      }
+    }
+
     if decision.kind is :turn_down {
-      if not sightings.confirm(decision) { check_place(decision, text, values) }
+      if not sightings.confirm(decision) { check_place(decision, text, values, variables) }
       entries.put((decision.place.start, decision.place.end, decision.name[..]))
     }
   }
@@ -41,7 +119,22 @@ fn TurnedDown.has(self, name: Str, found: Match) -> Bool {
 }
 
 // Drops the occurrences where no variable is left.
-pub fn TurnedDown.drop_from(self, edit occurrences: List<Match>, targets: [Target]) {
+pub fn TurnedDown.drop_from(
+  self,
+  edit occurrences: List<Match>,
+  targets: [Target],
+  decisions: ProofOnly<[Decision]>,
+) {
+  proved require @is_from(decisions) and every target in targets { target.holders.size > 0 }
+
+  claim every found in occurrences {
+    (old occurrences).has(found) and not is_dropped(found, targets, decisions)
+  }
+
+  claim every found in old occurrences {
+    is_dropped(found, targets, decisions) or occurrences.has(found)
+  }
+
   if @entries.is_empty() { return }
   occurrences.retain(
     found => targets[found.target].holders.any(holder => not @has(holder.name, found))
@@ -50,12 +143,43 @@ pub fn TurnedDown.drop_from(self, edit occurrences: List<Match>, targets: [Targe
 
 // Returns the names that share the top priority among the variables that are left. Many may have
 // the value, so this reads no further than those.
-pub fn TurnedDown.top_names(self, found: Match, targets: [Target]) -> List<Text> {
+pub fn TurnedDown.top_names(
+  self,
+  found: Match,
+  targets: [Target],
+  variables: ProofOnly<[Variable]>,
+  decisions: ProofOnly<[Decision]>,
+) -> List<Text> {
+  proved require @is_from(decisions) and are_targets_of(targets, variables)
+  proved require not is_dropped(found, targets, decisions)
+
+  claim targets.get(found.target) is some(target)
+    and are_top_names(
+      result,
+      target.value,
+      variables_at(found.start, found.end, variables, decisions),
+    )
+
+  holders = targets[found.target].holders
   var names = List<Text>(), top = Int.min_value()
 
   // Most places have one name, and a report may list millions.
   names.reserve_exact(1)
-  for holder in targets[found.target].holders {
+  for index, holder in holders {
+    invariant is_distinct(names) and (names.size > 0 or top == Int.min_value())
+    invariant every name in names {
+      any done in holders[..index] {
+        done.name == name
+          and done.priority == top
+          and not is_turned_down(name, found.start, found.end, decisions)
+      }
+    }
+
+    invariant every done in holders[..index] {
+      is_turned_down(done.name, found.start, found.end, decisions)
+        or (done.priority == top and names.has(done.name))
+    }
+
     if holder.priority < top { break }
     if not @has(holder.name, found) {
       top = holder.priority
@@ -71,6 +195,11 @@ pub fn TurnedDown.top_names(self, found: Match, targets: [Target]) -> List<Text>
 type Sightings { target_of: Map<Str, Size>, found: Set<Match> }
 
 fn Sightings.at(decisions: [Decision], targets: [Target], occurrences: [Match]) -> Sightings {
+  claim every found in result.found { occurrences.has(found) }
+  claim every name, index in result.target_of {
+    targets.get(index) is some(target) and any holder in target.holders { holder.name == name }
+  }
+
   var target_of = Map<Str, Size>()
   for index, target in targets {
     for holder in target.holders { target_of.put(holder.name[..], index) }

@@ -23,11 +23,7 @@ pub type Values = Map<List<u8>, Text>
 
 pub fn values_by_name(variables: [Variable]) -> Values fails VariableError {
   claim succeeds == are_valid(variables)
-  claim if succeeds {
-    every variable in variables {
-      is_name(variable.name) and result.get(variable.name.bytes) == variable.value
-    }
-  }
+  claim if succeeds { are_values_of(result, variables) }
 
   var values = Values()
   for index, variable in variables {
@@ -48,6 +44,15 @@ pub fn values_by_name(variables: [Variable]) -> Values fails VariableError {
   values
 }
 
+pub spec fn are_values_of(values: Values, variables: [Variable]) -> Bool {
+  (every variable in variables {
+    is_name(variable.name) and values.get(variable.name.bytes) == variable.value
+  })
+    and every name, _ in values {
+      any variable in variables { variable.name.bytes == name }
+    }
+}
+
 pub spec fn are_valid(variables: [Variable]) -> Bool {
   every variable in variables {
     is_name(variable.name)
@@ -61,7 +66,7 @@ pub data Target { value: Text, holders: List<Variable> }
 
 // Returns a target for each distinct value, apart from the empty one, which would match anywhere.
 pub fn targets_of(variables: [Variable]) -> List<Target> {
-  claim have_same_values(result, variables)
+  claim are_targets_of(result, variables)
 
   var targets = List<Target>()
   for value, group in variables.group_by(variable => variable.value) {
@@ -72,19 +77,44 @@ pub fn targets_of(variables: [Variable]) -> List<Target> {
       if variable.value == value { group.has(variable) }
     }
 
-    targets.push(Target { value, holders: ranked(group) })
+    next = Target { value, holders: ranked(group) }
+    prove next.ranks(variables)
+    targets.push(next)
   }
 
   targets
 }
 
-pub spec fn have_same_values(targets: [Target], variables: [Variable]) -> Bool {
+pub spec fn are_targets_of(targets: [Target], variables: [Variable]) -> Bool {
   (every variable in variables {
     variable.value.is_empty() or any target in targets { target.value == variable.value }
   })
     and every target in targets {
-      any variable in variables { target.value == variable.value }
+      not target.value.is_empty() and target.holders.size > 0 and target.ranks(variables)
     }
+}
+
+// Whether the holders are the variables that have the value, each at its highest priority.
+pub spec fn Target.ranks(self, variables: [Variable]) -> Bool {
+  is_ranked(@holders)
+    and (every holder in @holders { variables.has(holder) and holder.value == @value })
+    and every variable in variables {
+      if variable.value == @value { stands_for(@holders, variable) }
+    }
+}
+
+spec fn is_ranked(holders: [Variable]) -> Bool {
+  every j in 0..holders.size {
+    every i in 0..j {
+      holders[i].name != holders[j].name and holders[i].priority >= holders[j].priority
+    }
+  }
+}
+
+spec fn stands_for(holders: [Variable], variable: Variable) -> Bool {
+  any holder in holders {
+    holder.name == variable.name and holder.priority >= variable.priority
+  }
 }
 
 // Whether these are the names that nothing outranks for a value: all of them, and each just once.
@@ -105,7 +135,7 @@ spec fn leads(variable: Variable, value: [u8], variables: [Variable]) -> Bool {
   }
 }
 
-spec fn is_distinct(names: [Text]) -> Bool {
+pub spec fn is_distinct(names: [Text]) -> Bool {
   every j in 0..names.size {
     every i in 0..j { names[i] != names[j] }
   }
@@ -123,11 +153,22 @@ pub proof fn sole_name_has_priority(names: [Text], value: [u8], variables: [Vari
 }
 
 fn ranked(group: [Variable]) -> List<Variable> {
+  claim is_ranked(result) and every holder in result { group.has(holder) }
+  claim every variable in group { stands_for(result, variable) }
+
   var by_priority = copy group
   by_priority.sort_with((a, b) => a.priority > b.priority)
 
   var holders = List<Variable>(), names = Set<Text>()
-  for variable in take by_priority {
+  for index, variable in by_priority {
+    invariant is_ranked(holders)
+      and every holder in holders { by_priority[..index].has(holder) and names.has(holder.name) }
+    invariant every name in names {
+      any holder in holders { holder.name == name }
+    }
+
+    invariant every done in by_priority[..index] { stands_for(holders, done) }
+
     if names.add(variable.name) { holders.push(variable) }
   }
 
