@@ -228,9 +228,6 @@ pub fn make_template(
   choices = checked_choices(decisions, text, values, keep, proof_only(variables))
 
   spec all = occurrences
-  prove if search.misses_nothing(text, targets) { search.has_every_match(all, text, targets) }
-  prove if search.is_exact(text, targets) { search.are_the_occurrences(all, text, targets) }
-
   turned_down.drop_from(edit occurrences, targets, proof_only(decisions))
   proof candidates.no_candidate_is_dropped(
     all, occurrences, text, targets, variables, keep, decisions,

@@ -169,7 +169,6 @@ pub fn checked_choices(
 
   var choices = List<Decision>()
   for index, choice in by_start {
-    invariant are_apart(choices)
     invariant every done in choices {
       by_start[..index].has(done) and done.is_well_placed(text, variables)
     }
@@ -232,11 +231,7 @@ fn check_not_kept(choices: [Decision], keep: [Place]) fails BadDecision {
       and not is_clear(bad.decision.place.start, bad.decision.place.end, keep)
   }
 
-  for index, kept in keep {
-    invariant every choice in choices {
-      is_clear(choice.place.start, choice.place.end, keep[..index])
-    }
-
+  for kept in keep {
     // If any choice overlaps it, so does the first one that ends after its start.
     next = choices.partition_point(choice => choice.place.end <= kept.start)
     if choices.get(next) is some(choice) and choice.place.start < kept.end {

@@ -205,6 +205,7 @@ pub proof fn dropping_leaves_those(
     are_those_left(left, text, targets, variables, decisions)
   }
 
+  // A real occurrence is dropped just if no variable is left for it.
   prove every found in all {
     if is_genuine(found, text, targets) {
       is_dropped(found, targets, decisions)

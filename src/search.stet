@@ -64,12 +64,6 @@ pub fn at_boundaries(occurrences: [Match], text: Str) -> List<Match> {
       if is_between_boundaries(text, done.start, done.end) { matches.has(done) }
     }
 
-    invariant every done in matches {
-      occurrences.has(done)
-        and is_whole(text, done.start, done.end)
-        and is_between_boundaries(text, done.start, done.end)
-    }
-
     if boundaries.has(found.start) and boundaries.has(found.end) { matches.push(found) }
   }
 

@@ -58,6 +58,7 @@ pub spec fn are_names_at(
     and are_top_names(names, value, variables_at(start, end, variables, decisions))
 }
 
+// Refuses a decision that turns down at a wrong place, and a choice that's also turned down.
 pub fn TurnedDown.checked(
   decisions: [Decision],
   text: Str,

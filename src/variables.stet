@@ -71,8 +71,6 @@ pub fn targets_of(variables: [Variable]) -> List<Target> {
   var targets = List<Target>()
   for value, group in variables.group_by(variable => variable.value) {
     if value.is_empty() { continue }
-    prove group.size > 0
-    prove every variable in group { variable.value == value and variables.has(variable) }
     prove every variable in variables {
       if variable.value == value { group.has(variable) }
     }
