@@ -4,7 +4,7 @@ A Stet package that turns a working script or settings file into a template. It 
 Add it with `stet add PATH/TO/THIS/FOLDER text/unexpand`.
 
 ```stet
-import text/unexpand { Syntax, Variable }
+import text/unexpand { Decision, Syntax, Variable }
 
 fn main() {
   text = "/home/ann/bin/serve --port 5000 --wait 5000 --rows 50000 --log web_5000 --fee $2"
@@ -26,6 +26,17 @@ fn main() {
   for passed in template.passed_over {
     Console.print("Column {passed.place.column} still has {passed.names.join(" or ")}.")
   }
+
+  // The wait isn't a port, but the log's name has one.
+  decisions = [
+    Decision.turn_down("PORT", template.coincidences()[0].place),
+    Decision.choose("PORT", template.passed_over[0].place),
+  ]
+
+  done = unexpand.make_template(text, variables, Syntax.dollar(), decisions: decisions)
+  Console.print(done.text)
+  left = done.coincidences().size + done.ambiguities.size + done.passed_over.size
+  Console.print("{left} left to check.")
 }
 ```
 This prints:
@@ -33,30 +44,33 @@ This prints:
 $HOME/bin/serve --port $PORT --wait $PORT --rows 50000 --log web_5000 --fee $$2
 Check PORT at column 40.
 Column 68 still has PORT.
+$HOME/bin/serve --port $PORT --wait 5000 --rows 50000 --log web_$PORT --fee $$2
+0 left to check.
 ```
-demo/main.stet goes on to leave the coincidences out.
+demo/main.stet does the same for a settings file, in several rounds.
 
 ## Calls
-`make_template(text, variables, syntax, keep = [])` matches nothing in the places in `keep`, and returns:
+`make_template(text, variables, syntax, keep = [], decisions = [])` matches nothing in the places in `keep`, follows the [decisions](#decisions), and returns:
 
 | Part | What it holds |
 |-|-|
 | `text` | The template. |
-| `replacements` | Each reference's `name`, `place` and `doubts`. |
+| `replacements` | Each reference's `name`, `place` and `doubts`, and whether it `is_chosen` by you. |
 | `coincidences()` | The replacements that have doubts. They **are** in the template, so check them. |
-| `ambiguities` | Each `place` that was left literal because several `names` have its value. To settle one, give a Variable a higher `priority` (the default is 0). |
+| `ambiguities` | Each `place` that was left literal because several `names` have its value. To settle one, decide it, or give a Variable a higher `priority` (the default is 0). |
 | `passed_over` | Each other `place` that holds a value, and the `names` that share the top priority for it. They have no reference, so check them too. |
 
 A place is in the original text. It has byte offsets `start` and `end`, and a `line` and `column` that count from 1.
 
 Any place that holds a value, byte for byte, is passed over unless:
 - it starts or ends between two letters or between two digits, of any script, where an accent counts as a letter;
-- it lies wholly inside one replacement or one tie; or
-- it's exactly a place in `keep`.
+- it lies wholly inside one replacement or one tie;
+- it's exactly a place in `keep`; or
+- every variable with that value is turned down there.
 
 So the list has `prod` in `shop_prod`, `8080` in `${PORT:-8080}`, a shorter value inside a kept place, and a value or a tie that lost to one that overlaps part of it. Its entries may overlap, and are in order of their starts and then their ends. An empty value is never listed.
 
-The call fails for a name that isn't an ASCII identifier, is given two values, or would be written in a syntax that reserves it (`VariableError`), for markup in the text that the syntax can't escape (`CannotEscape`), and for values whose search tables would pass 4 GB (`ValuesTooLarge`).
+The call fails for a name that isn't an ASCII identifier, is given two values, or would be written in a syntax that reserves it (`VariableError`), for a decision that can't be followed (`BadDecision`), for markup in the text that the syntax can't escape (`CannotEscape`), and for values whose search tables would pass 4 GB (`ValuesTooLarge`).
 
 `expand(template, variables, syntax)` goes the other way. It fails with an `ExpandError` for an unknown variable, or for any markup besides references and escapes.
 
@@ -68,6 +82,28 @@ The call fails for a name that isn't an ASCII identifier, is given two values, o
 | `inside_path` | `/home/ann` in `/mnt/home/ann` or `"$ROOT"/home/ann` |
 
 The first three are dropped after a label that is the variable's whole name, such as `db.port =` or `--db-port` for DB_PORT. Any other label leaves them, even `port =`, and so do a comma and a digit after the value, as in `rate = 3,14`.
+
+## Decisions
+Each has a variable's name and a place, such as one from an earlier report. Only the place's `start` and `end` are read. Repeating a decision is harmless, and their order never changes a result that succeeds.
+
+`Decision.choose(name, place)` makes the place a reference to that variable, whatever the priorities and however little it covers. That settles a tie, confirms a coincidence or takes a passed-over place, and it's the only way to put a reference inside a longer word or number. The replacement has no doubts, and no other replacement or tie overlaps it. The rest of the text gets the best cover that's left, and its boundaries and doubts are still judged on the original text. A value that loses to the choice is passed over, unless it's wholly inside it.
+
+`Decision.turn_down(name, place)` acts as if the variable didn't exist, at exactly that place. Any others with the value go by their priorities there. If none is left, the place is neither a match nor passed over, and shorter or overlapping values compete for it as usual. It may be inside a kept or a chosen place.
+
+A decision can bring up something new to check, so carry on until the report is empty, and pass all of your decisions each time.
+
+No decision is ever skipped or moved. `BadDecision` has one `decision` that's at fault, and its `reason`:
+
+| `Fault` | Meaning |
+|-|-|
+| `unknown_variable` | No variable has that name. |
+| `value_not_there` | The place doesn't hold that variable's value exactly, or is empty, backward or outside the text. |
+| `cuts_letters_or_digits` | The place starts or ends between two letters or two digits, as for places passed over. |
+| `overlaps_choice` | It's a choice, and overlaps a different choice. |
+| `kept` | It's a choice, and a place in `keep` would block a match there. |
+| `chosen_and_turned_down` | The same variable is both chosen and turned down at that place. |
+
+Choosing a name that the syntax reserves is a `VariableError`.
 
 ## Syntaxes
 | `Syntax.` | Reference | Escapes | For |
@@ -95,46 +131,51 @@ go = Syntax.new(`{{.`, `}}`, [brace])
 - A makefile's own line rules still apply: Make joins continued lines, and drops comments and a carriage return at a line's end. It also expands a `$` in a value, so double that where you define the variable.
 
 ## Limits
+- Decisions belong to one text. After an edit, a decision that no longer lands on its value fails, but one that lands on another copy of the value can't be noticed, and is followed there.
 - Sections aren't read, so `host =` is trusted for HOST anywhere.
-- Underscores and apostrophes join a word, and a comma that could group thousands joins a number. So nothing is replaced in `shop_prod`, `N'ann'` or the list `80,443`. Values there are passed over.
-- A value that cuts through letters or digits isn't reported at all. That includes one in unspaced Chinese, and `ann` straight after a written `\n`.
+- Underscores and apostrophes join a word, and a comma that could group thousands joins a number. So nothing is replaced in `shop_prod`, `N'ann'` or the list `80,443`. Values there are passed over, unless you choose them.
+- A value that cuts through letters or digits isn't reported at all, and can't be chosen. That includes one in unspaced Chinese, and `ann` straight after a written `\n`.
 - Hyphens, dots, symbols and invisible direction marks don't join a word, and other commas don't join a number. So a piece of `ann-marie` or `3,14` can be replaced.
 - A tie competes with overlapping values like any other match. If it wins, the shorter values inside it stay literal too, with no entries of their own.
 - Text that only begins like markup is refused if the syntax has no escape for it. `envsubst()` refuses `${A:-x}`, and an opening of `env(` refuses the word `open`.
 - A Jinja template of a CRLF file is exact, so each of its lines ends with `{{ '\r' }}`.
 
 ## Cost
-Time and memory grow with the text, the result and the number of places that hold a value, counting those that overlap or are inside words. An 11 MB file with 10,000 variables takes about a second. Each place that's passed over takes about 150 bytes, and more for a tie. The search tables take up to a kilobyte for each byte of the values.
+Time and memory grow with the text, the result and the number of places that hold a value, counting those that overlap or are inside words. An 11 MB file with 10,000 variables takes about a second, and about as long with 100,000 decisions. Each place that's passed over takes about 150 bytes, and more for a tie. The search tables take up to a kilobyte for each byte of the values.
 
 ## What's proved
-These hold for every call of `make_template` that returns or fails, in every syntax, including your own. They're about how `expand` reads a template, and not about the real tools.
+These hold for every call of `make_template` that returns or fails, in every syntax, including your own, and whatever you decide. They're about how `expand` reads a template, and not about the real tools. At each place, "variables" are those that aren't turned down there.
 - Expanding a template with the same variables succeeds, and gives the original text exactly.
 - The template's references are exactly its `replacements`. Expanding it with other values changes those places and no others.
-- No replacement or tie starts or ends between two ASCII letters, digits or underscores, beside a point that's between two ASCII digits, or beside the sign in `1e-5`. Nor does one start or end just after the sign in `-5`, where that begins the text or follows a space, a tab, a line feed or `=`.
-- A variable is used only where the text has its value, and only if it outranks every other variable with that value.
+- Each choice is a replacement that's marked as chosen and has no doubts, and no other is marked. No variable is used, or named in a tie, where it was turned down.
+- A choice that has any of the six faults is refused. A `BadDecision` gives one of your decisions, and a reason that's true of it.
+- Apart from your choices, no replacement or tie starts or ends between two ASCII letters, digits or underscores, beside a point that's between two ASCII digits, or beside the sign in `1e-5`. Nor does one start or end just after the sign in `-5`, where that begins the text or follows a space, a tab, a line feed or `=`.
+- A variable is used only where the text has its value, and only if you chose it or it outranks every other variable with that value.
 - A reported tie is left literal. It has two or more names, which are exactly those that share the top priority for the value there.
-- The replacements and the ties are in order, and none of them overlaps a place in `keep`.
-- Bad names and conflicting values are refused. Apart from `ValuesTooLarge`, a call can only be refused for those, for a reserved name, or for a character that has no escape and begins with the same byte as the syntax's opening or one of its escapes. That it really looks like markup is only tested.
+- The replacements and the ties are in order, and none of them overlaps another, or a place in `keep`.
+- Bad names and conflicting values are refused. Apart from `ValuesTooLarge`, a call can only be refused for those, for a bad decision, for a reserved name, or for a character that has no escape and begins with the same byte as the syntax's opening or one of its escapes. That it really looks like markup is only tested.
 
-These are proved **provided that the search misses no match**. That part is only tested, because the search library doesn't prove its overlapping mode. A match is a place that holds a value, starts and ends at boundaries, and isn't in `keep`.
-- No other choice of matches covers more of the text than the replacements and ties do.
+These are proved **provided that the search misses no match, and gives each with its own value**. That part is only tested, because the search library doesn't prove its overlapping mode. A match is a place that holds a variable's value, starts and ends at boundaries, and overlaps no kept or chosen place.
+- No other set of matches covers more of the text than the ties and the replacements that you didn't choose.
 - Every match is a replacement or a tie, or overlaps one. So a tie is in `ambiguities` unless another match overlaps it.
 
 Of what counts as a boundary, it's proved that any gap does if it isn't inside a word and has only ASCII beside it, other than `.`, `,`, `+`, `-` and `'`. The rest is only tested.
 
 These are proved **provided that the search finds just the places that hold a value**, leaving out those that cut through letters or digits. That part is only tested too.
-- Wherever the text has a value, that place is a replacement or a tie, lies inside one, or is passed over. The only exceptions are a value that cuts through letters or digits, and exactly a place in `keep`.
+- Wherever the text has a variable's value, that place is a replacement or a tie, lies inside one, or is passed over. The only exceptions are a value that cuts through letters or digits, and exactly a place in `keep`.
 - Nothing else is passed over. Each entry really holds a value, and its names are exactly those that share the top priority for it.
+- A decision that turns a variable down is refused if it has any of the faults.
 
 What cuts through letters or digits is proved between two ASCII characters, and so is that nothing does beside ASCII that's neither a letter nor a digit. The rest is only tested.
 
 ## What's checked on every call
-That each replacement and tie really holds its value, which the proofs above rely on. The matches' order and the output's UTF-8 are checked too. A failed check would be a panic.
+That each tie, and each replacement that you didn't choose, really holds its value, which the proofs above rely on. The matches' order and the output's UTF-8 are checked too. A failed check would be a panic.
 
 ## What's only tested
 - That no call panics, that the search misses nothing and invents nothing, and that ordinary values aren't `ValuesTooLarge`.
 - The other boundaries: other scripts, accents, apostrophes, thousands, and the other signs and points. They're compared with a slow model on every short text made from some sets of fragments. Every script's digits are tried too, and every punctuation mark is compared with Unicode's rules for words.
 - The doubts and labels, lines and columns, the order of `passed_over` and its names, and which of two equal covers wins. They're compared with a slow model on generated texts, along with the places in all three lists. The doubts are rules of thumb, so a replacement that has none can still be a coincidence.
+- That neither repeats nor the order of the decisions change a result, and that answering each report leads to one with nothing to check. They're tried on generated texts, where decisions and their faults are compared with the slow model too.
 - What counts as a name, what each syntax takes for markup, that the presets but envsubst's can escape any text, and that `expand` refuses a bad template.
-- That real tools read the templates the same way. test/real_tools.py tries Python's two formats, dash, bash, envsubst, Make and Jinja, if they're installed. It uses random texts, every ASCII character but NUL, and about a hundred names. Batch files, Compose and Ansible haven't been tried.
-- The time. test/large_texts.py limits it on large texts, and on long runs of each kind of character.
+- That real tools read the templates the same way. test/real_tools.py tries Python's two formats, dash, bash, envsubst, Make and Jinja, if they're installed. It uses random texts with and without choices, every ASCII character but NUL, and about a hundred names. Batch files, Compose and Ansible haven't been tried.
+- The time. test/large_texts.py limits it on large texts, with 100,000 decisions, and on long runs of each kind of character.

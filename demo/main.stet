@@ -1,7 +1,7 @@
-// Turns a settings file into a template, shows what needs a second look, and then makes the
-// template again without the coincidences, and shows what that one passes over.
+// Turns a settings file into a template. It shows what needs a second look, decides each of those
+// places, and makes the template again until nothing is left to check.
 
-import unexpand { Syntax, Variable }
+import unexpand { Decision, Place, Syntax, Template, Variable }
 
 const settings = """
   root = /home/ann/shop
@@ -26,23 +26,59 @@ const variables: List<Variable> = [
   Variable { name: "DB_USER", value: "ann" },
 ]
 
-fn main() {
-  draft = unexpand.make_template(settings, variables, Syntax.dollar())
-  for tie in draft.ambiguities {
-    Console.print("Line {tie.place.line} could be {tie.names.join(" or ")}.")
+// A real program would ask its user. This is the variable that's meant on each line in doubt.
+table meant_on(line: Int) -> Str? {
+  3    => "USER"
+  8    => "DB_USER"
+  9    => "DB_PORT"
+  else => none
+}
+
+// Chooses the name that's meant, or else turns them all down.
+fn decide(names: [Text], place: Place) -> List<Decision> {
+  if names.first_where(name => name == meant_on(place.line)) is some(name) {
+    Console.print("  Choose {name}.")
+    return [Decision.choose(name, place)]
   }
 
-  doubted = draft.coincidences()
-  for found in doubted {
+  Console.print("  Turn down {names.join(" and ")}.")
+  names.map(name => Decision.turn_down(name, place))
+}
+
+// Returns the decisions about all that a report leaves to check.
+fn review(report: Template) -> List<Decision> {
+  var decisions = List<Decision>()
+  for tie in report.ambiguities {
+    Console.print("Line {tie.place.line} could be {tie.names.join(" or ")}.")
+    decisions += decide(tie.names, tie.place)
+  }
+
+  for found in report.coincidences() {
     reasons = found.doubts.map(doubt => doubt.description).join(", and ")
     Console.print("Line {found.place.line} may not be {found.name}: {reasons}.")
+    decisions += decide([found.name], found.place)
   }
 
-  keep = doubted.map(found => found.place)
-  template = unexpand.make_template(settings, variables, Syntax.dollar(), keep)
-  for passed in template.passed_over {
+  for passed in report.passed_over {
     Console.print("Line {passed.place.line} still has the value of {passed.names.join(" or ")}.")
+    decisions += decide(passed.names, passed.place)
   }
 
-  Console.print("\n{template.text}")
+  decisions
+}
+
+fn main() {
+  var decisions = List<Decision>()
+  loop {
+    template = unexpand.make_template(settings, variables, Syntax.dollar(), decisions: decisions)
+
+    // Turning a variable down can bring up another, so it may take several rounds.
+    answers = review(template)
+    if answers.is_empty() {
+      Console.print("Nothing is left to check.\n\n{template.text}")
+      return
+    }
+
+    decisions += answers
+  }
 }
