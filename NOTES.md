@@ -1,7 +1,7 @@
 # Notes
 
 ## Open questions
-None.
+- What should happen to a variable that isn't in envsubst's list, if the text has its value? envsubst wouldn't expand a reference to it (rule 1), and skipping it would cover less (rule 4). So for now the call fails with its name, as for a reserved name, but only if the template would use it.
 
 ## Rules that must always hold
 1. Expanding my template with the same variables gives my text back exactly, whatever I decide.
@@ -19,6 +19,7 @@ None.
 13. Where I turned a variable down, it's as if it didn't exist. Its other places are untouched.
 14. Repeating a decision is harmless, and their order never changes a result that succeeds.
 15. By deciding, I can always reach a report with nothing left to check.
+16. Given the same list of names, and a value for each name in it, the real envsubst expands any template just as this package does.
 
 ## Other rules
 - Values match byte for byte, with no folding of case or accents. An empty value never matches.
@@ -45,11 +46,14 @@ None.
 - Turning down a variable that's listed twice turns down both entries, whatever their priorities.
 - A decision about a variable whose value is empty always fails, since no place holds that value.
 - Bad variables are refused before bad decisions. If several decisions or reasons are at fault, the failure may give any one, but a choice is never blamed for overlapping one that has the wrong name or place.
-- A reserved name may be turned down, since the template doesn't write it there.
-- The text is plain text. Its own quoting isn't parsed, and the references that it already has are escaped. So a script's template is for expanding, and not for running as it is.
+- A reserved name may be turned down, since the template doesn't write it there. So may one that isn't in envsubst's list.
+- A variable that isn't in envsubst's list still ties with others, outranks them and is passed over.
+- A text's own reference to a listed name is refused, since envsubst has no escape for it, unless a replacement takes part of it away. So is one that a choice would make, as when `8080` is chosen in `$PORT8080`. That's a `CannotEscape` at the `$`, and not a `BadDecision`.
+- If several entries of envsubst's list aren't names, the failure gives the first.
+- The text is plain text. Its own quoting isn't parsed, and the references that it already has are escaped, or refused if there's no escape. So a script's template is for expanding, and not for running as it is.
 - A bare reference gets braces before a letter, a digit, an underscore or anything outside ASCII.
 - A shell's backslash is also doubled before the characters 1 and 127, which bash uses as marks of its own.
-- Markup is recognized by its first two characters, or by its first alone if that isn't ASCII, and the end of the text counts as a line end. So a syntax with a longer opening may escape or refuse more than its real tool would need.
-- Text that only begins like markup is refused if there's no escape, since the real tool may have other markup that begins so.
+- Markup is recognized by its first two characters, or by its first alone if that isn't ASCII, and the end of the text counts as a line end. So a syntax with a longer opening may escape or refuse more than its real tool would need. With envsubst's list, only a whole reference is markup.
+- Text that only begins like markup is refused if there's no escape, since the real tool may have other markup that begins so. With envsubst's list, it's copied.
 - A Jinja template of a CRLF file is exact, so each line ends with `{{ '\r' }}`.
 - If several characters can't be escaped, the failure names the last.
