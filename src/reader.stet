@@ -67,11 +67,11 @@ fn first_token(rest: [u8], syntax: Syntax) -> Token? {
 
   claim if result is some(token) { 0 < token.size <= rest.size }
 
-  if not syntax.is_special(rest[0], following(rest[1..])) {
-    return Token { meaning: :literal(rest[0]), size: 1 }
-  }
+  plain = Token { meaning: :literal(rest[0]), size: 1 }
+  if not syntax.is_special(rest[0], following(rest[1..])) { return plain }
 
-  first_escape(rest, syntax) else first_braced(rest, syntax) else first_bare(rest, syntax)
+  markup = first_escape(rest, syntax) else first_braced(rest, syntax) else first_bare(rest, syntax)
+  if markup is none and syntax.listed is not none { plain } else { markup }
 }
 
 fn first_escape(rest: [u8], syntax: Syntax) -> Token? {
@@ -95,5 +95,5 @@ fn first_bare(rest: [u8], syntax: Syntax) -> Token? {
 fn first_name(rest: [u8], syntax: Syntax) -> [u8]? {
   if not name_start.has(try rest.first()) { return none }
   name = rest[..rest.skip(0, name_part)]
-  if syntax.reserves(name) { none } else { name }
+  if syntax.reserves(name) or syntax.omits(name) { none } else { name }
 }

@@ -1,6 +1,6 @@
 // How a template language spells references and escapes.
 
-import ./names { name_part, name_start }
+import ./names { is_name, name_part, name_start }
 
 // With `where_needed`, "${HOME}" may be shortened to "$HOME": the opening's first character and the
 // name.
@@ -19,12 +19,15 @@ pub type Syntax {
   pub readonly escapes: List<Escape>,
   pub readonly braces: Braces,
   pub readonly reserved: List<Text>,
+  // If there's a list, only references to these names are markup, and all else is plain text.
+  pub readonly listed: Set<List<u8>>? = none,
 }
   claim is_opening(@open, @braces) and is_closing(@close)
   claim every escape in @escapes { escape.is_distinct(@open, @braces, @escapes) }
 
-// A syntax is refused if a template in it could be read in two ways.
-pub type SyntaxError = bad_opening | bad_closing | bad_escape(Text)
+// A syntax is refused if a template in it could be read in two ways, or if its list has an entry
+// that isn't a name.
+pub type SyntaxError = bad_opening | bad_closing | bad_escape(Text) | bad_list_entry(Text)
 
 pub SyntaxError is Shown {
   fn text(self) -> Text {
@@ -33,6 +36,7 @@ pub SyntaxError is Shown {
       :bad_closing => "the closing is empty, or would be read as more of the name"
       :bad_escape(written) =>
         "the escape \"{written}\" is too short, or could be read as other markup"
+      :bad_list_entry(entry) => "the list has \"{entry}\", which can't be the name of a variable"
     }
   }
 }
@@ -76,6 +80,9 @@ fn Escape.is_distinct(self, open: Str, braces: Braces, all: [Escape]) -> Bool {
 fn starts_name(text: Str, at: Size) -> Bool { at < text.size and name_start.has(text[at]) }
 
 pub fn Syntax.reserves(self, name: [u8]) -> Bool { @reserved.any(word => word.bytes == name) }
+
+// Whether the syntax has a list of names, and this isn't in it.
+pub fn Syntax.omits(self, name: [u8]) -> Bool { @listed is some(names) and not names.has(name) }
 
 // The next bytes of a template, which are enough to hold any character.
 pub type Following = [u8; 4]
@@ -152,6 +159,14 @@ pub fn Syntax.shell() -> Syntax {
 
 // $NAME and ${NAME} with no escapes at all.
 pub fn Syntax.envsubst() -> Syntax { preset(`${`, `}`, [], :where_needed) }
+
+// The same with a list of names, as in `envsubst '$PORT $ROOT'`, but given without the $. Only
+// those make references, and everything else is plain text.
+pub fn Syntax.envsubst_only(names: [Text]) -> Syntax fails SyntaxError {
+  if names.first_where(entry => not is_name(entry)) is some(entry) { fail :bad_list_entry(entry) }
+
+  Syntax { ..Syntax.envsubst(), listed: Set.of(names.map(name => copy name.bytes)) }
+}
 
 // $(NAME) and $$.
 pub fn Syntax.make() -> Syntax { preset("$(", ")", [doubled('$')]) }

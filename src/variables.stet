@@ -5,8 +5,13 @@ import ./names { is_name }
 // If several variables have the same value, the one with the highest priority is used.
 pub data Variable { name: Text, value: Text, priority: Int = 0 }
 
-// Each case holds the name at fault. A reserved name is only refused if the template would use it.
-pub type VariableError = bad_name(Text) | conflicting_values(Text) | reserved_name(Text)
+// Each case holds the name at fault. A name that's reserved, or isn't in the syntax's list, is only
+// refused if the template would use it.
+pub type VariableError =
+  | bad_name(Text)
+  | conflicting_values(Text)
+  | reserved_name(Text)
+  | unlisted_name(Text)
 
 pub VariableError is Shown {
   fn text(self) -> Text {
@@ -14,6 +19,8 @@ pub VariableError is Shown {
       :bad_name(name) => "\"{name}\" can't be the name of a variable"
       :conflicting_values(name) => "{name} is given two different values"
       :reserved_name(name) => "{name} means something else in this syntax, so it needs another name"
+      :unlisted_name(name) =>
+        "{name} isn't in the syntax's list of names, so it wouldn't be expanded"
     }
   }
 }

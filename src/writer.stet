@@ -71,6 +71,7 @@ pub fn write(text: Str, replacements: [Replacement], values: Values, syntax: Syn
     invariant filled(text, replacements[index..], values, at) == text.bytes[at..]
 
     if syntax.reserves(replaced.name) { fail VariableError.reserved_name(replaced.name) }
+    if syntax.omits(replaced.name) { fail VariableError.unlisted_name(replaced.name) }
     tail.prepend_literal(text, replaced.place.end, at, syntax)
     tail.prepend_reference(replaced.name, syntax)
     at = replaced.place.start
