@@ -70,8 +70,16 @@ fn first_token(rest: [u8], syntax: Syntax) -> Token? {
   plain = Token { meaning: :literal(rest[0]), size: 1 }
   if not syntax.is_special(rest[0], following(rest[1..])) { return plain }
 
-  markup = first_escape(rest, syntax) else first_braced(rest, syntax) else first_bare(rest, syntax)
+  markup = first_escape(rest, syntax) else first_reference(rest, syntax)
   if markup is none and syntax.listed is not none { plain } else { markup }
+}
+
+pub fn starts_with_reference(rest: [u8], syntax: Syntax) -> Bool {
+  first_reference(rest, syntax) is not none
+}
+
+fn first_reference(rest: [u8], syntax: Syntax) -> Token? {
+  first_braced(rest, syntax) else first_bare(rest, syntax)
 }
 
 fn first_escape(rest: [u8], syntax: Syntax) -> Token? {

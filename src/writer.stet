@@ -88,6 +88,22 @@ fn Tail.byte(self, at: Size) -> u8 { @backward.get(@backward.size - 1 - at) else
 
 fn Tail.first_bytes(self) -> Following { [@byte(0), @byte(1), @byte(2), @byte(3)] }
 
+// Enough of the tail to hold the rest of a reference, if a $ were put in front: a byte that may be
+// a brace, all that could be a name after it, and one more.
+fn Tail.first_word(self) -> List<u8> {
+  var size = 1
+  while name_part.has(@byte(size)) { size += 1 }
+  @backward.last_items(size + 1).reversed()
+}
+
+// Whether a byte would be read as markup in front of the tail. With a list, that depends on a whole
+// name, and not just on the first bytes.
+fn Tail.needs_escape(self, byte: u8, syntax: Syntax) -> Bool {
+  syntax.is_special(byte, @first_bytes())
+    and (syntax.listed is none
+      or reader.starts_with_reference(concat([[byte], @first_word()]), syntax))
+}
+
 spec fn Tail.expansion(self, values: Values, syntax: Syntax) -> [u8]? {
   expansion(@backward.reversed(), values, syntax)
 }
@@ -129,7 +145,7 @@ fn Tail.prepend_byte(edit self, byte: u8, syntax: Syntax) -> Bool {
     }
   }
 
-  if syntax.is_special(byte, @first_bytes()) {
+  if @needs_escape(byte, syntax) {
     found = syntax.escapes.first_where(escape => escape.char == byte) else return false
     @prepend(found.written)
     proof reader.escape_reads_back(@backward.reversed(), found, syntax)

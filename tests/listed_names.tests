@@ -1,7 +1,7 @@
 // The envsubst syntax, with a list of names.
 
-import unexpand { Decision, Syntax, Template }
-import ./helpers { choose, turn_down, variables_of }
+import unexpand { CannotEscape, Decision, Place, Syntax, Template }
+import ./helpers { choose, span, turn_down, variables_of }
 
 fn expanded(template: Str, settings: [Str], names: [Text]) -> Text {
   unexpand.expand(template, variables_of(settings), Syntax.envsubst_only(names))
@@ -37,6 +37,61 @@ test "a listed name needs a variable, and an empty list expands nothing" {
   expect expanded("$PORT $ROOT", ["PORT=9090"], ["PORT", "ROOT"]) fails :unknown_variable("ROOT")
   expect expanded("$PORT", ["PORT=9090"], ["PORT", "ROOT"]) == "9090"
   expect expanded("$PORT $ROOT", ["PORT=9090"], []) == "$PORT $ROOT"
+}
+
+test "nginx's own variables are copied, but only if there's a list" {
+  text = "listen 8080; root /srv/shop; try_files $uri $uri/ =404;"
+  settings = ["PORT=8080", "ROOT=/srv/shop"]
+  template = made(text, settings, ["PORT", "ROOT"])
+  expect template.text == "listen $PORT; root $ROOT; try_files $uri $uri/ =404;"
+  expect template.coincidences().map(found => found.name) == ["PORT"]
+  expect made(text, settings, ["ROOT", "PORT", "ROOT"]) == template
+  expect unexpand.make_template(
+    text,
+    variables_of(settings),
+    Syntax.envsubst(),
+  ) fails CannotEscape { place: Place { line: 1, column: 45, .. } }
+}
+
+test "a reference needs no braces before a name that isn't listed" {
+  text = `return 301 https://shop.example.com${request_uri};`
+  expect made(text, ["HOST=shop.example.com"], ["HOST"]).text
+    == `return 301 https://$HOST${request_uri};`
+}
+
+test "what only looks like markup is copied, and values are found in it" {
+  expect made(`${DIR:-/srv/shop} $1 $$ ${} ${x $`, ["ROOT=/srv/shop"], ["ROOT"]).text
+    == `${DIR:-$ROOT} $1 $$ ${} ${x $`
+  expect made(`$prod ${prod}`, ["ENV=prod"], ["ENV"]).text == `$$ENV ${$ENV}`
+}
+
+test "a value in a longer word is passed over, and gets braces if it's chosen" {
+  text = "proxy_pass http://prod_app$request_uri;"
+  draft = made(text, ["ENV=prod"], ["ENV"])
+  expect draft.text == text
+  expect draft.passed_over.map(passed => (passed.names[0], passed.place)) == [("ENV", span(18, 22))]
+  expect made(text, ["ENV=prod"], ["ENV"], [choose("ENV", 18, 22)]).text
+    == `proxy_pass http://${ENV}_app$request_uri;`
+}
+
+test "a text that nearly has a listed reference is copied" {
+  text =
+    each("$PORTS", "$POR", "$port", `${PORT`, `${PORT_2}`, `${PORT:-80}`, `${{PORT}}`, "$ PORT")
+  expect made(text, [], ["PORT"]).text == text
+}
+
+test "a text's own reference to a listed name is refused, even if it has no variable" {
+  text = each("a $PORT", `a ${PORT}x`, "a $PORTé", "a $PORT $uri", "$$$PORT", `${$PORT}`)
+  expect made(text, [], ["PORT"]) fails CannotEscape { place: Place { start: 2, end: 3, .. } }
+}
+
+test "it's the template that mustn't have that reference, whatever the text has" {
+  expect made("pa$PORT", ["KEY=pa$PORT"], ["KEY", "PORT"]).text == "$KEY"
+  expect made(`${PORT}`, ["KEY=PORT"], ["KEY", "PORT"]).text == `${$KEY}`
+  expect made("$PORT8080", ["PORT=8080"], ["PORT"]).text == "$PORT8080"
+  expect made("$PORT8080", ["PORT=8080"], ["PORT"], [choose("PORT", 5, 9)]) fails CannotEscape {
+    place: Place { start: 0, .. },
+  }
 }
 
 test "a name that isn't listed is refused where it would be written" {
