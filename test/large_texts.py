@@ -104,6 +104,31 @@ def check_decisions(driver):
         assert cost < SLOWEST_DECIDED_RATIO * undecided, title
 
 
+def listed_cases():
+    """Yields a title, a text, its variables, envsubst's list of names and the expected template."""
+    hosts = {f"H{n}": f"host{n}.example.com" for n in range(10_000)}
+    lines = "".join(f"proxy_pass http://{host}$uri$H;\n" for host in hosts.values())
+    expected = "".join(f"proxy_pass http://${name}$uri$H;\n" for name in hosts)
+    yield "10,000 listed names", lines * 25, hosts, list(hosts), expected * 25
+
+    n = 1_000_000
+    name = "a" * n
+    for title, text in [
+        ("many names that begin like a long listed one", "$a" * n),
+        ("many unclosed references", "${" * n + "${a" * n),
+        ("long names that aren't listed", f"${name}b ${{{name} ${{{name}b}}" * 3),
+    ]:
+        yield title, text, {}, [name], text
+
+
+def check_listed_names(driver, plain):
+    for title, text, variables, names, expected in listed_cases():
+        outcome, cost = timed(driver, text, variables, syntax="envsubst_only", names=names)
+        print(f"{title}: {cost * 1e9:.0f} ns a byte")
+        assert outcome["template"] == expected, title
+        assert cost < SLOWEST_RATIO * plain, title
+
+
 def check_long_runs(driver, plain):
     """Looks for a rule that reads a long run again for each match in it or beside it."""
     n = 50_000
@@ -119,4 +144,5 @@ with built_driver() as built:
     print(f"a plain text: {plain_cost * 1e9:.0f} ns a byte")
     check_large_texts(built, plain_cost)
     check_decisions(built)
+    check_listed_names(built, plain_cost)
     check_long_runs(built, plain_cost)

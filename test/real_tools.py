@@ -7,7 +7,7 @@ import re
 import shutil
 import string
 
-from driver.client import built_driver, output_of, templates_for
+from driver.client import built_driver, expansions_for, output_of, templates_for
 
 MARKUP = list("$$\\\\`%#{{}}()//  \n\n'\"_-.:") + ["a", "A", "é", "1", "80", "A1"]
 FRAGMENTS = MARKUP + ["\r", "\r\n", "\t", "\f", "\x01", "\x7f", "\x85", "\u2028", "\ufeff", "😀"]
@@ -128,5 +128,57 @@ def check_tools(driver):
         print(f"{tool}: agrees")
 
 
+def by_listed_envsubst(template, job):
+    listed = " ".join(f"${name}" for name in job["names"])
+    return output_of(["envsubst", listed], template, job["variables"])
+
+
+def listed_job(rng):
+    """Makes a text with many near misses of references, and lists some of its variables."""
+    names = rng.choice([["A", "A1", "_", "a"], rng.sample(NAMES, 4)])
+    pieces = ["$", "${", "}"] * 4 + names * 2 + rng.sample(FRAGMENTS, 8) + [":-", "\0"]
+    parts = rng.choices(pieces, k=30)
+    variables = {name: "".join(rng.choices(parts, k=2)).replace("\0", "") for name in names}
+    return {
+        "syntax": "envsubst_only",
+        "names": rng.choices(names, k=rng.randrange(6)),
+        "text": "".join(parts),
+        "variables": variables,
+    }
+
+
+def listed_character_job(char):
+    """Puts a character in each gap of a reference."""
+    forms = ["$A", "${A}", "$B", "${B}"]
+    text = " ".join(form[:at] + char + form[at:] for form in forms for at in range(len(form) + 1))
+    variables = {"A": "<$A>", "B": "<$B>"}
+    return {"syntax": "envsubst_only", "names": ["A"], "text": text, "variables": variables}
+
+
+def check_listed_names(driver):
+    rng = random.Random(1)
+
+    # These aren't templates that the package made, since envsubst has to agree on any.
+    jobs = [listed_job(rng) for _ in range(2000)]
+    jobs += [listed_character_job(char) for char in ["\0", *CHARACTERS]]
+    for job, text in zip(jobs, expansions_for(driver, jobs), strict=True):
+        assert by_listed_envsubst(job["text"], job) == text, (job, text)
+
+    jobs = [listed_job(rng) for _ in range(1000)]
+    jobs += [chosen_job(rng, "envsubst_only") for _ in range(300)]
+    jobs = [job | {"names": list(job["variables"])} for job in jobs]
+    for job, template in zip(jobs, templates_for(driver, jobs), strict=True):
+        if template is None:
+            # A choice can end a bare name anywhere.
+            end = "" if job.get("choose") else r"\b"
+            forms = [rf"\${name}{end}|\$\{{{name}\}}" for name in job["names"]]
+            assert re.search("|".join(forms), job["text"], re.ASCII), job
+        else:
+            assert by_listed_envsubst(template, job) == job["text"], (job, template)
+    print("envsubst with a list: agrees")
+
+
 with built_driver() as built:
     check_tools(built)
+    if shutil.which("envsubst"):
+        check_listed_names(built)

@@ -29,3 +29,7 @@ def outcomes_for(driver, jobs):
 
 def templates_for(driver, jobs):
     return [outcome and outcome["template"] for outcome in outcomes_for(driver, jobs)]
+
+
+def expansions_for(driver, jobs):
+    return json.loads(output_of([driver, "expand"], json.dumps(jobs, ensure_ascii=False)))

@@ -1,17 +1,19 @@
 // Lets a script use the package. It reads a JSON list of jobs, and writes a list of results, with
-// null for each text that can't be written in its syntax.
+// null for each text that can't be written in its syntax. With the argument `expand`, each job's
+// text is a template to expand.
 
 import io
 import json { Json }
 import unexpand { CannotEscape, Decision, Place, Syntax, Variable, VariableError }
 
-type Preset = dollar | shell | envsubst | make | python_format | jinja
+type Preset = dollar | shell | envsubst | envsubst_only | make | python_format | jinja
 
 // A name, a start and an end.
 type Spot = (Text, Size, Size)
 
 data Job {
   syntax: Preset,
+  names: List<Text> = [],
   text: Text,
   variables: Map<Text, Text>,
   priorities: Map<Text, Int> = Map(),
@@ -24,11 +26,12 @@ data Outcome { template: Text, passed_over_count: Int }
 Job is Json
 Outcome is Json
 
-fn syntax_of(preset: Preset) -> Syntax {
-  match preset {
+fn syntax_of(job: Job) -> Syntax {
+  match job.syntax {
     :dollar => Syntax.dollar()
     :shell => Syntax.shell()
     :envsubst => Syntax.envsubst()
+    :envsubst_only => Syntax.envsubst_only(job.names)
     :make => Syntax.make()
     :python_format => Syntax.python_format()
     :jinja => Syntax.jinja()
@@ -37,16 +40,21 @@ fn syntax_of(preset: Preset) -> Syntax {
 
 fn place_of(spot: Spot) -> Place { Place { start: spot.1, end: spot.2, line: 1, column: 1 } }
 
-fn run(job: Job) -> Outcome? {
-  variables = job.variables.map((name, value) => Variable {
+fn variables_of(job: Job) -> List<Variable> {
+  job.variables.map((name, value) => Variable {
     name,
     value,
     priority: job.priorities.get(name) else 0,
   })
+}
 
+fn expand(job: Job) -> Text { unexpand.expand(job.text, variables_of(job), syntax_of(job)) }
+
+fn run(job: Job) -> Outcome? {
+  variables = variables_of(job)
   decisions = job.choose.map(spot => Decision.choose(spot.0, place_of(spot)))
     + job.turn_down.map(spot => Decision.turn_down(spot.0, place_of(spot)))
-  syntax = syntax_of(job.syntax)
+  syntax = syntax_of(job)
   template = unexpand.make_template(job.text, variables, syntax, [], decisions) catch problem {
     if problem is CannotEscape(_) | VariableError(:reserved_name(_)) { return none }
     panic("{problem}")
@@ -61,5 +69,9 @@ fn run(job: Job) -> Outcome? {
 
 fn main() {
   jobs = json.decode<List<Job>>(io.read_stdin())
-  Console.print(json.encode(jobs.map(run)))
+  if Env.args() is ["expand"] {
+    Console.print(json.encode(jobs.map(expand)))
+  } else {
+    Console.print(json.encode(jobs.map(run)))
+  }
 }
