@@ -205,7 +205,9 @@ pub fn make_template(
   // Bad variables are refused, and each refusal but ValuesTooLarge has its cause in the input.
   claim if succeeds { are_valid(variables) }
   claim if fails VariableError(_) {
-    not are_valid(variables) or any variable in variables { syntax.reserves(variable.name) }
+    not are_valid(variables) or any variable in variables {
+      syntax.reserves(variable.name) or syntax.omits(variable.name)
+    }
   }
 
   claim if fails CannotEscape(refusal) {
@@ -218,6 +220,11 @@ pub fn make_template(
     text.get(refusal.place.start) is some(byte)
       and (syntax.open.get(0) == byte
         or any escape in syntax.escapes { escape.written.get(0) == byte })
+  }
+
+  // With a list of names, it's only for a reference to one of them.
+  claim if fails CannotEscape(refusal) and syntax.listed is not none {
+    syntax.starts_listed(text.bytes[refusal.place.start..])
   }
 
   values = values_by_name(variables)
@@ -269,6 +276,15 @@ pub fn expand(template: Str, variables: [Variable], syntax: Syntax) -> Text
   claim if values_by_name(variables) returns values
       and reader.expansion(template, values, syntax) is some(text) {
     succeeds and result.bytes == text
+  }
+
+  // With a list of names, any template expands if each name has a variable.
+  claim if syntax.listed is some(names)
+      and are_valid(variables)
+      and (every name in names {
+        any variable in variables { variable.name.bytes == name }
+      }) {
+    succeeds
   }
 
   reader.expand(template, values_by_name(variables), syntax)

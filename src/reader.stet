@@ -26,6 +26,7 @@ type Token { meaning: Meaning, size: Size }
 
 pub fn expand(template: Str, values: Values, syntax: Syntax) -> Text fails ExpandError {
   claim if expansion(template, values, syntax) is some(text) { succeeds and result.bytes == text }
+  claim if syntax.listed is some(names) and every name in names { values.has(name) } { succeeds }
 
   var out = List<u8>(), at = 0
   while at < template.size {
@@ -75,6 +76,8 @@ fn first_token(rest: [u8], syntax: Syntax) -> Token? {
 }
 
 pub fn starts_with_reference(rest: [u8], syntax: Syntax) -> Bool {
+  claim if result and syntax.listed is not none { syntax.starts_listed(rest) }
+
   first_reference(rest, syntax) is not none
 }
 

@@ -24,6 +24,14 @@ pub type Syntax {
 }
   claim is_opening(@open, @braces) and is_closing(@close)
   claim every escape in @escapes { escape.is_distinct(@open, @braces, @escapes) }
+  // Only envsubst has a list.
+  claim if @listed is some(names) {
+    @open == `${`
+      and @close == `}`
+      and @braces is :where_needed
+      and @escapes.is_empty()
+      and every name in names { is_name(name) }
+  }
 
 // A syntax is refused if a template in it could be read in two ways, or if its list has an entry
 // that isn't a name.
@@ -83,6 +91,22 @@ pub fn Syntax.reserves(self, name: [u8]) -> Bool { @reserved.any(word => word.by
 
 // Whether the syntax has a list of names, and this isn't in it.
 pub fn Syntax.omits(self, name: [u8]) -> Bool { @listed is some(names) and not names.has(name) }
+
+// Whether a text starts with $NAME or ${NAME} for a listed name. More of a name may follow the
+// first.
+pub spec fn Syntax.starts_listed(self, text: [u8]) -> Bool {
+  @listed is some(names) and any name in names {
+    text.starts_with("$".bytes + name) or text.starts_with(`${`.bytes + name + `}`.bytes)
+  }
+}
+
+// A listed reference has only one $, so it can't reach into another reference.
+pub proof fn listed_ends_before_dollar(front: [u8], rest: [u8], syntax: Syntax) {
+  require front.size > 0 and (rest.size == 0 or rest[0] == '$')
+  require syntax.starts_listed(front + rest)
+
+  claim syntax.starts_listed(front)
+}
 
 // The next bytes of a template, which are enough to hold any character.
 pub type Following = [u8; 4]
@@ -163,6 +187,17 @@ pub fn Syntax.envsubst() -> Syntax { preset(`${`, `}`, [], :where_needed) }
 // The same with a list of names, as in `envsubst '$PORT $ROOT'`, but given without the $. Only
 // those make references, and everything else is plain text.
 pub fn Syntax.envsubst_only(names: [Text]) -> Syntax fails SyntaxError {
+  claim succeeds == every entry in names { is_name(entry) }
+  claim if fails SyntaxError(problem) {
+    problem is :bad_list_entry(entry) and names.has(entry) and not is_name(entry)
+  }
+
+  claim if succeeds {
+    every name: List<u8> {
+      result.omits(name) == every entry in names { entry.bytes != name }
+    }
+  }
+
   if names.first_where(entry => not is_name(entry)) is some(entry) { fail :bad_list_entry(entry) }
 
   Syntax { ..Syntax.envsubst(), listed: Set.of(names.map(name => copy name.bytes)) }

@@ -6,7 +6,7 @@
 import ./names { is_name, name_part }
 import ./places { Place, place_of_char }
 import ./reader { expansion }
-import ./syntax { Following, Syntax, after_end }
+import ./syntax { Following, Syntax, after_end, listed_ends_before_dollar }
 import ./template { Replacement }
 import ./variables { Values, VariableError }
 
@@ -56,8 +56,14 @@ pub fn write(text: Str, replacements: [Replacement], values: Values, syntax: Syn
     text.get(refusal.place.start) is some(byte) and not syntax.can_write(byte)
   }
 
+  claim if fails CannotEscape(refusal) and syntax.listed is not none {
+    syntax.starts_listed(text.bytes[refusal.place.start..])
+  }
+
   claim if fails VariableError(_) {
-    any replaced in replacements { syntax.reserves(replaced.name) }
+    any replaced in replacements {
+      syntax.reserves(replaced.name) or syntax.omits(replaced.name)
+    }
   }
 
   var tail = Tail {}, at = text.size
@@ -69,6 +75,7 @@ pub fn write(text: Str, replacements: [Replacement], values: Values, syntax: Syn
     }
 
     invariant filled(text, replacements[index..], values, at) == text.bytes[at..]
+    invariant tail.backward.is_empty() or tail.byte(0) == syntax.open[0]
 
     if syntax.reserves(replaced.name) { fail VariableError.reserved_name(replaced.name) }
     if syntax.omits(replaced.name) { fail VariableError.unlisted_name(replaced.name) }
@@ -91,6 +98,10 @@ fn Tail.first_bytes(self) -> Following { [@byte(0), @byte(1), @byte(2), @byte(3)
 // Enough of the tail to hold the rest of a reference, if a $ were put in front: a byte that may be
 // a brace, all that could be a name after it, and one more.
 fn Tail.first_word(self) -> List<u8> {
+  claim @backward.reversed().starts_with(result)
+  claim result.size == @backward.size
+    or (result.size >= 2 and not name_part.has(result[result.size - 1]))
+
   var size = 1
   while name_part.has(@byte(size)) { size += 1 }
   @backward.last_items(size + 1).reversed()
@@ -119,6 +130,7 @@ fn Tail.prepend(edit self, bytes: [u8]) {
 fn Tail.prepend_literal(edit self, text: Str, start: Size, end: Size, syntax: Syntax)
     fails CannotEscape {
   require start <= end <= text.size
+  proved require syntax.listed is none or @backward.is_empty() or @byte(0) == '$'
 
   claim if succeeds {
     every values: Values {
@@ -131,19 +143,40 @@ fn Tail.prepend_literal(edit self, text: Str, start: Size, end: Size, syntax: Sy
     text.get(refusal.place.start) is some(byte) and not syntax.can_write(byte)
   }
 
+  claim if fails CannotEscape(refusal) and syntax.listed is not none {
+    syntax.starts_listed(text.bytes[refusal.place.start..])
+  }
+
   for at in reverse start..end {
-    if not @prepend_byte(text[at], syntax) { fail CannotEscape { place: place_of_char(text, at) } }
+    invariant if syntax.listed is not none {
+      @backward.reversed() == text.bytes[at..end] + (old @backward).reversed()
+    }
+
+    if not @prepend_byte(text[at], syntax) {
+      proof if syntax.listed is not none {
+        listed_ends_before_dollar(text.bytes[at..end], (old @backward).reversed(), syntax)
+      }
+
+      fail CannotEscape { place: place_of_char(text, at) }
+    }
   }
 }
 
 // Returns false if the byte needs an escape, and the syntax has none.
 fn Tail.prepend_byte(edit self, byte: u8, syntax: Syntax) -> Bool {
   claim result or not syntax.can_write(byte)
+  claim if syntax.listed is not none {
+    spec grown = [byte] + (old @backward).reversed()
+    if result { @backward.reversed() == grown } else { syntax.starts_listed(grown) }
+  }
+
   claim if result {
     every values: Values {
       @expansion(values, syntax) == joined([byte], (old self).expansion(values, syntax))
     }
   }
+
+  spec word = @first_word()
 
   if @needs_escape(byte, syntax) {
     found = syntax.escapes.first_where(escape => escape.char == byte) else return false
@@ -151,14 +184,20 @@ fn Tail.prepend_byte(edit self, byte: u8, syntax: Syntax) -> Bool {
     proof reader.escape_reads_back(@backward.reversed(), found, syntax)
   } else {
     @prepend([byte])
+    proof if syntax.listed is not none {
+      reader.first_word_decides(@backward.reversed(), [byte] + word, syntax)
+    }
+
+    proof reader.plain_reads_back(@backward.reversed(), syntax)
   }
 
   true
 }
 
 fn Tail.prepend_reference(edit self, name: Str, syntax: Syntax) {
-  proved require is_name(name) and not syntax.reserves(name)
+  proved require is_name(name) and not syntax.reserves(name) and not syntax.omits(name)
 
+  claim @byte(0) == syntax.open[0]
   claim every values: Values {
     @expansion(values, syntax)
       == if values.get(name.bytes) is some(value) {
