@@ -75,6 +75,8 @@ pub fn write(text: Str, replacements: [Replacement], values: Values, syntax: Syn
     }
 
     invariant filled(text, replacements[index..], values, at) == text.bytes[at..]
+
+    // A reference ends any name that the literal text before it has begun.
     invariant tail.backward.is_empty() or tail.byte(0) == syntax.open[0]
 
     if syntax.reserves(replaced.name) { fail VariableError.reserved_name(replaced.name) }
