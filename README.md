@@ -70,9 +70,9 @@ Any place that holds a value, byte for byte, is passed over unless:
 
 So the list has `prod` in `shop_prod`, `8080` in `${PORT:-8080}`, a shorter value inside a kept place, and a value or a tie that lost to one that overlaps part of it. Its entries may overlap, and are in order of their starts and then their ends. An empty value is never listed.
 
-The call fails for a name that isn't an ASCII identifier, is given two values, or would be written in a syntax that reserves it (`VariableError`), for a decision that can't be followed (`BadDecision`), for markup in the text that the syntax can't escape (`CannotEscape`), and for values whose search tables would pass 4 GB (`ValuesTooLarge`).
+The call fails for a name that isn't an ASCII identifier, is given two values, or would be written in a syntax that reserves it or doesn't list it (`VariableError`), for a decision that can't be followed (`BadDecision`), for markup in the text that the syntax can't escape (`CannotEscape`), and for values whose search tables would pass 4 GB (`ValuesTooLarge`).
 
-`expand(template, variables, syntax)` goes the other way. It fails with an `ExpandError` for an unknown variable, or for any markup besides references and escapes.
+`expand(template, variables, syntax)` goes the other way. It fails with an `ExpandError` for an unknown variable, or for any markup besides references and escapes. With [envsubst's list](#envsubsts-list-of-names), there is no other markup.
 
 | Doubt | Example |
 |-|-|
@@ -103,7 +103,7 @@ No decision is ever skipped or moved. `BadDecision` has one `decision` that's at
 | `kept` | It's a choice, and a place in `keep` would block a match there. |
 | `chosen_and_turned_down` | The same variable is both chosen and turned down at that place. |
 
-Choosing a name that the syntax reserves is a `VariableError`.
+Choosing a name that the syntax reserves or doesn't list is a `VariableError`.
 
 ## Syntaxes
 | `Syntax.` | Reference | Escapes | For |
@@ -111,6 +111,7 @@ Choosing a name that the syntax reserves is a `VariableError`.
 | `dollar()` | `$A`, `${A}` | `$$` | Python's string.Template, Docker Compose |
 | `shell()` | `$A`, `${A}` | `\$`, `\\`, `` \` `` | An unquoted here-document |
 | `envsubst()` | `$A`, `${A}` | None | envsubst |
+| `envsubst_only(names)` | `$A`, `${A}`, if A is listed | None | envsubst with a list of names |
 | `make()` | `$(A)` | `$$` | Make |
 | `batch()` | `%A%` | `%%` | Batch files |
 | `python_format()` | `{A}` | `{{`, `}}` | Python's str.format |
@@ -124,8 +125,34 @@ brace = unexpand.Escape { char: '{', written: `{{"{"}}`, when: :before(`{`) }
 go = Syntax.new(`{{.`, `}}`, [brace])
 ```
 
+### envsubst's list of names
+nginx has variables of its own, such as `$uri`, which `envsubst()` refuses. Give `envsubst_only` the names that you give to envsubst, without the `$`:
+```stet
+settings = "listen 8080; root /srv/shop; try_files $uri $uri/ =404;"
+variables = [
+  Variable { name: "PORT", value: "8080" },
+  Variable { name: "ROOT", value: "/srv/shop" },
+]
+
+syntax = Syntax.envsubst_only(["PORT", "ROOT"])
+Console.print(unexpand.make_template(settings, variables, syntax).text)
+```
+This prints:
+```
+listen $PORT; root $ROOT; try_files $uri $uri/ =404;
+```
+Save that as site.conf.template, and expand it with the same list:
+```sh
+PORT=9090 ROOT=/srv/blog envsubst '$PORT $ROOT' < site.conf.template > site.conf
+```
+- `$NAME` and `${NAME}` are references only where the whole NAME is listed, in the same case. Everything else is plain text, both to `make_template` and to `expand`. That includes `$PORTS`, `${PORT:-80}`, `$1`, `$$` and an unclosed `${`.
+- The list's order and repeats don't matter, and with an empty list nothing is a reference. An entry that isn't a name fails with the `SyntaxError` `bad_list_entry`, which gives it.
+- List each variable that you want used. If the template would use another, the call fails with the `VariableError` `unlisted_name`, since envsubst wouldn't expand it.
+- If the text's own `$PORT` or `${PORT}` would be left in the template, and PORT is listed, the call fails with `CannotEscape`, since envsubst would expand it.
+
 ### Where a real tool differs
 - Jinja drops a template's last line feed unless you set `keep_trailing_newline`.
+- envsubst expands a variable that isn't set to nothing, where `expand` fails.
 - Shells and Make can't hold a NUL character.
 - A tool ignores your value for a variable that it sets itself, such as a shell's `RANDOM`, `PWD` and `IFS`, or Make's `SHELL` and `CURDIR`. Batch files don't tell `a` from `A`.
 - A makefile's own line rules still apply: Make joins continued lines, and drops comments and a carriage return at a line's end. It also expands a `$` in a value, so double that where you define the variable.
@@ -137,7 +164,7 @@ go = Syntax.new(`{{.`, `}}`, [brace])
 - A value that cuts through letters or digits isn't reported at all, and can't be chosen. That includes one in unspaced Chinese, and `ann` straight after a written `\n`.
 - Hyphens, dots, symbols and invisible direction marks don't join a word, and other commas don't join a number. So a piece of `ann-marie` or `3,14` can be replaced.
 - A tie competes with overlapping values like any other match. If it wins, the shorter values inside it stay literal too, with no entries of their own.
-- Text that only begins like markup is refused if the syntax has no escape for it. `envsubst()` refuses `${A:-x}`, and an opening of `env(` refuses the word `open`.
+- Text that only begins like markup is refused if the syntax has no escape for it. `envsubst()` refuses `${A:-x}`, though `envsubst_only` doesn't, and an opening of `env(` refuses the word `open`.
 - A Jinja template of a CRLF file is exact, so each of its lines ends with `{{ '\r' }}`.
 
 ## Cost
@@ -153,7 +180,10 @@ These hold for every call of `make_template` that returns or fails, in every syn
 - A variable is used only where the text has its value, and only if you chose it or it outranks every other variable with that value.
 - A reported tie is left literal. It has two or more names, which are exactly those that share the top priority for the value there.
 - The replacements and the ties are in order, and none of them overlaps another, or a place in `keep`.
-- Bad names and conflicting values are refused. Apart from `ValuesTooLarge`, a call can only be refused for those, for a bad decision, for a reserved name, or for a character that has no escape and begins with the same byte as the syntax's opening or one of its escapes. That it really looks like markup is only tested.
+- Bad names and conflicting values are refused. Apart from `ValuesTooLarge`, a call can only be refused for those, for a bad decision, for a name that's reserved or isn't in the syntax's list, or for a character that has no escape and begins with the same byte as the syntax's opening or one of its escapes. That it really looks like markup is only tested.
+- With a list of names, a character is only refused if it's the `$` of `$NAME` or `${NAME}` in the text, for a listed NAME. That a longer name such as `$NAMES` isn't refused is only tested.
+
+`envsubst_only` is proved to refuse a list just if an entry isn't a name, to give such an entry, and otherwise to list exactly the names given. With a list, `expand` is proved to succeed on any template, if the variables are valid and each listed name has one.
 
 These are proved **provided that the search misses no match, and gives each with its own value**. That part is only tested, because the search library doesn't prove its overlapping mode. A match is a place that holds a variable's value, starts and ends at boundaries, and overlaps no kept or chosen place.
 - No other set of matches covers more of the text than the ties and the replacements that you didn't choose.
@@ -177,5 +207,6 @@ That each tie, and each replacement that you didn't choose, really holds its val
 - The doubts and labels, lines and columns, the order of `passed_over` and its names, and which of two equal covers wins. They're compared with a slow model on generated texts, along with the places in all three lists. The doubts are rules of thumb, so a replacement that has none can still be a coincidence.
 - That neither repeats nor the order of the decisions change a result, and that answering each report leads to one with nothing to check. They're tried on generated texts, where decisions and their faults are compared with the slow model too.
 - What counts as a name, what each syntax takes for markup, that the presets but envsubst's can escape any text, and that `expand` refuses a bad template.
-- That real tools read the templates the same way. test/real_tools.py tries Python's two formats, dash, bash, envsubst, Make and Jinja, if they're installed. It uses random texts with and without choices, every ASCII character but NUL, and about a hundred names. Batch files, Compose and Ansible haven't been tried.
-- The time. test/large_texts.py limits it on large texts, with 100,000 decisions, and on long runs of each kind of character.
+- What's a reference under a list of names, and that a list changes no report. Both directions are compared with a slow model on generated texts.
+- That real tools read the templates the same way. test/real_tools.py tries Python's two formats, dash, bash, envsubst, Make and Jinja, if they're installed. It uses random texts with and without choices, every ASCII character but NUL, and about a hundred names. With a list, it also compares envsubst with `expand` on random templates that the package didn't make. Batch files, Compose and Ansible haven't been tried.
+- The time. test/large_texts.py limits it on large texts, with 100,000 decisions, with 10,000 listed names, and on long runs of each kind of character.
