@@ -171,32 +171,34 @@ PORT=9090 ROOT=/srv/blog envsubst '$PORT $ROOT' < site.conf.template > site.conf
 Time and memory grow with the text, the result and the number of places that hold a value, counting those that overlap or are inside words. An 11 MB file with 10,000 variables takes about a second, and about as long with 100,000 decisions. Each place that's passed over takes about 150 bytes, and more for a tie. The search tables take up to a kilobyte for each byte of the values.
 
 ## What's proved
-These hold for every call of `make_template` that returns or fails, in every syntax, including your own, and whatever you decide. They're about how `expand` reads a template, and not about the real tools. At each place, "variables" are those that aren't turned down there.
+These hold for every call of `make_template` that returns or fails, in every syntax, including your own, and whatever you decide. They're about how `expand` reads a template, and not about the real tools. A variable doesn't count at a place where you turned it down.
 - Expanding a template with the same variables succeeds, and gives the original text exactly.
 - The template's references are exactly its `replacements`. Expanding it with other values changes those places and no others.
-- Each choice is a replacement that's marked as chosen and has no doubts, and no other is marked. No variable is used, or named in a tie, where it was turned down.
-- A choice that has any of the six faults is refused. A `BadDecision` gives one of your decisions, and a reason that's true of it.
-- Apart from your choices, no replacement or tie starts or ends between two ASCII letters, digits or underscores, beside a point that's between two ASCII digits, or beside the sign in `1e-5`. Nor does one start or end just after the sign in `-5`, where that begins the text or follows a space, a tab, a line feed or `=`.
-- A variable is used only where the text has its value, and only if you chose it or it outranks every other variable with that value.
+- Nothing inside a longer word or number is replaced or reported as a tie, unless you chose it. That's proved for a run of ASCII letters, digits and underscores, for the point in `1.5` and the sign in `1e-5`, and for the sign in `-5` at the start of the text or after a space, a tab, a line feed or `=`. Other words and numbers, such as `café`, `ann's` and `1,500`, are only tested.
+- A variable is used only if you chose it, or it outranks every other variable with that value.
 - A reported tie is left literal. It has two or more names, which are exactly those that share the top priority for the value there.
 - The replacements and the ties are in order, and none of them overlaps another, or a place in `keep`.
-- Bad names and conflicting values are refused. Apart from `ValuesTooLarge`, a call can only be refused for those, for a bad decision, for a name that's reserved or isn't in the syntax's list, or for a character that has no escape and begins with the same byte as the syntax's opening or one of its escapes. That it really looks like markup is only tested.
-- With a list of names, a character is only refused if it's the `$` of `$NAME` or `${NAME}` in the text, for a listed NAME. That a longer name such as `$NAMES` isn't refused is only tested.
+- Each choice is a replacement that's marked as chosen and has no doubts, and no other is marked. No variable is used, or named in a tie, where it was turned down.
+- A choice that has any of the six faults is refused. A `BadDecision` gives one of your decisions, and a reason that's true of it.
+- Bad names and conflicting values are refused. Apart from those, a bad decision and `ValuesTooLarge`, a call can only be refused for:
+  - a variable whose name the syntax reserves or doesn't list. That this only happens if the template would use it, and that the failure gives the right name, are only tested.
+  - a character that has no escape, and begins with the same byte as the syntax's opening or one of its escapes. That it really looks like markup is only tested.
 
-`envsubst_only` is proved to refuse a list just if an entry isn't a name, to give such an entry, and otherwise to list exactly the names given. With a list, `expand` is proved to succeed on any template, if the variables are valid and each listed name has one.
+With envsubst's list of names:
+- `envsubst_only` refuses a list exactly when an entry isn't a name, and gives such an entry. Otherwise it lists exactly the names given.
+- `expand` succeeds on any template, if the variables are valid and each listed name has one.
+- `make_template` only refuses a character where the text has `$NAME` or `${NAME}`, for a listed NAME. That it accepts a longer name such as `$PORTS` is only tested. It does refuse one that a choice cuts down to a listed name, as when you choose `8080` in `$PORT8080`.
 
-These are proved **provided that the search misses no match, and gives each with its own value**. That part is only tested, because the search library doesn't prove its overlapping mode. A match is a place that holds a variable's value, starts and ends at boundaries, and overlaps no kept or chosen place.
-- No other set of matches covers more of the text than the ties and the replacements that you didn't choose.
+The rest are proved **provided that the search finds the right places**: all that hold a value and don't cut through letters or digits, and no others. That's only tested, because the search library doesn't prove it. A *match* is such a place that isn't inside a longer word or number, and overlaps no kept or chosen place.
+- Your choices aside, no other set of nonoverlapping matches covers more of the text than the replacements and the ties do.
 - Every match is a replacement or a tie, or overlaps one. So a tie is in `ambiguities` unless another match overlaps it.
-
-Of what counts as a boundary, it's proved that any gap does if it isn't inside a word and has only ASCII beside it, other than `.`, `,`, `+`, `-` and `'`. The rest is only tested.
-
-These are proved **provided that the search finds just the places that hold a value**, leaving out those that cut through letters or digits. That part is only tested too.
-- Wherever the text has a variable's value, that place is a replacement or a tie, lies inside one, or is passed over. The only exceptions are a value that cuts through letters or digits, and exactly a place in `keep`.
+- Wherever the text has a variable's value, that place is a replacement or a tie, lies inside one, or is passed over. The only exceptions are an empty value, one that cuts through letters or digits, and exactly a place in `keep`.
 - Nothing else is passed over. Each entry really holds a value, and its names are exactly those that share the top priority for it.
 - A decision that turns a variable down is refused if it has any of the faults.
 
-What cuts through letters or digits is proved between two ASCII characters, and so is that nothing does beside ASCII that's neither a letter nor a digit. The rest is only tested.
+Two terms in those rules are only partly proved, and otherwise tested:
+- **Inside a longer word or number.** A value that stands apart is proved not to count as inside one, if the characters on both sides of each of its ends are ASCII, and aren't `.`, `,`, `+`, `-` or `'`. So finding `ann` in `user=ann` is proved, but finding it in `'ann'` is only tested.
+- **Cuts through letters or digits.** This is proved to be judged rightly between two ASCII characters, and beside any ASCII character that's neither a letter nor a digit.
 
 ## What's checked on every call
 That each tie, and each replacement that you didn't choose, really holds its value, which the proofs above rely on. The matches' order and the output's UTF-8 are checked too. A failed check would be a panic.
