@@ -32,3 +32,40 @@ All of it was through a separate project that added the package with `stet add`.
 - The real envsubst with a list, on the package's templates and on 8,000 arbitrary ones. Also bash and dash in a UTF-8 locale, and README.md's syntax for Go on the real text/template, with 2,500 texts each. All agreed.
 - About 70 texts by hand, with paths, addresses, numbers, labels and many scripts. Also a template of a template, the same text twice, README.md's first example, and answering each report until it was empty.
 - Large inputs. An 11 MB text with 10,000 variables takes 0.3 s. Neither 300,000 variables with one value nor 500,000 kept places slowed it much. One 7 MB value takes 2.5 s and 2.1 GB, which is within README.md's figure.
+
+## 2027-01-09, at 8e0b201
+A second review of the same code, looking where the first didn't. Three small bugs were found, and the first review's is still open. Every template that was made expanded back exactly, and nothing panicked. Each call below is `make_template(text, [variable], Syntax.dollar())`.
+
+### Bug 1: part of a longer name isn't listed if the value includes the dot or hyphen
+| Text | Variable | What it gave, with nothing to check |
+|-|-|-|
+| `source prod.env` | ENV_FILE=`.env` | `source prod$ENV_FILE` |
+| `cp nginx.config x` | CONFIG=`.config` | `cp nginx$CONFIG x` |
+| `www.example.com` | P=`www.` | `${P}example.com` |
+| `cp not-prod-db x` | P=`-prod-` | `cp not${P}db x` |
+
+Each replacement should be in `coincidences()`, with the doubt `part_of_name`. NOTES.md says that a `.`, `-`, `+` or `~` between words makes a longer name, and its rule 6 says that a possible coincidence is listed. It does work if the dot is outside the value, as for `env.local` in `prod.env.local`. A user whose report is empty ships the first template, and with ENV_FILE=`/etc/shop.env` it gives `source prod/etc/shop.env`.
+
+### Bug 2: a number that's grouped with figure spaces comes apart
+With PRICE=12, `"price = 12\u{2007}500"` gives `"price = ${PRICE}\u{2007}500"`, with nothing to check. The text should stay as it is, with PRICE passed over, as it does for U+00A0, U+202F and U+2009. SPEC.md rules out a match inside a longer number, and NOTES.md says that a no-break space between digits is part of the number. U+2007 is the no-break space that Unicode has for numbers.
+
+### Bug 3: a word in Mongolian script comes apart
+With W=`"\u{182c}\u{1820}\u{1837}"`, the one word `"\u{182c}\u{1820}\u{1837}\u{180e}\u{1820}"` (qara, "black") gives `"${W}\u{180e}\u{1820}"`. The text should stay as it is, with W passed over, as it does with the joiner U+200C in that place. SPEC.md rules out a match inside a longer word. U+180E, the vowel separator, is part of the word's ordinary spelling, and isn't one of the symbols or direction marks that NOTES.md leaves out. The replacement is listed as a coincidence, so the harm is slight.
+
+### For the owner to decide
+README.md or NOTES.md allows each of these, and the first review doesn't have them. The worst is first.
+1. **A path is replaced with no doubt in a URL's host, a closing tag or another relative path.** With APP_DIR=/app, which is usual in Docker, `proxy_pass http://app:3000;` becomes `proxy_pass http:/$APP_DIR:3000;`, with nothing to check. So `/config` in `</config>` makes `<$DIR>`, and `./build` in `../build/x` makes `.$OUT/x`. Each breaks once the value changes. Should those be `inside_path`?
+2. **A label drops the doubt about a number that goes on after a plain space, or is only compared.** With PRICE=12, `price = 12 500` becomes `price = $PRICE 500`, and with PORT=1024, `if (port > 1024)` becomes `if (port > $PORT)`. Neither is listed, though `price = 12,5` would be.
+3. **The name in one of the text's own references is replaced with no doubt.** With KEY=http_host, and KEY in envsubst's list, nginx's `$http_host` becomes `$$KEY`. TICKET.md asks for values to be found there, but should that be a coincidence?
+4. **An apostrophe in the middle of a word is taken for a string's quote** if it follows one letter such as `r` or `u` that follows another apostrophe. With REGION=us, `Toys'r'us` becomes `Toys'r'$REGION`, while `Toys'R'us` is left alone. It's listed as a coincidence.
+
+### What was tried
+All of it was through a separate project that added the package with `stet add`. Nothing but the above went wrong.
+- Which of two equal covers wins, against trying every cover of short texts. Also 60,000 calls made again with the variables shuffled, and with unused ones added.
+- The search, which isn't proved, against a plain one: 150 texts with up to 3,000 overlapping values, of up to 300 characters, including NUL. All 368,000 places were accounted for, and each cover was as large as it could be.
+- `expand` on templates that the package didn't make, in the presets that have no list. It accepted over 5,000 for each of string.Template, str.format, Jinja, bash, dash, envsubst and Make, and the real tool agreed on all of them. So it did on 280 names of built-in functions and filters.
+- 113 real scripts and source files, 2 MB in all, expanded back by both of Python's formats, Jinja, bash, dash and envsubst with a list.
+- About 100 texts by hand, mostly with values that begin or end with punctuation. Also every space between digits, and every invisible format character between letters.
+- Both sides of `ValuesTooLarge`. A 5 MB value with many different bytes takes 6 s and 4 GB, and an 8 MB one is refused at once. So are 500,000 URLs of 45 bytes each, after 3 s.
+- 400,000 decisions in three orders, 300,000 at one place, 200 names tied at 100,000 places, and a single line of 12 MB. None took over 2 s.
+- A caller's `stet test`, `stet run` and `stet release`, and 50 tasks that share one syntax. The package's slow `tested claim`s don't hold up a caller's tests.
