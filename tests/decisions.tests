@@ -1,7 +1,7 @@
 import unexpand {
   Ambiguity, BadDecision, Decision, Fault, PassedOver, Place, Replacement, Syntax, Template,
 }
-import ./helpers { choose, span, template_of, turn_down, variables_of }
+import ./helpers { choose, is_done, span, template_of, turn_down, variables_of }
 
 const folders: List<Str> = ["HOME=/home/ann", "APP=/home/ann/app"]
 
@@ -24,12 +24,6 @@ fn refusal(
 
 fn passed(names: [Text], start: Size, end: Size) -> PassedOver {
   PassedOver { names, place: span(start, end) }
-}
-
-fn is_done(template: Template) -> Bool {
-  template.coincidences().is_empty()
-    and template.ambiguities.is_empty()
-    and template.passed_over.is_empty()
 }
 
 test "a tie is settled by choosing one variable, or by turning the other down" {

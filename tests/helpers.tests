@@ -27,3 +27,15 @@ pub fn choose(name: Str, start: Size, end: Size) -> Decision {
 pub fn turn_down(name: Str, start: Size, end: Size) -> Decision {
   Decision.turn_down(name, span(start, end))
 }
+
+// Whether nothing is left to check.
+pub fn is_done(template: Template) -> Bool {
+  template.coincidences().is_empty()
+    and template.ambiguities.is_empty()
+    and template.passed_over.is_empty()
+}
+
+// The names, the start and the end of each place that's passed over.
+pub fn passed_in(template: Template) -> List<(Text, Size, Size)> {
+  template.passed_over.map(passed => (passed.names.join(" "), passed.place.start, passed.place.end))
+}

@@ -1,0 +1,51 @@
+// A value of eight characters or more is reported even where it cuts through letters or digits.
+
+import unexpand { BadDecision }
+import ./helpers { choose, is_done, passed_in, template_of, turn_down }
+
+test "a password that's run into its option is passed over, and can be decided" {
+  text = "mysql -uroot -phunter2x"
+  settings = ["PASSWORD=hunter2x"]
+  draft = template_of(text, settings)
+  expect draft.text == text and passed_in(draft) == [("PASSWORD", 15, 23)]
+
+  chosen = template_of(text, settings, decisions: [choose("PASSWORD", 15, 23)])
+  expect chosen.text == "mysql -uroot -p$PASSWORD" and is_done(chosen)
+
+  declined = template_of(text, settings, decisions: [turn_down("PASSWORD", 15, 23)])
+  expect declined.text == text and is_done(declined)
+}
+
+test "one of seven characters isn't listed, and can't be decided" {
+  text = "mysql -uroot -phunter2x"
+  draft = template_of(text, ["PASSWORD=hunter2"])
+  expect draft.text == text and is_done(draft)
+
+  decision = each(choose("PASSWORD", 15, 22), turn_down("PASSWORD", 15, 22))
+  expect template_of(text, ["PASSWORD=hunter2"], decisions: [decision]) fails BadDecision {
+    decision: _,
+    reason: :cuts_letters_or_digits,
+  }
+}
+
+test "a host in unspaced Chinese is passed over, and can be chosen" {
+  text = "服务器地址是example.com请访问"
+  draft = template_of(text, ["HOST=example.com"])
+  expect draft.text == text and passed_in(draft) == [("HOST", 18, 29)]
+
+  chosen = template_of(text, ["HOST=example.com"], decisions: [choose("HOST", 18, 29)])
+  expect chosen.text == `服务器地址是${HOST}请访问`
+}
+
+test "a value's length is in characters, and not in bytes" {
+  template = template_of("xéééé", ["V=éééé"])
+  expect template.text == "xéééé" and is_done(template)
+}
+
+test "the front of a longer folder is passed over, unless that folder is replaced" {
+  draft = template_of("cd /home/anna", ["HOME=/home/ann"])
+  expect draft.text == "cd /home/anna" and passed_in(draft) == [("HOME", 3, 12)]
+
+  template = template_of("cd /home/anna", ["HOME=/home/ann", "OTHER=/home/anna"])
+  expect template.text == "cd $OTHER" and is_done(template)
+}
