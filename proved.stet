@@ -1,9 +1,10 @@
 // Laws that follow from the package's claims, which are here only to be proved.
 
 import ./src/candidates { is_candidate }
-import ./src/decisions as decided { variables_at }
-import ./src/places { overlaps }
-import ./src/search { misses_nothing }
+import ./src/decisions as decided { holds_a_value, variables_at }
+import ./src/passed_over { needs_report }
+import ./src/places { is_exactly, overlaps }
+import ./src/search { is_exact, misses_nothing }
 import ./src/variables as variable_index { has_priority, targets_of }
 import ./unexpand { Decision, Place, Syntax, Variable }
 
@@ -54,5 +55,30 @@ pub proof fn tie_is_reported(
     any tie in template.ambiguities {
       tie.place.start == place.start and tie.place.end == place.end
     }
+  }
+}
+
+// A value of eight characters or more, such as a password, never stays in a template unnoticed,
+// whatever is beside it.
+pub proof fn long_value_is_reported(
+  place: Place,
+  text: Str,
+  variables: [Variable],
+  syntax: Syntax,
+  keep: [Place],
+  decisions: [Decision],
+) {
+  require holds_a_value(place.start, place.end, text, variables, decisions)
+  require text.slice(place.start, place.end) is some(value) and value.char_count() >= 8
+  require every kept in keep { not is_exactly(kept, place.start, place.end) }
+
+  claim if unexpand.make_template(text, variables, syntax, keep, decisions) returns template
+      and is_exact(text, targets_of(variables)) {
+    template.accounts_for(place.start, place.end)
+      or any passed in template.passed_over { is_exactly(passed.place, place.start, place.end) }
+  }
+
+  prove needs_report(place.start, place.end, text, variables, keep, decisions) by {
+    unfold needs_report(place.start, place.end, text, variables, keep, decisions)
   }
 }

@@ -16,6 +16,7 @@ const themes: List<List<Text>> = [
   ["port", "port", "db", "_", "-", ".", " ", "=", "80", ","],
   ["fd00", "1", "g", ":", ":", "+", "~", " ", "/a", "/", "\"", "'", "%"],
   ["/home", "/", "ann", "é", "80", ".", ".", "-", "~", "*", ")", `}`, "]", " "],
+  ["ab", "abab", "ababa", "é", "端端端", "e\u{301}", "11", "1111", "٨", " "],
 ]
 
 const names: List<Text> = ["PORT", "DB_PORT", "user", "A", "A1", "_", "_PORT"]
@@ -126,8 +127,7 @@ fn Sample.faults_of(self, decision: Decision) -> List<Fault> {
   }
 
   var faults = List<Fault>()
-  gaps = model_gaps(@text)
-  if not gaps.has(start) or not gaps.has(end) { faults.push(:cuts_letters_or_digits) }
+  if not can_list(@text, start, end, model_gaps(@text)) { faults.push(:cuts_letters_or_digits) }
 
   opposite = if decision.kind is :choose { DecisionKind.turn_down } else { :choose }
   if @has_decision(opposite, decision.name, start, end) { faults.push(:chosen_and_turned_down) }
@@ -241,21 +241,29 @@ fn model_gaps(text: Str) -> List<Int> {
   gaps
 }
 
+// Only a value of under eight characters has to start and end at gaps.
+fn can_list(text: Str, start: Int, end: Int, gaps: [Int]) -> Bool {
+  (gaps.has(start) and gaps.has(end)) or text[start..end].char_list().size >= 8
+}
+
 fn expect_passed_over_as_modeled(sample: Sample, template: Template) {
-  gaps = model_gaps(sample.text)
+  text = sample.text
+  gaps = model_gaps(text)
+  offsets = List.filled_by(text.size + 1, at => at).filter(at => text.is_boundary(at))
   listed = listed_in(template)
   var expected = List<(Int, Int, List<Text>)>()
-  for index, start in gaps {
-    for end in gaps[index + 1..] {
+  for index, start in offsets {
+    for end in offsets[index + 1..] {
       top = sample.top_names(start, end)
+      if top.is_empty() or not can_list(text, start, end, gaps) { continue }
       is_told = listed.any(found => found.start <= start and end <= found.end)
       is_kept = sample.keep.any(kept => kept.start == start and kept.end == end)
-      if not top.is_empty() and not is_told and not is_kept { expected.push((start, end, top)) }
+      if not is_told and not is_kept { expected.push((start, end, top)) }
     }
   }
 
   found = template.passed_over.map(passed => (passed.place.start, passed.place.end, passed.names))
-  expect "{sample.text}: {found}" == "{sample.text}: {expected}"
+  expect "{text}: {found}" == "{text}: {expected}"
 }
 
 test "every other place that holds a value is passed over, in order" (seed: Int) {

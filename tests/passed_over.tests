@@ -1,5 +1,5 @@
 import unexpand { Ambiguity, PassedOver, Place }
-import ./helpers { span, template_of }
+import ./helpers { choose, is_done, span, template_of, turn_down }
 
 fn passed(names: [Text], start: Size, end: Size) -> PassedOver {
   PassedOver { names, place: span(start, end) }
@@ -89,6 +89,28 @@ test "I'm told of a value beside any character, unless it cuts through letters o
         template = template_of("#{first}{second}#", ["A={value}"])
         reports = template.replacements.size + template.passed_over.size
         expect (first, second, reports) == (first, second, if is_cut { 0 } else { 1 })
+      }
+    }
+  }
+}
+
+test "a value of eight characters can be found and decided beside any character" {
+  for first in letters + digits + others {
+    for second in letters + digits + others {
+      text = "#######{first}{second}#######"
+      middle = 7 + first.size
+      for (start, end) in [(0, middle), (middle, text.size)] {
+        setting = "A={text[start..end]}"
+        draft = template_of(text, [setting])
+        places = draft.replacements.map(found => found.place)
+          + draft.passed_over.map(passed => passed.place)
+        expect (text, places.map(place => (place.start, place.end))) == (text, [(start, end)])
+
+        chosen = template_of(text, [setting], decisions: [choose("A", start, end)])
+        expect chosen.replacements.size == 1 and is_done(chosen)
+
+        declined = template_of(text, [setting], decisions: [turn_down("A", start, end)])
+        expect declined.text == text and is_done(declined)
       }
     }
   }
