@@ -11,7 +11,7 @@
 5. The real tool reads my template as this package does, apart from its own settings and limits.
 6. A replacement that could be a coincidence is listed for me to check, unless I chose it.
 7. The template has a reference at each listed replacement, and nowhere else.
-8. Wherever my text has a value, I'm told of it: as a replacement, as a tie, as part of one of those, or as passed over. The only exceptions are a value that cuts through letters or through digits, a place that I kept, and a place where I turned down every variable that has the value.
+8. Wherever my text has a value, I'm told of it: as a replacement, as a tie, as part of one of those, or as passed over. The only exceptions are a value of under eight characters that cuts through letters or through digits, a place that I kept, and a place where I turned down every variable that has the value.
 9. Every place that's listed as passed over really holds the value of each name given.
 10. A label that's only part of a variable's name never hides a coincidence.
 11. Every decision is followed exactly, or the call fails and tells me of one that's at fault.
@@ -28,13 +28,14 @@
 - A variable may be listed twice with the same value, and doesn't tie with itself.
 - A tie competes with overlapping values like any other match. If it wins, all of it stays literal, even a shorter value inside it. If it loses, it's passed over, unless it lies wholly inside the winner, as `ann` does in `/home/ann`.
 - A possible coincidence is replaced, and listed.
-- Letters and digits of every script make words, along with their accents. So nothing is matched inside unspaced Chinese, in `-p8080`, or straight after a written `\n`.
+- Letters and digits of every script make words, along with their accents. So nothing is replaced inside unspaced Chinese, in `-p8080`, or straight after a written `\n`, unless it's chosen.
 - Underscores and apostrophes join a word. Hyphens and dots don't, so `ann` in `ann-marie` is replaced and listed as a coincidence. Nor do symbols or invisible direction marks.
 - Between letters, punctuation joins a word wherever Unicode's word rules say so, as in `col·legi`. Dots, colons, hyphens and double quotes are the exceptions.
 - The straight quote in `b'text'` (or after `f`, `r`, `u`, `br`, `rb`, `fr` or `rf`) and in `-p'text'` isn't an apostrophe. Nor is one between a digit and a letter, as in `80's`.
 - A number includes its sign, points, exponent and thousands commas, as in `1.e-05` and `-1,500.25`, and an apostrophe or a no-break or thin space between digits, as in `1'500`. That goes for any script's digits, the minus sign `−`, and the Arabic and full-width marks. A hyphen after a word or a closing bracket isn't a sign.
 - A comma is a list's unless it groups digits in threes. So `3,14` and `12,34,567` come apart, and a piece of one is replaced and listed as a coincidence, as is the exponent in `0x1p-5` or `1.5d-5`.
 - For what's passed over, a digit is a decimal digit, so `²` and `Ⅷ` are neither digits nor letters. An accent is any combining mark, but not an invisible character such as a joiner, a soft hyphen or an emoji's variation selector.
+- A value's length is counted in Unicode characters, so an accent that's a character of its own counts as one.
 - A plain word may have accents and marks such as apostrophes, and a plain number may have any of a number's marks, and commas between any of its digits.
 - A `.`, `-`, `+` or `~` between words makes a longer name. A colon only does for a value made of colons and hexadecimal digits, so a host isn't doubted for its port.
 - A path is doubted after a quote that follows a word, so also in `f"/home/ann"`.

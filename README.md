@@ -63,12 +63,14 @@ demo/main.stet does the same for a settings file, in several rounds.
 A place is in the original text. It has byte offsets `start` and `end`, and a `line` and `column` that count from 1.
 
 Any place that holds a value, byte for byte, is passed over unless:
-- it starts or ends between two letters or between two digits, of any script, where an accent counts as a letter;
+- it has under eight characters, and starts or ends between two letters or between two digits, of any script, where an accent counts as a letter;
 - it lies wholly inside one replacement or one tie;
 - it's exactly a place in `keep`; or
 - every variable with that value is turned down there.
 
 So the list has `prod` in `shop_prod`, `8080` in `${PORT:-8080}`, a shorter value inside a kept place, and a value or a tie that lost to one that overlaps part of it. Its entries may overlap, and are in order of their starts and then their ends. An empty value is never listed.
+
+A value of **eight characters or more** is listed whatever is beside it, as `hunter2x` is in `mysql -phunter2x`, and `/home/ann` in `/home/anna`. You can choose it or turn it down there, and it's never replaced there unless you choose it.
 
 The call fails for a name that isn't an ASCII identifier, is given two values, or would be written in a syntax that reserves it or doesn't list it (`VariableError`), for a decision that can't be followed (`BadDecision`), for markup in the text that the syntax can't escape (`CannotEscape`), and for values whose search tables would pass 4 GB (`ValuesTooLarge`).
 
@@ -98,7 +100,7 @@ No decision is ever skipped or moved. `BadDecision` has one `decision` that's at
 |-|-|
 | `unknown_variable` | No variable has that name. |
 | `value_not_there` | The place doesn't hold that variable's value exactly, or is empty, backward or outside the text. |
-| `cuts_letters_or_digits` | The place starts or ends between two letters or two digits, as for places passed over. |
+| `cuts_letters_or_digits` | The value has under eight characters, and the place starts or ends between two letters or two digits, as for places passed over. |
 | `overlaps_choice` | It's a choice, and overlaps a different choice. |
 | `kept` | It's a choice, and a place in `keep` would block a match there. |
 | `chosen_and_turned_down` | The same variable is both chosen and turned down at that place. |
@@ -161,7 +163,8 @@ PORT=9090 ROOT=/srv/blog envsubst '$PORT $ROOT' < site.conf.template > site.conf
 - Decisions belong to one text. After an edit, a decision that no longer lands on its value fails, but one that lands on another copy of the value can't be noticed, and is followed there.
 - Sections aren't read, so `host =` is trusted for HOST anywhere.
 - Underscores and apostrophes join a word, and a comma that could group thousands joins a number. So nothing is replaced in `shop_prod`, `N'ann'` or the list `80,443`. Values there are passed over, unless you choose them.
-- A value that cuts through letters or digits isn't reported at all, and can't be chosen. That includes one in unspaced Chinese, and `ann` straight after a written `\n`.
+- A value of under eight characters isn't reported at all where it cuts through letters or digits, and can't be chosen there. So **a short password can stay in a template with an empty report,** as `hunter2` does in `mysql -phunter2`. The same goes for one in unspaced Chinese, or straight after a written `\n`.
+- No value is found where it's spelled another way, such as in another case, escaped, encoded or split across lines.
 - Hyphens, dots, symbols and invisible direction marks don't join a word, and other commas don't join a number. So a piece of `ann-marie` or `3,14` can be replaced.
 - A tie competes with overlapping values like any other match. If it wins, the shorter values inside it stay literal too, with no entries of their own.
 - Text that only begins like markup is refused if the syntax has no escape for it. `envsubst()` refuses `${A:-x}`, though `envsubst_only` doesn't, and an opening of `env(` refuses the word `open`.
@@ -189,10 +192,10 @@ With envsubst's list of names:
 - `expand` succeeds on any template, if the variables are valid and each listed name has one.
 - `make_template` only refuses a character where the text has `$NAME` or `${NAME}`, for a listed NAME. That it accepts a longer name such as `$PORTS` is only tested. It does refuse one that a choice cuts down to a listed name, as when you choose `8080` in `$PORT8080`.
 
-The rest are proved **provided that the search finds the right places**: all that hold a value and don't cut through letters or digits, and no others. That's only tested, because the search library doesn't prove it. A *match* is such a place that isn't inside a longer word or number, and overlaps no kept or chosen place.
+The rest are proved **provided that the search finds the right places**: all that hold a value, but for those of under eight characters that cut through letters or digits, and no others. That's only tested, because the search library doesn't prove it. A *match* is such a place that isn't inside a longer word or number, and overlaps no kept or chosen place.
 - Your choices aside, no other set of nonoverlapping matches covers more of the text than the replacements and the ties do.
 - Every match is a replacement or a tie, or overlaps one. So a tie is in `ambiguities` unless another match overlaps it.
-- Wherever the text has a variable's value, that place is a replacement or a tie, lies inside one, or is passed over. The only exceptions are an empty value, one that cuts through letters or digits, and exactly a place in `keep`.
+- Wherever the text has a variable's value, that place is a replacement or a tie, lies inside one, or is passed over. The only exceptions are an empty value, one of under eight characters that cuts through letters or digits, and exactly a place in `keep`.
 - Nothing else is passed over. Each entry really holds a value, and its names are exactly those that share the top priority for it.
 - A decision that turns a variable down is refused if it has any of the faults.
 

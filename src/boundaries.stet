@@ -70,9 +70,31 @@ pub spec fn is_whole(text: [u8], start: Int, end: Int) -> Bool {
   not splits_ascii_word(text, start) and not splits_ascii_word(text, end)
 }
 
-// Whether this offset is between two letters or two digits. A value that starts or ends there isn't
-// even reported. No boundary is such an offset.
-pub fn cuts_letters_or_digits(text: Str, at: Int) -> Bool {
+// A value with this many characters is unlikely to be in a text by chance.
+const long_length = 8
+
+// Whether a value at this span goes unreported, and so can't be decided either.
+pub fn is_hidden(text: Str, start: Size, end: Size) -> Bool {
+  claim result != is_reportable(text, start, end)
+
+  (cuts_letters_or_digits(text, start) or cuts_letters_or_digits(text, end))
+    and not is_long(text, start, end)
+}
+
+pub spec fn is_reportable(text: Str, start: Size, end: Size) -> Bool {
+  (not cuts_letters_or_digits(text, start) and not cuts_letters_or_digits(text, end))
+    or (text.slice(start, end) is some(value) and value.char_count() >= long_length)
+}
+
+// Long values can overlap at every byte, so this only reads the front of one.
+fn is_long(text: Str, start: Size, end: Size) -> Bool {
+  end - start >= long_length
+    and text.slice(start, end) is some(value)
+    and value.first_chars(long_length).char_count() == long_length
+}
+
+// Whether this offset is between two letters or two digits. No boundary is such an offset.
+fn cuts_letters_or_digits(text: Str, at: Int) -> Bool {
   // Beside an ASCII character, it takes a letter or a digit to hide a value.
   claim if result { may_be_cut(text, at - 1) and may_be_cut(text, at) }
   claim if text.get(at - 1) is some(before)
@@ -88,10 +110,6 @@ pub fn cuts_letters_or_digits(text: Str, at: Int) -> Bool {
   after = char_at(text, at) else return false
   (counts_as_letter(before) and counts_as_letter(after))
     or (unicode.is_digit(before) and unicode.is_digit(after))
-}
-
-pub spec fn cuts_nothing(text: Str, start: Size, end: Size) -> Bool {
-  not cuts_letters_or_digits(text, start) and not cuts_letters_or_digits(text, end)
 }
 
 spec fn may_be_cut(text: [u8], at: Int) -> Bool {

@@ -1,6 +1,6 @@
 // What the caller has decided about single places, and whether it can be followed.
 
-import ./boundaries { cuts_letters_or_digits, cuts_nothing }
+import ./boundaries { is_hidden, is_reportable }
 import ./places { Place, is_clear, is_exactly, overlaps }
 import ./variables { Values, Variable, are_values_of }
 
@@ -53,7 +53,7 @@ pub spec fn Decision.has_fault(
     :value_not_there => any variable in variables {
       variable.name == @name and (start >= end or text.slice(start, end) != variable.value)
     }
-    :cuts_letters_or_digits => not cuts_nothing(text, start, end)
+    :cuts_letters_or_digits => not is_reportable(text, start, end)
     :overlaps_choice => @kind is :choose and any other in decisions {
       other.kind is :choose
         and overlaps(other.place, start, end)
@@ -123,7 +123,7 @@ pub spec fn Decision.is_well_placed(self, text: Str, variables: [Variable]) -> B
     and (any variable in variables {
       variable.name == @name and text.slice(@place.start, @place.end) == variable.value
     })
-    and cuts_nothing(text, @place.start, @place.end)
+    and is_reportable(text, @place.start, @place.end)
 }
 
 // Whether these are the choices among the decisions, in order and without overlaps.
@@ -213,7 +213,7 @@ pub fn check_place(decision: Decision, text: Str, values: Values, variables: Pro
     fail BadDecision { decision, reason: :value_not_there }
   }
 
-  if cuts_letters_or_digits(text, start) or cuts_letters_or_digits(text, end) {
+  if is_hidden(text, start, end) {
     fail BadDecision { decision, reason: :cuts_letters_or_digits }
   }
 }

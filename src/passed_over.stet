@@ -1,6 +1,6 @@
 // Finds the values that the replacements and the ties don't account for.
 
-import ./boundaries { cuts_nothing }
+import ./boundaries { is_reportable }
 import ./cover { Match }
 import ./decisions { Decision, holds_a_value, variables_at }
 import ./places { Locator, Place, is_exactly }
@@ -148,7 +148,7 @@ spec fn is_left(
 }
 
 // Whether the caller has to be told of a span: it holds the value of a variable that's left there,
-// doesn't cut through letters or digits, and isn't exactly a kept place.
+// is long or doesn't cut through letters or digits, and isn't exactly a kept place.
 pub spec fn needs_report(
   start: Size,
   end: Size,
@@ -160,11 +160,11 @@ pub spec fn needs_report(
   opaque
 
   holds_a_value(start, end, text, variables, decisions)
-    and cuts_nothing(text, start, end)
+    and is_reportable(text, start, end)
     and every place in keep { not is_exactly(place, start, end) }
 }
 
-// Whether these are just the spans that cut nothing, and hold the value of a variable that's left.
+// Whether these are just the reportable spans that hold the value of a variable that's left.
 pub spec fn are_those_left(
   occurrences: [Match],
   text: Str,
@@ -177,11 +177,11 @@ pub spec fn are_those_left(
   (every found in occurrences {
     is_genuine(found, text, targets)
       and holds_a_value(found.start, found.end, text, variables, decisions)
-      and cuts_nothing(text, found.start, found.end)
+      and is_reportable(text, found.start, found.end)
   })
     and every place: Place {
       if holds_a_value(place.start, place.end, text, variables, decisions)
-          and cuts_nothing(text, place.start, place.end) {
+          and is_reportable(text, place.start, place.end) {
         any found in occurrences { is_exactly(place, found.start, found.end) }
       }
     }
@@ -197,7 +197,7 @@ pub proof fn dropping_leaves_those(
   decisions: [Decision],
 ) {
   require are_targets_of(targets, variables)
-  require every found in all { cuts_nothing(text, found.start, found.end) }
+  require every found in all { is_reportable(text, found.start, found.end) }
   require every found in all { is_dropped(found, targets, decisions) or left.has(found) }
   require every found in left { all.has(found) and not is_dropped(found, targets, decisions) }
 

@@ -1,9 +1,7 @@
 // Finds every place where a value is written out.
 
 import extra/multi_search
-import ./boundaries {
-  Boundaries, cuts_letters_or_digits, cuts_nothing, is_between_boundaries, is_whole,
-}
+import ./boundaries { Boundaries, is_between_boundaries, is_hidden, is_reportable, is_whole }
 import ./cover { Match }
 import ./places { Place, is_clear }
 import ./variables { Target }
@@ -15,11 +13,11 @@ pub ValuesTooLarge is Shown {
   fn text(self) -> Text { "searching for these values would take more than 4 GB" }
 }
 
-// Returns the spans that hold a value and don't cut through letters or digits, even those that
-// overlap, in order of their ends.
+// Returns the spans that hold a value and can be reported, even those that overlap, in order of
+// their ends.
 pub fn find_occurrences(text: Str, targets: [Target]) -> List<Match> fails ValuesTooLarge {
   claim if succeeds {
-    every found in result { cuts_nothing(text, found.start, found.end) }
+    every found in result { is_reportable(text, found.start, found.end) }
   }
 
   // The library doesn't prove that its overlapping search misses nothing, or invents nothing.
@@ -33,12 +31,10 @@ pub fn find_occurrences(text: Str, targets: [Target]) -> List<Match> fails Value
 
   var occurrences = List<Match>()
   searcher.each_end(text, (end, target) => {
-    invariant every found in occurrences { cuts_nothing(text, found.start, found.end) }
+    invariant every found in occurrences { is_reportable(text, found.start, found.end) }
 
     start = end - targets[target].value.size
-    if not cuts_letters_or_digits(text, start) and not cuts_letters_or_digits(text, end) {
-      occurrences.push(Match { start, end, target })
-    }
+    if not is_hidden(text, start, end) { occurrences.push(Match { start, end, target }) }
   })
 
   occurrences
@@ -108,7 +104,7 @@ pub spec fn are_the_occurrences(occurrences: [Match], text: Str, targets: [Targe
   (every found in occurrences { is_genuine(found, text, targets) }) and every target in targets {
     every start in 0..text.size {
       end = start + target.value.size
-      if text.slice(start, end) == target.value and cuts_nothing(text, start, end) {
+      if text.slice(start, end) == target.value and is_reportable(text, start, end) {
         any found in occurrences { found.start == start and found.end == end }
       }
     }

@@ -1,6 +1,6 @@
 // Which variables are left at a place, once the caller has turned some down.
 
-import ./boundaries { cuts_nothing }
+import ./boundaries { is_reportable }
 import ./cover { Match }
 import ./decisions {
   BadDecision, Decision, check_place, holds_a_value, is_turned_down, variables_at,
@@ -68,7 +68,7 @@ pub fn TurnedDown.checked(
   variables: ProofOnly<[Variable]>,
 ) -> TurnedDown fails BadDecision {
   proved require are_values_of(values, variables) and are_targets_of(targets, variables)
-  proved require every found in occurrences { cuts_nothing(text, found.start, found.end) }
+  proved require every found in occurrences { is_reportable(text, found.start, found.end) }
 
   claim if succeeds {
     result.is_from(decisions) and every made in decisions {

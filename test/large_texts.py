@@ -45,6 +45,8 @@ def large_cases():
     yield "one long number", "1" + ",111" * n, {"A": "111"}, "1" + ",111" * n, n
     yield "one long word", "a" * 5 * n + "'s", {"A": "a", "B": "s"}, "a" * 5 * n + "'s", 1
     yield "a long value", "a " * 2 * n, {"A": "a " * 50_000}, "$A" * 40, 39 * 49_999
+    word = "é" * n
+    yield "a long value inside a word", word, {"A": word[: n // 2]}, word, n // 2 + 1
     yield "matches in a label's separators", "=" * n, {"A": "="}, "$A" * n, 0
     yield "a label's long front", "_" * n + "a" + "=" * n, {"A": "="}, "_" * n + "a" + "$A" * n, 0
 
