@@ -1,5 +1,5 @@
 import unexpand { Doubt }
-import ./helpers { span, template_of }
+import ./helpers { is_done, span, template_of }
 
 fn doubts(text: Str, setting: Str) -> List<Doubt> {
   [only] = template_of(text, [setting]).replacements else panic("expected one replacement")
@@ -139,4 +139,25 @@ test "kept places may be unsorted, nested or past the end" {
 test "a kept place blocks a value that overlaps it, and lets a shorter one in" {
   settings = ["HOME=/home/ann", "APP=/home/ann/app"]
   expect template_of("/home/ann/app", settings, [span(10, 11)]).text == "$HOME/app"
+}
+
+test "a path is doubted in a URL's host, a closing tag or any other path" {
+  (before, value, after) = each(
+    ("proxy_pass http:/", "/app", ":3000;"),
+    ("<", "/config", ">"),
+    (".", "./build", "/x"),
+    ("/mnt/", "srv/shop", ""),
+    (`D:\backup`, `\Users\ann`, ""),
+    ("`pwd`", "/home/ann", ""),
+  )
+
+  text = before + value + after
+  expect template_of(text, ["DIR={value}"]).text == "{before}$DIR{after}"
+  expect doubts(text, "DIR={value}") == [:inside_path]
+}
+
+test "a path that stands alone isn't doubted, nor is a host after its slashes" {
+  template = template_of(`cd /app; cp "/app/a" b; run -v ./src:/app`, ["DIR=/app"])
+  expect template.replacements.size == 3 and is_done(template)
+  expect doubts("https://example.com/x", "DIR=example.com") == []
 }
