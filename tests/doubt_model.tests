@@ -25,7 +25,11 @@ pub fn model_doubts(before: Str, value: Str, after: Str, name: Str) -> List<Doub
 
   nearest = if backward is ['"' | '\'' | '/', ..] { backward.get(1) } else { backward.first() }
   ends_path = nearest is some(last) and (word_parts.has(last) or `.~*+%)}`.has(last))
-  if value.starts_with("/") and ends_path { doubts.push(:inside_path) }
+  is_run_on = backward.first() is some(last) and (word_parts.has(last) or "/\\.<`".has(last))
+  if (value.starts_with("/") and ends_path) or (value.replace("\\", "/").has('/') and is_run_on) {
+    doubts.push(:inside_path)
+  }
+
   doubts
 }
 

@@ -16,6 +16,7 @@ const themes: List<List<Text>> = [
   ["port", "port", "db", "_", "-", ".", " ", "=", "80", ","],
   ["fd00", "1", "g", ":", ":", "+", "~", " ", "/a", "/", "\"", "'", "%"],
   ["/home", "/", "ann", "é", "80", ".", ".", "-", "~", "*", ")", `}`, "]", " "],
+  ["/", "\\", "srv", "é", "1", ".", "<", ">", "`", ":", "\"", " "],
   ["ab", "abab", "ababa", "é", "端端端", "e\u{301}", "11", "1111", "٨", " "],
 ]
 

@@ -51,8 +51,27 @@ test "the end of a path is never replaced silently" {
   expect_no_silent_match("cd {quote}{root}{joint}/usr/local", "/usr/local")
 }
 
+test "a piece with a slash from the middle of a path, a URL or a tag is never replaced silently" {
+  // Each has a front, and then the parts that a piece is made of.
+  (front, rest) = each(
+    ("/", "mnt|/|srv|/|é7|/|.|config|/"),
+    (".", ".|/|.|.|/|build|/|x"),
+    (`D:\backup`, `\|Users|\|.|.|\|ann`),
+    (`\`, `\|server|\|share`),
+    ("http:/", "/|app|.|example|/|/|api"),
+    ("<", "/|config|>"),
+    ("`pwd`", "/|home|/|ann"),
+  )
+
+  parts: List<Text> = rest.split('|').map(part => part)
+  for piece in pieces_of(parts) + [parts.join("")] {
+    text = "a = {front}{parts.join("")}"
+    if piece.has('/') or piece.has('\\') { expect_no_silent_match(text, piece) }
+  }
+}
+
 test "a whole address or path isn't doubted for what's around it" {
-  value = each("fd00::1", "01:12:30", "ann@example.com", "1.2.3", "/usr/local")
+  value = each("fd00::1", "01:12:30", "ann@example.com", "1.2.3", "/usr/local", "../a/b", `C:\a`)
   (before, after) = each(("", ""), ("x=", "\n"), ("x \"", "\""), ("f('", "')"), ("[", "]:80"))
   template = template_of("{before}{value}{after}", ["A={value}"])
   expect template.replacements.size == 1 and template.coincidences().is_empty()
