@@ -38,7 +38,7 @@
 - A value's length is counted in Unicode characters, so an accent that's a character of its own counts as one.
 - A plain word may have accents and marks such as apostrophes, and a plain number may have any of a number's marks, and commas between any of its digits.
 - A `.`, `-`, `+` or `~` between words makes a longer name. A colon only does for a value made of colons and hexadecimal digits, so a host isn't doubted for its port.
-- A path is doubted after a quote that follows a word, so also in `f"/home/ann"`.
+- A path that begins with a slash is doubted after any quote that follows a word, so also in `f"/home/ann"`.
 - A label's words may be joined by `_`, `-` or `.`, and ASCII case is ignored. At least one space, tab, `=`, `:`, quote or `>` comes between it and the value, and nothing else does.
 - A label drops a doubt only if it's the variable's whole name. A `_`, `-` or `.` in front of the label is ignored, but underscores that begin the name have to be there: `_port` is the label of PORT and of _PORT, and `--port` only of PORT.
 - Only a line feed ends a line. An accent that's a character of its own takes a column.

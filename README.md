@@ -81,9 +81,11 @@ The call fails for a name that isn't an ASCII identifier, is given two values, o
 | `short` | A value of under four characters |
 | `plain_number`, `plain_word` | `5000`, `admin` |
 | `part_of_name` | `example.com` in `api.example.com`, `ann` in `ann-marie`, `fd00::1` in `fd00::1:2` |
-| `inside_path` | `/home/ann` in `/mnt/home/ann` or `"$ROOT"/home/ann` |
+| `inside_path` | `/home/ann` in `/mnt/home/ann` or `"$ROOT"/home/ann`, `/app` in `http://app:3000`, `./build` in `../build` |
 
 The first three are dropped after a label that is the variable's whole name, such as `db.port =` or `--db-port` for DB_PORT. Any other label leaves them, even `port =`, and so do a comma and a digit after the value, as in `rate = 3,14`.
+
+A value that holds a slash or a backslash is `inside_path` if the character just before it is part of a word, or is a slash, a backslash, a dot, `<` or a backtick. That also doubts `/app` in `file:///app`. A value that begins with a slash is doubted after `~`, `*`, `+`, `%`, `)` or `}` too, and after a quote or a slash that follows one of those, a word or a dot. No label drops this doubt.
 
 ## Decisions
 Each has a variable's name and a place, such as one from an earlier report. Only the place's `start` and `end` are read. Repeating a decision is harmless, and their order never changes a result that succeeds.
@@ -166,6 +168,7 @@ PORT=9090 ROOT=/srv/blog envsubst '$PORT $ROOT' < site.conf.template > site.conf
 - A value of under eight characters isn't reported at all where it cuts through letters or digits, and can't be chosen there. So **a short password can stay in a template with an empty report,** as `hunter2` does in `mysql -phunter2`. The same goes for one in unspaced Chinese, or straight after a written `\n`.
 - No value is found where it's spelled another way, such as in another case, escaped, encoded or split across lines.
 - Hyphens, dots, symbols and invisible direction marks don't join a word, and other commas don't join a number. So a piece of `ann-marie` or `3,14` can be replaced.
+- `inside_path` only reads what's just before a value that has a slash or a backslash. So it misses `shop_v2` in `/srv/shop_v2`, `\Users\ann` in `D:\Users\ann` or `%ROOT%\Users\ann`, `srv/shop` in `${ROOT}srv/shop`, and `/home/ann` in `/home/ann@corp`.
 - A tie competes with overlapping values like any other match. If it wins, the shorter values inside it stay literal too, with no entries of their own.
 - Text that only begins like markup is refused if the syntax has no escape for it. `envsubst()` refuses `${A:-x}`, though `envsubst_only` doesn't, and an opening of `env(` refuses the word `open`.
 - A Jinja template of a CRLF file is exact, so each of its lines ends with `{{ '\r' }}`.

@@ -43,7 +43,7 @@ pub fn Judge.doubts_about(edit self, start: Size, end: Size, name: Str) -> List<
   }
 
   if continues_name(@text, start, end) { doubts.push(:part_of_name) }
-  if value.starts_with("/") and continues_path(@text, start) { doubts.push(:inside_path) }
+  if is_inside_path(@text, start, value) { doubts.push(:inside_path) }
   doubts
 }
 
@@ -129,6 +129,18 @@ fn joins_words(text: Str, at: Int) -> Bool {
     and is_word_char(before)
     and char_at(text, at + 1) is some(after)
     and is_word_char(after)
+}
+
+fn is_inside_path(text: Str, start: Size, value: Str) -> Bool {
+  (value.starts_with("/") and continues_path(text, start))
+    or ((value.has('/') or value.has('\\')) and runs_on(text, start))
+}
+
+// Whether a path here would be run on from what's before it, as in /mnt/srv, ../build, http://app,
+// </config> or `pwd`/bin.
+fn runs_on(text: Str, at: Size) -> Bool {
+  char_before(text, at) is some(char)
+    and (is_word_char(char) or char is '/' | '\\' | '.' | '<' | '`')
 }
 
 // Whether a slash here would carry on a path such as /mnt, .., ~, ${ROOT} or %ROOT%, even after a

@@ -8,7 +8,6 @@ fn doubts(text: Str, setting: Str) -> List<Doubt> {
 
 test "a distinctive value that stands alone isn't doubted" {
   expect doubts("cd /home/ann/app", "HOME=/home/ann") == []
-  expect doubts("file:///home/ann/.profile", "HOME=/home/ann") == []
   expect doubts("Mail ann@example.com.", "DOMAIN=example.com") == []
   expect doubts("ping 10.0.0.1", "HOST=10.0.0.1") == []
 }
@@ -149,6 +148,7 @@ test "a path is doubted in a URL's host, a closing tag or any other path" {
     ("/mnt/", "srv/shop", ""),
     (`D:\backup`, `\Users\ann`, ""),
     ("`pwd`", "/home/ann", ""),
+    ("file://", "/home/ann", "/.profile"),
   )
 
   text = before + value + after

@@ -64,9 +64,9 @@ test "a piece with a slash from the middle of a path, a URL or a tag is never re
   )
 
   parts: List<Text> = rest.split('|').map(part => part)
-  for piece in pieces_of(parts) + [parts.join("")] {
-    text = "a = {front}{parts.join("")}"
-    if piece.has('/') or piece.has('\\') { expect_no_silent_match(text, piece) }
+  whole = parts.join("")
+  for piece in pieces_of(parts) + [whole] {
+    if piece.has('/') or piece.has('\\') { expect_no_silent_match("x = {front}{whole}", piece) }
   }
 }
 
