@@ -161,3 +161,20 @@ test "a path that stands alone isn't doubted, nor is a host after its slashes" {
   expect template.replacements.size == 3 and is_done(template)
   expect doubts("https://example.com/x", "DIR=example.com") == []
 }
+
+test "part of a longer name is doubted when the value has the dot or the hyphen" {
+  (before, value, after, expected) = each(
+    ("source prod", ".env", "", "source prod$V"),
+    ("", "www.", "example.com", `${V}example.com`),
+    ("cp not", "-prod-", "db x", `cp not${V}db x`),
+  )
+
+  text = before + value + after
+  expect template_of(text, ["V={value}"]).text == expected
+  expect doubts(text, "V={value}") == [:part_of_name]
+}
+
+test "a value's own dot isn't doubted unless it's between words" {
+  template = template_of("source .env ./.env", ["V=.env"])
+  expect template.text == "source $V ./$V" and is_done(template)
+}
