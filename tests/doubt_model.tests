@@ -16,13 +16,15 @@ pub fn model_doubts(before: Str, value: Str, after: Str, name: Str) -> List<Doub
     }
   }
 
-  backward = shape_of(before).bytes.reversed()
-  if goes_on(backward, shape_of(value + after).bytes)
-      or goes_on(shape_of(after).bytes, shape_of(before + value).bytes.reversed())
+  shape = shape_of(before + value + after)
+  start = before.char_count()
+  end = start + value.char_count()
+  if joints_of(shape).any(at => [start - 1, start, end - 1, end].has(at))
       or is_in_address(before, value, after) {
     doubts.push(:part_of_name)
   }
 
+  backward = shape[..start].bytes.reversed()
   nearest = if backward is ['"' | '\'' | '/', ..] { backward.get(1) } else { backward.first() }
   ends_path = nearest is some(last) and (word_parts.has(last) or `.~*+%)}`.has(last))
   is_run_on = backward.first() is some(last) and (word_parts.has(last) or "/\\.<`".has(last))
@@ -94,9 +96,13 @@ fn is_in_address(before: Str, value: Str, after: Str) -> Bool {
     )
 }
 
-// Whether punctuation joins the value to another word. Both sides are read from the joint.
-fn goes_on(outward: [u8], inward: [u8]) -> Bool {
-  outward is ['.' | '-' | '+' | '~', next, ..]
-    and word_parts.has(next)
-    and word_parts.has(inward[0])
+// Where punctuation joins two words into a longer name.
+fn joints_of(shape: Str) -> List<Int> {
+  List
+    .filled_by(shape.size, at => at)
+    .filter(
+      at => shape.bytes.slice(at - 1, at + 2) is some([left, '.' | '-' | '+' | '~', right])
+        and word_parts.has(left)
+        and word_parts.has(right)
+    )
 }

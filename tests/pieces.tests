@@ -31,10 +31,7 @@ test "a piece of an IPv6 address, a MAC address or a time is never replaced sile
 test "a piece of a host, a mailbox or a version is never replaced silently" {
   joints = [each(".", "-", "+", "~"), each(".", "-", "+", "~"), each(".", "-", "+", "~")]
   parts: List<Text> = ["mary2", joints[0], "1.2.3", joints[1], "José7", joints[2], "rc10"]
-  for piece in pieces_of(parts) {
-    is_words = piece.trim_chars(ascii_set(".-+~")) == piece
-    if is_words { expect_no_silent_match("x = {parts.join("")}", piece) }
-  }
+  for piece in pieces_of(parts) { expect_no_silent_match("x = {parts.join("")}", piece) }
 }
 
 test "a piece of a number is never replaced silently, even after its own label" {
