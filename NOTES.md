@@ -37,7 +37,7 @@
 - For what's passed over, a digit is a decimal digit, so `²` and `Ⅷ` are neither digits nor letters. An accent is any combining mark, but not an invisible character such as a joiner, a soft hyphen or an emoji's variation selector.
 - A value's length is counted in Unicode characters, so an accent that's a character of its own counts as one.
 - A plain word may have accents and marks such as apostrophes, and a plain number may have any of a number's marks, and commas between any of its digits.
-- A `.`, `-`, `+` or `~` between words makes a longer name. A colon only does for a value made of colons and hexadecimal digits, so a host isn't doubted for its port.
+- A `.`, `-`, `+` or `~` between words makes a longer name, whether it's just outside the value or is its first or last character. A colon only does for a value made of colons and hexadecimal digits, so a host isn't doubted for its port.
 - A path that begins with a slash is doubted after any quote that follows a word, so also in `f"/home/ann"`.
 - A label's words may be joined by `_`, `-` or `.`, and ASCII case is ignored. At least one space, tab, `=`, `:`, quote or `>` comes between it and the value, and nothing else does.
 - A label drops a doubt only if it's the variable's whole name. A `_`, `-` or `.` in front of the label is ignored, but underscores that begin the name have to be there: `_port` is the label of PORT and of _PORT, and `--port` only of PORT.

@@ -80,7 +80,7 @@ The call fails for a name that isn't an ASCII identifier, is given two values, o
 |-|-|
 | `short` | A value of under four characters |
 | `plain_number`, `plain_word` | `5000`, `admin` |
-| `part_of_name` | `example.com` in `api.example.com`, `ann` in `ann-marie`, `fd00::1` in `fd00::1:2` |
+| `part_of_name` | `example.com` in `api.example.com`, `ann` in `ann-marie`, `.env` in `prod.env`, `fd00::1` in `fd00::1:2` |
 | `inside_path` | `/home/ann` in `/mnt/home/ann` or `"$ROOT"/home/ann`, `/app` in `http://app:3000`, `./build` in `../build` |
 
 The first three are dropped after a label that is the variable's whole name, such as `db.port =` or `--db-port` for DB_PORT. Any other label leaves them, even `port =`, and so do a comma and a digit after the value, as in `rate = 3,14`.

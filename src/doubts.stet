@@ -109,8 +109,10 @@ fn Label.is_whole_name(self, name: Str) -> Bool {
     and @front.ends_with(name[..name.size - words.size])
 }
 
+// A joint may be just outside the span, or just inside it, as for .env in prod.env.
 fn continues_name(text: Str, start: Size, end: Size) -> Bool {
-  joins_words(text, start - 1) or joins_words(text, end) or continues_address(text, start, end)
+  [start - 1, start, end - 1, end].any(at => joins_words(text, at))
+    or continues_address(text, start, end)
 }
 
 // Whether the span is part of an IPv6 address, a MAC address or a time. A colon doesn't join other
