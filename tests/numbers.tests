@@ -4,7 +4,7 @@ import unexpand { Doubt }
 import unicode
 import /src/boundaries { Boundaries }
 import ./boundary_model { model_boundaries }
-import ./helpers { template_of }
+import ./helpers { passed_in, template_of }
 
 // The boundaries, counted in characters.
 fn cuts(text: Str) -> List<Int> {
@@ -50,4 +50,14 @@ test "other digits, signs and points are cut just where ASCII ones are" {
       expect (respelled, cuts(respelled)) == (respelled, model_boundaries(text))
     }
   }
+}
+
+test "a number that's grouped with a figure space stays whole" {
+  text = "price = 12\u{2007}500"
+  (value, start, end) = each(("12", 8, 10), ("500", 13, 16))
+  template = template_of(text, ["PRICE={value}"])
+  expect template.text == text and passed_in(template) == [("PRICE", start, end)]
+
+  whole = template_of(text, ["TOTAL=12\u{2007}500"])
+  expect whole.text == "price = $TOTAL" and whole.replacements[0].doubts == [:plain_number]
 }
