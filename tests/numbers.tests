@@ -2,6 +2,7 @@
 
 import unexpand { Doubt }
 import unicode
+import extra/ucd/breaks
 import /src/boundaries { Boundaries }
 import ./boundary_model { model_boundaries }
 import ./helpers { passed_in, template_of }
@@ -60,4 +61,17 @@ test "a number that's grouped with a figure space stays whole" {
 
   whole = template_of(text, ["TOTAL=12\u{2007}500"])
   expect whole.text == "price = $TOTAL" and whole.replacements[0].doubts == [:plain_number]
+}
+
+test "a space joins digits just if it's the thin one, or Unicode allows no line break at it" {
+  for code in 0..0x20000 {
+    space = Char.of(u32(code)) else continue
+    if unicode.category(space) is not :space_separator { continue }
+    number = "12{space}500"
+    if space == '\u{2009}' or breaks.line_segments(number).count() == 1 {
+      expect_one_number(number)
+    } else {
+      expect (code, cuts(number)) == (code, [0, 2, 3, 6])
+    }
+  }
 }
