@@ -32,7 +32,7 @@
 - Underscores and apostrophes join a word. Hyphens and dots don't, so `ann` in `ann-marie` is replaced and listed as a coincidence. Nor do symbols or invisible direction marks.
 - Between letters, punctuation joins a word wherever Unicode's word rules say so, as in `col·legi`. Dots, colons, hyphens and double quotes are the exceptions.
 - The straight quote in `b'text'` (or after `f`, `r`, `u`, `br`, `rb`, `fr` or `rf`) and in `-p'text'` isn't an apostrophe. Nor is one between a digit and a letter, as in `80's`.
-- A number includes its sign, points, exponent and thousands commas, as in `1.e-05` and `-1,500.25`, and an apostrophe or a no-break or thin space between digits, as in `1'500`. That goes for any script's digits, the minus sign `−`, and the Arabic and full-width marks. A hyphen after a word or a closing bracket isn't a sign.
+- A number includes its sign, points, exponent and thousands commas, as in `1.e-05` and `-1,500.25`, and an apostrophe or a no-break, figure or thin space between digits, as in `1'500`. That goes for any script's digits, the minus sign `−`, and the Arabic and full-width marks. A hyphen after a word or a closing bracket isn't a sign.
 - A comma is a list's unless it groups digits in threes. So `3,14` and `12,34,567` come apart, and a piece of one is replaced and listed as a coincidence, as is the exponent in `0x1p-5` or `1.5d-5`.
 - For what's passed over, a digit is a decimal digit, so `²` and `Ⅷ` are neither digits nor letters. An accent is any combining mark, but not an invisible character such as a joiner, a soft hyphen or an emoji's variation selector.
 - A value's length is counted in Unicode characters, so an accent that's a character of its own counts as one.

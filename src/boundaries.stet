@@ -190,7 +190,7 @@ fn numeral_of(char: Char) -> Char {
     '＋' => '+'
     '\u{66b}' | '．' => '.'
     '，' => ','
-    '’' | '＇' | '\u{66c}' | '\u{a0}' | '\u{2009}' | '\u{202f}' => '\''
+    '’' | '＇' | '\u{66c}' | '\u{a0}' | '\u{2007}' | '\u{2009}' | '\u{202f}' => '\''
     else => if unicode.is_digit(char) { '0' } else { char }
   }
 }

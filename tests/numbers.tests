@@ -28,7 +28,7 @@ test "the digits of every script make a number" {
 }
 
 test "each mark that groups digits stays in its number" {
-  mark = each(",", "，", "'", "’", "＇", "\u{66c}", "\u{a0}", "\u{2009}", "\u{202f}")
+  mark = each(",", "，", "'", "’", "＇", "\u{66c}", "\u{a0}", "\u{2007}", "\u{2009}", "\u{202f}")
   digit = each("1", "١", "１")
   expect_one_number("0,000,000.00".replace("0", digit).replace(",", mark))
   expect cuts("{digit}{mark}={mark}{digit}") == [0, 1, 2, 3, 4, 5]
