@@ -29,3 +29,7 @@ test "accents and other scripts are as the model says" {
 test "apostrophes and quotes are as the model says" {
   expect_all_agree(["'s", "’s", "'", "p", "b", "f", "r", "u", "é", "-", " ", "\t"], 4)
 }
+
+test "an emoji's selector is as the model says" {
+  expect_all_agree(["\u{fe0f}", "😀", "\u{301}", "b", "1", "-", ".", "'"], 5)
+}

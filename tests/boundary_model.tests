@@ -3,11 +3,12 @@
 
 // Gives each character one byte for its kind. An ASCII letter is `a`, unless it could be in an
 // exponent or a quote's prefix, and any other letter is `L`. A digit is `0`, an accent is `^`, and
-// any other part of a word is `_`. A curly apostrophe is `Q`. Outside ASCII, this knows only what
-// the generated texts use.
+// any other part of a word is `_`. A curly apostrophe is `Q`. U+FE0F is an accent after a part of a
+// word, and `V` anywhere else. Outside ASCII, this knows only what the generated texts use.
 pub fn shape_of(text: Str) -> Text {
   var shape = ""
   for char in text.chars {
+    is_in_word = shape.bytes.last() is some(last) and word_parts.has(last)
     shape.push_char(match char {
       'e' | 'E' => 'e'
       'b' | 'f' | 'r' | 'u' => char
@@ -15,6 +16,7 @@ pub fn shape_of(text: Str) -> Text {
       'é' | '端' => 'L'
       '0'..='9' | '٨' => '0'
       '\u{301}' | '\u{200d}' => '^'
+      '\u{fe0f}' => if is_in_word { '^' } else { 'V' }
       '²' => '_'
       '’' => 'Q'
       '—' | '😀' | '^' => '#'
@@ -52,7 +54,7 @@ pub fn model_boundaries(text: Str) -> List<Int> {
 // The size of the longest piece at the front of `rest` that mustn't be cut.
 fn unit_size(before: Str, rest: Str) -> Int {
   var size = rest.skip(0, word_parts)
-  if rest.get(1) == '^' { size = max(size, 2) }
+  if rest.get(1) is some('^' | 'V') { size = max(size, 2) }
   if has_apostrophe(before + rest[..1], rest[1..]) { size = max(size, 3) }
   for numeral in inner_numerals {
     if rest.starts_with(numeral) { size = max(size, numeral.size) }

@@ -41,8 +41,9 @@ fn has_label(before: Str, name: Str) -> Bool {
 
   if chars.size == before.char_count() { return false }
 
+  shape = shape_of(before)
   var label = ""
-  while chars.pop() is some(char) and (char is '-' | '.' or word_parts.has(shape_of("{char}")[0])) {
+  while chars.pop() is some(char) and (char is '-' | '.' or word_parts.has(shape[chars.size])) {
     label = "{char.lower_ascii()}{label}"
   }
 

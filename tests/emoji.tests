@@ -1,5 +1,6 @@
 // A keyboard types many an emoji as a symbol and then the selector U+FE0F.
 
+import unexpand { Doubt }
 import ./helpers { choose, is_done, passed_in, template_of }
 
 test "a hyphen after an emoji is the number's sign" {
@@ -19,4 +20,28 @@ test "a selector is only parted from its symbol by choice" {
   template = template_of("❄\u{fe0f}", ["S=❄"])
   expect template.text == "❄\u{fe0f}" and passed_in(template) == [("S", 0, 3)]
   expect template_of("❄\u{fe0f}", ["S=❄"], decisions: [choose("S", 0, 3)]).text == "$\{S}\u{fe0f}"
+}
+
+const fragments: List<Text> = ["@", "env", "b", "80", "/app", "-", ".", "'", " "]
+
+// The template without its selectors, each replacement's doubts, and the names passed over.
+fn outcome_of(text: Str) -> (Text, List<List<Doubt>>, List<Text>) {
+  template = template_of(text, ["ENV=env", "B=80", "DIR=/app", "EXT=.env"])
+  (
+    template.text.replace("\u{fe0f}", ""),
+    template.replacements.map(found => found.doubts),
+    passed_in(template).map(passed => passed.0),
+  )
+}
+
+test "selectors after a symbol change nothing that's replaced, doubted or passed over" {
+  emoji = each("❄\u{fe0f}", "❄\u{fe0f}\u{fe0f}")
+  var texts: List<Text> = [""]
+  for _ in 0..4 {
+    texts = texts.flat_map(text => fragments.map(fragment => text + fragment))
+    for text in texts.filter(text => text.has('@')) {
+      expect (text, outcome_of(text.replace("@", emoji)))
+        == (text, outcome_of(text.replace("@", "❄")))
+    }
+  }
 }

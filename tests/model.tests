@@ -17,6 +17,7 @@ const themes: List<List<Text>> = [
   ["fd00", "1", "g", ":", ":", "+", "~", " ", "/a", "/", "\"", "'", "%"],
   ["/home", "/", "ann", "é", "80", ".", ".", "-", "~", "*", ")", `}`, "]", " "],
   ["/", "\\", "srv", "é", "1", ".", "<", ">", "`", ":", "\"", " "],
+  ["\u{fe0f}", "\u{fe0f}", "😀", "port", "a", "80", "/", "-", ".", "'", "="],
   ["ab", "abab", "ababa", "é", "端端端", "e\u{301}", "11", "1111", "٨", " "],
 ]
 
