@@ -30,6 +30,7 @@
 - A possible coincidence is replaced, and listed.
 - Letters and digits of every script make words, along with their accents. So nothing is replaced inside unspaced Chinese, in `-p8080`, or straight after a written `\n`, unless it's chosen.
 - Underscores and apostrophes join a word. Hyphens and dots don't, so `ann` in `ann-marie` is replaced and listed as a coincidence. Nor do symbols or invisible direction marks.
+- An emoji's selector, U+FE0F, is part of a word only if what it follows is, so not after a symbol or at the start of the text. That goes for signs, quotes, labels and doubts too. Either way, it's only parted from what it follows by a choice.
 - Between letters, punctuation joins a word wherever Unicode's word rules say so, as in `col·legi`. Dots, colons, hyphens and double quotes are the exceptions.
 - The straight quote in `b'text'` (or after `f`, `r`, `u`, `br`, `rb`, `fr` or `rf`) and in `-p'text'` isn't an apostrophe. Nor is one between a digit and a letter, as in `80's`.
 - A number includes its sign, points, exponent and thousands commas, as in `1.e-05` and `-1,500.25`, and an apostrophe or a no-break, figure or thin space between digits, as in `1'500`. That goes for any script's digits, the minus sign `−`, and the Arabic and full-width marks. A hyphen after a word or a closing bracket isn't a sign.

@@ -167,7 +167,7 @@ PORT=9090 ROOT=/srv/blog envsubst '$PORT $ROOT' < site.conf.template > site.conf
 - Underscores and apostrophes join a word, and a comma that could group thousands joins a number. So nothing is replaced in `shop_prod`, `N'ann'` or the list `80,443`. Values there are passed over, unless you choose them.
 - A value of under eight characters isn't reported at all where it cuts through letters or digits, and can't be chosen there. So **a short password can stay in a template with an empty report,** as `hunter2` does in `mysql -phunter2`. The same goes for one in unspaced Chinese, or straight after a written `\n`.
 - No value is found where it's spelled another way, such as in another case, escaped, encoded or split across lines.
-- Hyphens, dots, symbols and invisible direction marks don't join a word, and other commas don't join a number. So a piece of `ann-marie` or `3,14` can be replaced.
+- Hyphens, dots, symbols (even with the U+FE0F that makes one an emoji) and invisible direction marks don't join a word, and other commas don't join a number. So a piece of `ann-marie` or `3,14` can be replaced.
 - `inside_path` only reads what's just before a value that has a slash or a backslash. So it misses `shop_v2` in `/srv/shop_v2`, `\Users\ann` in `D:\Users\ann` or `%ROOT%\Users\ann`, `srv/shop` in `${ROOT}srv/shop`, and `/home/ann` in `/home/ann@corp`.
 - A tie competes with overlapping values like any other match. If it wins, the shorter values inside it stay literal too, with no entries of their own.
 - Text that only begins like markup is refused if the syntax has no escape for it. `envsubst()` refuses `${A:-x}`, though `envsubst_only` doesn't, and an opening of `env(` refuses the word `open`.
@@ -211,7 +211,7 @@ That each tie, and each replacement that you didn't choose, really holds its val
 
 ## What's only tested
 - That no call panics, that the search misses nothing and invents nothing, and that ordinary values aren't `ValuesTooLarge`.
-- The other boundaries: other scripts, accents, apostrophes, thousands, and the other signs and points. They're compared with a slow model on every short text made from some sets of fragments. Every script's digits are tried too, and every punctuation mark is compared with Unicode's rules for words.
+- The other boundaries: other scripts, accents, emoji selectors, apostrophes, thousands, and the other signs and points. They're compared with a slow model on every short text made from some sets of fragments. Every script's digits are tried too. Every punctuation mark is compared with Unicode's rules for words, and every space with its rules for line breaks.
 - The doubts and labels, lines and columns, the order of `passed_over` and its names, and which of two equal covers wins. They're compared with a slow model on generated texts, along with the places in all three lists. The doubts are rules of thumb, so a replacement that has none can still be a coincidence.
 - That neither repeats nor the order of the decisions change a result, and that answering each report leads to one with nothing to check. They're tried on generated texts, where decisions and their faults are compared with the slow model too.
 - What counts as a name, what each syntax takes for markup, that the presets but envsubst's can escape any text, and that `expand` refuses a bad template.

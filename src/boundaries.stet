@@ -1,11 +1,13 @@
 // Where a match may start or end: anywhere but inside a word or a number.
 
 import unicode
+import ./words { Words, char_at, char_before, is_attached }
 
-pub type Boundaries { pub readonly text: Str, grouping_commas: Set<Int> }
+pub type Boundaries { pub readonly text: Str, words: Words, grouping_commas: Set<Int> }
+  claim @words.text == @text
 
 pub fn Boundaries.new(text: Str) -> Boundaries {
-  Boundaries { text, grouping_commas: find_grouping_commas(text) }
+  Boundaries { text, words: Words(text), grouping_commas: find_grouping_commas(text) }
 }
 
 // Whether the text may be cut at this byte offset.
@@ -13,7 +15,7 @@ pub fn Boundaries.has(self, at: Size) -> Bool {
   claim if result { not splits_ascii_word(@text, at) }
   claim if is_plain_gap(@text, at) { result }
 
-  @text.is_boundary(at) and not is_inside_word(@text, at) and not @is_inside_number(at)
+  @text.is_boundary(at) and not is_inside_word(@words, at) and not @is_inside_number(at)
 }
 
 pub spec fn is_between_boundaries(text: Str, start: Size, end: Size) -> Bool {
@@ -122,24 +124,25 @@ fn counts_as_letter(char: Char) -> Bool {
   unicode.is_letter(char) or (is_attached(char) and not unicode.is_default_ignorable(char))
 }
 
-fn is_inside_word(text: Str, at: Size) -> Bool {
-  before = char_before(text, at) else return false
-  after = char_at(text, at) else return false
-  (is_word_char(before) and is_word_char(after))
+fn is_inside_word(words: Words, at: Size) -> Bool {
+  before = char_before(words.text, at) else return false
+  after = char_at(words.text, at) else return false
+  before_at = at - before.utf8_size()
+  (words.is_part(before, before_at) and words.is_part(after, at))
     or is_attached(after)
-    or joins_letters(text, at, after)
-    or joins_letters(text, at - before.utf8_size(), before)
+    or joins_letters(words, at, after)
+    or joins_letters(words, before_at, before)
 }
 
 // Whether `char`, which is at `at`, is within a word as in can't or col·legi, and not a quote as in
 // b'text' or -p'secret'.
-fn joins_letters(text: Str, at: Size, char: Char) -> Bool {
+fn joins_letters(words: Words, at: Size, char: Char) -> Bool {
   is_word_mark(char)
-    and char_before(text, at) is some(before)
-    and is_letter_or_accent(before)
-    and char_at(text, at + char.utf8_size()) is some(after)
+    and char_before(words.text, at) is some(before)
+    and words.is_letter_or_accent(before, at - before.utf8_size())
+    and char_at(words.text, at + char.utf8_size()) is some(after)
     and unicode.is_letter(after)
-    and not (char == '\'' and ends_with_quote_prefix(text[..at]))
+    and not (char == '\'' and follows_quote_prefix(words, at))
 }
 
 // Punctuation that's part of a word when it's between letters: apostrophes, middle dots, and the
@@ -150,32 +153,16 @@ pub fn is_word_mark(char: Char) -> Bool {
     or char is '\u{55a}'..='\u{55c}' | '\u{55e}' | '\u{55f}' | '\u{5f3}' | '\u{5f4}'
 }
 
-fn ends_with_quote_prefix(text: Str) -> Bool {
-  // Many matches may start after one long word, so this reads only as much as a prefix and the
-  // character before it could take.
-  (rest, word) = unicode.split_suffix_where(text.last_bytes(8), is_word_char)
-  is_option = word.size == 1
-    and rest.strip_suffix("-") is some(earlier)
-    and (earlier.is_empty() or earlier[earlier.size - 1].is_space())
-  is_option or word is "b" | "f" | "r" | "u" | "br" | "rb" | "fr" | "rf"
-}
+const quote_prefixes: List<Text> = ["b", "f", "r", "u", "br", "rb", "fr", "rf"]
 
-// A letter or a digit of any script, an underscore, or something that's attached to one.
-pub fn is_word_char(char: Char) -> Bool {
-  if Int(char) < 128 { return char is 'a'..='z' | 'A'..='Z' | '0'..='9' | '_' }
-  unicode.is_letter(char)
-    or unicode.category(char) is :decimal_number | :letter_number | :other_number
-      | :connector_punctuation
-    or is_attached(char)
-}
-
-pub fn is_letter_or_accent(char: Char) -> Bool { unicode.is_letter(char) or is_attached(char) }
-
-// A combining accent, a soft hyphen or an invisible joiner, which belongs to what comes before it.
-fn is_attached(char: Char) -> Bool {
-  if Int(char) < 128 { return false }
-  unicode.category(char) is :nonspacing_mark | :spacing_mark | :enclosing_mark
-    or char is '\u{ad}' | '\u{200c}' | '\u{200d}' | '\u{2060}'
+// Whether the letter before this offset is an option, or ends a prefix that's a whole word.
+fn follows_quote_prefix(words: Words, at: Size) -> Bool {
+  text = words.text
+  is_option = text.get(at - 2) == '-' and (at == 2 or text[at - 3].is_space())
+  is_option
+    or quote_prefixes.any(
+      prefix => text[..at].ends_with(prefix) and not words.has_part_before(at - prefix.size)
+    )
 }
 
 // The ASCII character that does the same job in a number. Every digit is a 0, and each mark that
@@ -217,7 +204,7 @@ fn split_last(text: Str) -> (Char, Str)? {
 
 fn Boundaries.is_inside_number(self, at: Size) -> Bool {
   (_, earlier) = split_last(@text[..at]) else return false
-  @joins_digits(at) or @joins_digits(earlier.size) or leads_number(@text, earlier.size)
+  @joins_digits(at) or @joins_digits(earlier.size) or leads_number(@words, earlier.size)
 }
 
 // Whether this is the punctuation in the middle of 1.5, 10.0.0.1, 1,500, 1'500, 1e-5 or 1.e-5.
@@ -245,18 +232,19 @@ fn ends_with_mantissa(text: Str) -> Bool {
 }
 
 // Whether this is the sign or the point at the front of -5, .5 or -.5. It isn't in web-5 or 1..5.
-fn leads_number(text: Str, at: Size) -> Bool {
+fn leads_number(words: Words, at: Size) -> Bool {
+  text = words.text
   could_lead = match split_first(text[at..]) {
     some(('+' | '-', after)) => starts_with_digit(after) or starts_with_fraction(after)
     some(('.', after)) => starts_with_digit(after) and split_last(text[..at]) is not some(('.', _))
     else => false
   }
 
-  could_lead and not follows_term(text, at)
+  could_lead and not follows_term(words, at)
 }
 
-fn follows_term(text: Str, at: Int) -> Bool {
-  char_before(text, at) is some(char) and (is_word_char(char) or char is ')' | ']' | '}')
+fn follows_term(words: Words, at: Int) -> Bool {
+  words.has_part_before(at) or words.text.get(at - 1) is some(')' | ']' | '}')
 }
 
 fn starts_with_fraction(text: Str) -> Bool {
@@ -310,14 +298,4 @@ fn is_grouped_number(run: [u8]) -> Bool {
   first.size <= 3
     and groups.split(',').all(group => group.size == 3)
     and (fraction else []).all(byte => byte.is_digit())
-}
-
-pub fn char_before(text: Str, at: Int) -> Char? {
-  var before = text[..at]
-  before.next_back()
-}
-
-pub fn char_at(text: Str, at: Int) -> Char? {
-  var after = text[at..]
-  after.next_char()
 }

@@ -1,9 +1,8 @@
 // Judges whether a match could be a coincidence.
 
 import unicode
-import ./boundaries {
-  char_at, char_before, is_letter_or_accent, is_word_char, is_word_mark, numerals_of,
-}
+import ./boundaries { is_word_mark, numerals_of }
+import ./words { Words, char_before }
 
 // A reason why a place might hold a variable's value only by chance.
 pub table Doubt | description: Str {
@@ -23,27 +22,28 @@ const address_parts = ascii_set("0123456789abcdefABCDEF:")
 
 // Judges spans in the order of their starts. It remembers the label that comes before `at`, so that
 // a long run of separators isn't read again for each match in it.
-pub type Judge { text: Str, at: Size = 0, label: Label = Label {} }
+pub type Judge { words: Words, at: Size = 0, label: Label = Label {} }
 
 // A label's words are in lower case and joined by underscores, as a name's are. `front` is the
 // joints that come before them, such as an option's dashes.
 type Label { front: Text = "", words: Text = "" }
 
-pub fn Judge.new(text: Str) -> Judge { Judge { text } }
+pub fn Judge.new(text: Str) -> Judge { Judge { words: Words(text) } }
 
 // Returns the reasons to doubt that `text[start..end]` stands for the variable `name`.
 pub fn Judge.doubts_about(edit self, start: Size, end: Size, name: Str) -> List<Doubt> {
   require @at <= start
 
-  value = @text[start..end]
+  text = @words.text
+  value = text[start..end]
   var doubts = List<Doubt>()
   if doubt_about_value(value) is some(doubt)
-      and (may_have_fraction(@text, end) or not @is_labeled(start, name)) {
+      and (may_have_fraction(text, end) or not @is_labeled(start, name)) {
     doubts.push(doubt)
   }
 
-  if continues_name(@text, start, end) { doubts.push(:part_of_name) }
-  if is_inside_path(@text, start, value) { doubts.push(:inside_path) }
+  if continues_name(@words, start, end) { doubts.push(:part_of_name) }
+  if is_inside_path(@words, start, value) { doubts.push(:inside_path) }
   doubts
 }
 
@@ -56,10 +56,11 @@ fn doubt_about_value(value: Str) -> Doubt? {
 
 // Letters and their accents, with marks such as apostrophes only between them.
 fn is_plain_word(value: Str) -> Bool {
+  words = Words(value)
   var is_in_letters = false
-  for char in value.chars {
+  for (at, char) in unicode.char_indices(value) {
     is_mark = is_in_letters and is_word_mark(char)
-    if not is_mark and not is_letter_or_accent(char) { return false }
+    if not is_mark and not words.is_letter_or_accent(char, at) { return false }
     is_in_letters = not is_mark
   }
 
@@ -81,22 +82,30 @@ fn may_have_fraction(text: Str, end: Size) -> Bool {
 
 // Whether `start` follows a label such as `db.port = ` or `--db-port `, for the name DB_PORT.
 fn Judge.is_labeled(edit self, start: Size, name: Str) -> Bool {
-  // Without a separator, each match in a-a-a would read the whole run as its label.
-  if start == 0 or not label_separators.has(@text[start - 1]) { return false }
+  text = @words.text
 
-  unread = @text[@at..start].trim_end_chars(label_separators)
-  if unread != "" { @label = last_label(@text[..@at + unread.size]) }
+  // Without a separator, each match in a-a-a would read the whole run as its label.
+  if start == 0 or not label_separators.has(text[start - 1]) { return false }
+
+  unread = text[@at..start].trim_end_chars(label_separators)
+  if unread != "" { @label = label_before(@words, @at + unread.size) }
   @at = start
   @label.is_whole_name(name)
 }
 
-// The words at the end of a text.
-fn last_label(text: Str) -> Label {
-  (_, label) = unicode.split_suffix_where(text, char => is_word_char(char) or char is '-' | '.')
-  words = label.trim_start_chars(label_joints)
+// The words that end at an offset.
+fn label_before(words: Words, end: Size) -> Label {
+  var start = end
+  while char_before(words.text, start) is some(char)
+      and (words.is_part(char, start - char.utf8_size()) or char is '-' | '.') {
+    start -= char.utf8_size()
+  }
+
+  label = words.text[start..end]
+  rest = label.trim_start_chars(label_joints)
   Label {
-    front: label[..label.size - words.size],
-    words: words.lower_ascii().replace("-", "_").replace(".", "_"),
+    front: label[..label.size - rest.size],
+    words: rest.lower_ascii().replace("-", "_").replace(".", "_"),
   }
 }
 
@@ -110,9 +119,9 @@ fn Label.is_whole_name(self, name: Str) -> Bool {
 }
 
 // A joint may be just outside the span, or just inside it, as for .env in prod.env.
-fn continues_name(text: Str, start: Size, end: Size) -> Bool {
-  [start - 1, start, end - 1, end].any(at => joins_words(text, at))
-    or continues_address(text, start, end)
+fn continues_name(words: Words, start: Size, end: Size) -> Bool {
+  [start - 1, start, end - 1, end].any(at => joins_words(words, at))
+    or continues_address(words.text, start, end)
 }
 
 // Whether the span is part of an IPv6 address, a MAC address or a time. A colon doesn't join other
@@ -125,30 +134,27 @@ fn continues_address(text: Str, start: Size, end: Size) -> Bool {
 }
 
 // Whether this is the joint in api.example.com, ann-marie, mary+ann or 1.2~rc1.
-fn joins_words(text: Str, at: Int) -> Bool {
-  text.get(at) is some('.' | '-' | '+' | '~')
-    and char_before(text, at) is some(before)
-    and is_word_char(before)
-    and char_at(text, at + 1) is some(after)
-    and is_word_char(after)
+fn joins_words(words: Words, at: Int) -> Bool {
+  words.text.get(at) is some('.' | '-' | '+' | '~')
+    and words.has_part_before(at)
+    and words.has_part_at(at + 1)
 }
 
-fn is_inside_path(text: Str, start: Size, value: Str) -> Bool {
-  (value.starts_with("/") and continues_path(text, start))
-    or ((value.has('/') or value.has('\\')) and runs_on(text, start))
+fn is_inside_path(words: Words, start: Size, value: Str) -> Bool {
+  (value.starts_with("/") and continues_path(words, start))
+    or ((value.has('/') or value.has('\\')) and runs_on(words, start))
 }
 
 // Whether a path here would be run on from what's before it, as in /mnt/srv, ../build, http://app,
 // </config> or `pwd`/bin.
-fn runs_on(text: Str, at: Size) -> Bool {
-  char_before(text, at) is some(char)
-    and (is_word_char(char) or char is '/' | '\\' | '.' | '<' | '`')
+fn runs_on(words: Words, at: Size) -> Bool {
+  words.has_part_before(at) or words.text.get(at - 1) is some('/' | '\\' | '.' | '<' | '`')
 }
 
 // Whether a slash here would carry on a path such as /mnt, .., ~, ${ROOT} or %ROOT%, even after a
 // closing quote or another slash.
-fn continues_path(text: Str, at: Size) -> Bool {
-  end = if text.get(at - 1) is some('"' | '\'' | '/') { at - 1 } else { at }
-  char_before(text, end) is some(char)
-    and (is_word_char(char) or char is '.' | '~' | '*' | '+' | '%' | ')' | '}')
+fn continues_path(words: Words, at: Size) -> Bool {
+  end = if words.text.get(at - 1) is some('"' | '\'' | '/') { at - 1 } else { at }
+  words.has_part_before(end)
+    or words.text.get(end - 1) is some('.' | '~' | '*' | '+' | '%' | ')' | '}')
 }

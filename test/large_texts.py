@@ -17,7 +17,7 @@ SLOWEST_RATIO = 15
 SLOWEST_DECIDED_RATIO = 3
 
 # One of each kind that the boundaries, the doubts or the escapes treat differently.
-PIECES = ["=", " ", "'", "a", "1", ",111", ".", "-", "/", "_", "$", "\n", "é", "\u0301"]
+PIECES = ["=", " ", "'", "a", "1", ",111", ".", "-", "/", "_", "$", "\n", "é", "\u0301", "\ufe0f"]
 
 
 def timed(driver, text, variables, **more):
@@ -53,6 +53,10 @@ def large_cases():
     endings = {f"A{k}": "'s" + "-" * k for k in range(5000)}
     text = "é" * 5 * n + endings["A4999"]
     yield "many matches at one apostrophe", text, endings, text, 5000
+
+    endings = {f"A{k}": "-" * (k + 1) for k in range(2000)}
+    emoji = "❄" + "\ufe0f" * 3 * n
+    yield "many matches after one emoji", emoji + endings["A1999"], endings, emoji + "$A1999", 0
 
 
 def check_large_texts(driver, plain):
