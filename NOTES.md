@@ -1,7 +1,8 @@
 # Notes
 
 ## Open questions
-- What should happen to a variable that isn't in envsubst's list, if the text has its value? envsubst wouldn't expand a reference to it (rule 1), and skipping it would cover less (rule 4). So for now the call fails with its name, as for a reserved name, but only if the template would use it.
+- Should other marks after a symbol be no part of a word, as U+FE0F is? For now they're part of one, since only U+FE0F was asked for. So after the text selector U+FE0E or the keycap in `#️⃣`, the 5000 of `-5000` is replaced, and listed as a coincidence.
+- Should the Mongolian vowel separator, U+180E, join a word? For now it doesn't, so a piece of such a word can be replaced, and is listed as a coincidence. Rule 2 suggests that it should (see REVIEWS.md).
 
 ## Rules that must always hold
 1. Expanding my template with the same variables gives my text back exactly, whatever I decide.
@@ -49,7 +50,7 @@
 - A decision about a variable whose value is empty always fails, since no place holds that value.
 - Bad variables are refused before bad decisions. If several decisions or reasons are at fault, the failure may give any one, but a choice is never blamed for overlapping one that has the wrong name or place.
 - A reserved name may be turned down, since the template doesn't write it there. So may one that isn't in envsubst's list.
-- A variable that isn't in envsubst's list still ties with others, outranks them and is passed over.
+- A variable that isn't in envsubst's list fails the call with its name, but only if the template would use it. It still ties with others, outranks them and is passed over.
 - A text's own reference to a listed name is refused, since envsubst has no escape for it, unless a replacement takes part of it away. So is one that a choice would make, as when `8080` is chosen in `$PORT8080`. That's a `CannotEscape` at the `$`, and not a `BadDecision`.
 - If several entries of envsubst's list aren't names, the failure gives the first.
 - The text is plain text. Its own quoting isn't parsed, and the references that it already has are escaped, or refused if there's no escape. So a script's template is for expanding, and not for running as it is.

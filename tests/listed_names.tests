@@ -103,6 +103,14 @@ test "a name that isn't listed is refused where it would be written" {
   expect made("8080 /srv", settings, ["PORT"], [turn_down("ROOT", 5, 9)]).text == "$PORT /srv"
 }
 
+test "a name that isn't listed fails the call, until it's turned down" {
+  text = "listen 8080; root /srv/shop;"
+  settings = ["PORT=8080", "ROOT=/srv/shop"]
+  expect made(text, settings, ["ROOT"]) fails :unlisted_name("PORT")
+  expect made(text, settings, ["ROOT"], [turn_down("PORT", 7, 11)]).text
+    == "listen 8080; root $ROOT;"
+}
+
 test "a name that isn't listed still ties, and is passed over" {
   template = made("8080 a_prod", ["PORT=8080", "WAIT=8080", "ENV=prod"], ["PORT"])
   expect template.text == "8080 a_prod"
