@@ -174,7 +174,7 @@ PORT=9090 ROOT=/srv/blog envsubst '$PORT $ROOT' < site.conf.template > site.conf
 - A Jinja template of a CRLF file is exact, so each of its lines ends with `{{ '\r' }}`.
 
 ## Cost
-Time and memory grow with the text, the result and the number of places that hold a value, counting those that overlap or are inside words. An 11 MB file with 10,000 variables takes about a second, and about as long with 100,000 decisions. Each place that's passed over takes about 150 bytes, and more for a tie. The search tables take up to a kilobyte for each byte of the values.
+Time and memory grow with the text, the result and the number of places that hold a value, counting those that overlap or are inside words. An 11 MB file with 10,000 variables takes about a second, and about as long with 100,000 decisions. Each place that's passed over takes about 150 bytes, and more for a tie. A long value such as `00000000` is passed over at every byte of a run of zeros. The search tables take up to a kilobyte for each byte of the values.
 
 ## What's proved
 These hold for every call of `make_template` that returns or fails, in every syntax, including your own, and whatever you decide. They're about how `expand` reads a template, and not about the real tools. A variable doesn't count at a place where you turned it down.

@@ -85,7 +85,7 @@ pub fn is_hidden(text: Str, start: Size, end: Size) -> Bool {
 
 pub spec fn is_reportable(text: Str, start: Size, end: Size) -> Bool {
   (not cuts_letters_or_digits(text, start) and not cuts_letters_or_digits(text, end))
-    or (text.slice(start, end) is some(value) and value.char_count() >= long_length)
+    or (text.slice(start, end) is some(value) and value.char_count() >= 8)
 }
 
 // Long values can overlap at every byte, so this only reads the front of one.
