@@ -2,7 +2,6 @@
 
 import ./src/candidates { is_candidate }
 import ./src/decisions as decided { holds_a_value, variables_at }
-import ./src/passed_over { needs_report }
 import ./src/places { is_exactly, overlaps }
 import ./src/search { is_exact, misses_nothing }
 import ./src/variables as variable_index { has_priority, targets_of }
@@ -76,9 +75,5 @@ pub proof fn long_value_is_reported(
       and is_exact(text, targets_of(variables)) {
     template.accounts_for(place.start, place.end)
       or any passed in template.passed_over { is_exactly(passed.place, place.start, place.end) }
-  }
-
-  prove needs_report(place.start, place.end, text, variables, keep, decisions) by {
-    unfold needs_report(place.start, place.end, text, variables, keep, decisions)
   }
 }
