@@ -211,7 +211,7 @@ That each tie, and each replacement that you didn't choose, really holds its val
 
 ## What's only tested
 - That no call panics, that the search misses nothing and invents nothing, and that ordinary values aren't `ValuesTooLarge`.
-- The other boundaries: other scripts, accents, emoji selectors, apostrophes, thousands, and the other signs and points. They're compared with a slow model on every short text made from some sets of fragments. Every script's digits are tried too. Every punctuation mark is compared with Unicode's rules for words, and every space with its rules for line breaks.
+- The other boundaries: other scripts, accents, emoji selectors, apostrophes, thousands, and the other signs and points. They're compared with a slow model on every short text made from some sets of fragments. Every script's digits are tried too. Every punctuation mark is compared with Unicode's rules for words, and every space with its list of no-break spaces.
 - The doubts and labels, lines and columns, the order of `passed_over` and its names, and which of two equal covers wins. They're compared with a slow model on generated texts, along with the places in all three lists. The doubts are rules of thumb, so a replacement that has none can still be a coincidence.
 - That neither repeats nor the order of the decisions change a result, and that answering each report leads to one with nothing to check. They're tried on generated texts, where decisions and their faults are compared with the slow model too.
 - What counts as a name, what each syntax takes for markup, that the presets but envsubst's can escape any text, and that `expand` refuses a bad template.

@@ -2,7 +2,6 @@
 
 import unexpand { Doubt }
 import unicode
-import extra/ucd/breaks
 import /src/boundaries { Boundaries }
 import ./boundary_model { model_boundaries }
 import ./helpers { passed_in, template_of }
@@ -63,12 +62,15 @@ test "a number that's grouped with a figure space stays whole" {
   expect whole.text == "price = $TOTAL" and whole.replacements[0].doubts == [:plain_number]
 }
 
+// The spaces that Unicode 17 marks as <noBreak>.
+const no_break_spaces = "\u{a0}\u{2007}\u{202f}"
+
 test "a space joins digits just if it's the thin one, or Unicode allows no line break at it" {
   for code in 0..0x20000 {
     space = Char.of(u32(code)) else continue
     if unicode.category(space) is not :space_separator { continue }
     number = "12{space}500"
-    if space == '\u{2009}' or breaks.line_segments(number).count() == 1 {
+    if space == '\u{2009}' or no_break_spaces.contains("{space}") {
       expect_one_number(number)
     } else {
       expect (code, cuts(number)) == (code, [0, 2, 3, 6])
