@@ -1,9 +1,5 @@
 # Notes
 
-## Open questions
-- Should other marks after a symbol be no part of a word, as U+FE0F is? For now they're part of one, since only U+FE0F was asked for. So after the text selector U+FE0E or the keycap in `#️⃣`, the 5000 of `-5000` is replaced, and listed as a coincidence.
-- Should the Mongolian vowel separator, U+180E, join a word? For now it doesn't, so a piece of such a word can be replaced, and is listed as a coincidence. Rule 2 suggests that it should (see REVIEWS.md).
-
 ## Rules that must always hold
 1. Expanding my template with the same variables gives my text back exactly, whatever I decide.
 2. A value is never matched inside a longer number or word, unless I chose it there.
@@ -53,7 +49,7 @@
 - A variable that isn't in envsubst's list fails the call with its name, but only if the template would use it. It still ties with others, outranks them and is passed over.
 - A text's own reference to a listed name is refused, since envsubst has no escape for it, unless a replacement takes part of it away. So is one that a choice would make, as when `8080` is chosen in `$PORT8080`. That's a `CannotEscape` at the `$`, and not a `BadDecision`.
 - If several entries of envsubst's list aren't names, the failure gives the first.
-- The text is plain text. Its own quoting isn't parsed, and the references that it already has are escaped, or refused if there's no escape. So a script's template is for expanding, and not for running as it is.
+- The text is plain text. Its own quoting isn't parsed, and the references that it already has are escaped, or refused if there's no escape.
 - A bare reference gets braces before a letter, a digit, an underscore or anything outside ASCII.
 - A shell's backslash is also doubled before the characters 1 and 127, which bash uses as marks of its own.
 - Markup is recognized by its first two characters, or by its first alone if that isn't ASCII, and the end of the text counts as a line end. So a syntax with a longer opening may escape or refuse more than its real tool would need. With envsubst's list, only a whole reference is markup.

@@ -163,11 +163,15 @@ PORT=9090 ROOT=/srv/blog envsubst '$PORT $ROOT' < site.conf.template > site.conf
 
 ## Limits
 - Decisions belong to one text. After an edit, a decision that no longer lands on its value fails, but one that lands on another copy of the value can't be noticed, and is followed there.
-- Sections aren't read, so `host =` is trusted for HOST anywhere.
+- A script's own references are escaped like any other text, so `$1` becomes `$$1`. Its template is for expanding, and not for running.
+- A label is trusted wherever it stands. Sections aren't read, so `host =` is trusted for HOST anywhere. It's even trusted for PORT in `port > 1024`, and for a PRICE of 12 in `price = 12 500`.
+- Some longer names raise no doubt, as with `example.com` in `${SUB}.example.com`.
 - Underscores and apostrophes join a word, and a comma that could group thousands joins a number. So nothing is replaced in `shop_prod`, `N'ann'` or the list `80,443`. Values there are passed over, unless you choose them.
 - A value of under eight characters isn't reported at all where it cuts through letters or digits, and can't be chosen there. So **a short password can stay in a template with an empty report,** as `hunter2` does in `mysql -phunter2`. The same goes for one in unspaced Chinese, or straight after a written `\n`.
 - No value is found where it's spelled another way, such as in another case, escaped, encoded or split across lines.
 - Hyphens, dots, symbols (even with the U+FE0F that makes one an emoji) and invisible direction marks don't join a word, and other commas don't join a number. So a piece of `ann-marie` or `3,14` can be replaced.
+- The Mongolian vowel separator, U+180E, doesn't join a word, so a piece of a word that has one can be replaced.
+- Marks after a symbol other than U+FE0F, such as U+FE0E or the keycap in `#️⃣`, count as part of a word. So a hyphen after one isn't a sign, and the 5000 of `-5000` is replaced there, and listed as a coincidence.
 - `inside_path` only reads what's just before a value that has a slash or a backslash. So it misses `shop_v2` in `/srv/shop_v2`, `\Users\ann` in `D:\Users\ann` or `%ROOT%\Users\ann`, `srv/shop` in `${ROOT}srv/shop`, and `/home/ann` in `/home/ann@corp`.
 - A tie competes with overlapping values like any other match. If it wins, the shorter values inside it stay literal too, with no entries of their own.
 - Text that only begins like markup is refused if the syntax has no escape for it. `envsubst()` refuses `${A:-x}`, though `envsubst_only` doesn't, and an opening of `env(` refuses the word `open`.
