@@ -117,3 +117,12 @@ test "a name that isn't listed still ties, and is passed over" {
   expect template.ambiguities.map(tie => tie.names) == [["PORT", "WAIT"]]
   expect template.passed_over.map(passed => passed.names) == [["ENV"]]
 }
+
+test "a password that's chosen inside a name is refused if that leaves a listed name" {
+  settings = ["PASSWORD=hunter2x"]
+  choices = [choose("PASSWORD", 3, 11)]
+  expect made("$DBhunter2x", settings, ["PASSWORD"], choices).text == "$DB$PASSWORD"
+  expect made("$DBhunter2x", settings, ["PASSWORD", "DB"], choices) fails CannotEscape {
+    place: Place { line: 1, column: 1, .. },
+  }
+}

@@ -1,7 +1,7 @@
 // A value of eight characters or more is reported even where it cuts through letters or digits.
 
 import unexpand { BadDecision }
-import ./helpers { choose, is_done, passed_in, template_of, turn_down }
+import ./helpers { choose, is_done, passed_in, span, template_of, turn_down }
 
 test "a password that's run into its option is passed over, and can be decided" {
   text = "mysql -uroot -phunter2x"
@@ -48,4 +48,40 @@ test "the front of a longer folder is passed over, unless that folder is replace
 
   template = template_of("cd /home/anna", ["HOME=/home/ann", "OTHER=/home/anna"])
   expect template.text == "cd $OTHER" and is_done(template)
+}
+
+test "a password that two variables share is passed over for both, and isn't a tie" {
+  text = "mysql -phunter2x"
+  settings = ["A=hunter2x", "B=hunter2x"]
+  draft = template_of(text, settings)
+  expect draft.text == text and draft.ambiguities.is_empty()
+  expect passed_in(draft) == [("A B", 8, 16)]
+
+  declined = template_of(text, settings, decisions: [turn_down("A", 8, 16)])
+  expect declined.text == text and passed_in(declined) == [("B", 8, 16)]
+
+  chosen = template_of(text, settings, decisions: [choose("B", 8, 16)])
+  expect chosen.text == "mysql -p$B" and is_done(chosen)
+}
+
+test "a password is passed over inside a longer kept place, where it can't be chosen" {
+  text = "mysql -phunter2x"
+  settings = ["PASSWORD=hunter2x"]
+  expect is_done(template_of(text, settings, [span(8, 16)]))
+
+  keep = [span(6, 16)]
+  expect passed_in(template_of(text, settings, keep)) == [("PASSWORD", 8, 16)]
+  expect template_of(text, settings, keep, [choose("PASSWORD", 8, 16)]) fails BadDecision {
+    decision: _,
+    reason: :kept,
+  }
+}
+
+test "a value that overlaps itself is passed over at each place that isn't chosen" {
+  text = "0000000000"
+  settings = ["Z=00000000"]
+  expect passed_in(template_of(text, settings)) == [("Z", 0, 8), ("Z", 1, 9), ("Z", 2, 10)]
+
+  chosen = template_of(text, settings, decisions: [choose("Z", 1, 9)])
+  expect chosen.text == `0${Z}0` and passed_in(chosen) == [("Z", 0, 8), ("Z", 2, 10)]
 }
