@@ -53,6 +53,10 @@ pub fn make_template(
   keep: [Place] = [],
   decisions: [Decision] = [],
 ) -> Template fails VariableError | BadDecision | CannotEscape | ValuesTooLarge {
+  // The claims are grouped by subject. Their order matters, since each proof may use those above.
+
+  // --- Expanding ---
+
   // The template stands for the text. proved.stet says the same in terms of `expand`.
   claim if succeeds {
     reader.expansion(result.text, values_by_name(variables), syntax) == text.bytes
@@ -64,6 +68,8 @@ pub fn make_template(
       reader.expansion(result.text, others, syntax) == filled(text, result.replacements, others, 0)
     }
   }
+
+  // --- Decisions ---
 
   // Each choice is a replacement with no doubts, and no other is marked as chosen.
   claim if succeeds {
@@ -87,12 +93,22 @@ pub fn make_template(
     }
   }
 
-  // Nothing is replaced inside a longer word or number, unless it was chosen.
+  // A bad decision is refused. The place of one that turns down is checked by the search.
   claim if succeeds {
-    every replaced in result.replacements {
-      replaced.is_chosen or is_whole(text, replaced.place.start, replaced.place.end)
+    every made in decisions {
+      if made.kind is :choose or search.is_exact(text, targets_of(variables)) {
+        every reason: Fault { not made.has_fault(reason, text, variables, keep, decisions) }
+      }
     }
   }
+
+  // The decision that's blamed is one of the caller's, and the reason is true.
+  claim if fails BadDecision(bad) {
+    decisions.has(bad.decision)
+      and bad.decision.has_fault(bad.reason, text, variables, keep, decisions)
+  }
+
+  // --- Ties ---
 
   // A tie is never settled by guessing: each variable that's used was chosen, or has priority among
   // those that are left there.
@@ -120,23 +136,12 @@ pub fn make_template(
     }
   }
 
-  // No other set of places covers more of the text that the choices leave.
-  claim if succeeds and search.misses_nothing(text, targets_of(variables)) {
-    every rival: List<Place> {
-      if is_rival(rival, text, variables, keep, decisions) {
-        rival.sum(place => place.end - place.start) <= result.covered()
-      }
-    }
-  }
+  // --- Where the replacements and the ties are ---
 
-  // A match is only left out for another that overlaps it. proved.stet applies this to ties.
-  claim if succeeds and search.misses_nothing(text, targets_of(variables)) {
-    every place: Place {
-      if is_candidate(place.start, place.end, text, variables, keep, decisions) {
-        (any replaced in result.replacements {
-          overlaps(place, replaced.place.start, replaced.place.end)
-        }) or any tie in result.ambiguities { overlaps(place, tie.place.start, tie.place.end) }
-      }
+  // Nothing is replaced inside a longer word or number, unless it was chosen.
+  claim if succeeds {
+    every replaced in result.replacements {
+      replaced.is_chosen or is_whole(text, replaced.place.start, replaced.place.end)
     }
   }
 
@@ -157,6 +162,30 @@ pub fn make_template(
 
   // The replacements and the ties are in order, so no byte is counted twice.
   claim if succeeds { result.is_in_order() }
+
+  // --- The best cover ---
+
+  // No other set of places covers more of the text that the choices leave.
+  claim if succeeds and search.misses_nothing(text, targets_of(variables)) {
+    every rival: List<Place> {
+      if is_rival(rival, text, variables, keep, decisions) {
+        rival.sum(place => place.end - place.start) <= result.covered()
+      }
+    }
+  }
+
+  // A match is only left out for another that overlaps it. proved.stet applies this to ties.
+  claim if succeeds and search.misses_nothing(text, targets_of(variables)) {
+    every place: Place {
+      if is_candidate(place.start, place.end, text, variables, keep, decisions) {
+        (any replaced in result.replacements {
+          overlaps(place, replaced.place.start, replaced.place.end)
+        }) or any tie in result.ambiguities { overlaps(place, tie.place.start, tie.place.end) }
+      }
+    }
+  }
+
+  // --- Places that are passed over ---
 
   // No value stays written out without a report.
   claim if succeeds and search.is_exact(text, targets_of(variables)) {
@@ -183,22 +212,9 @@ pub fn make_template(
     }
   }
 
-  // A bad decision is refused. The place of one that turns down is checked by the search.
-  claim if succeeds {
-    every made in decisions {
-      if made.kind is :choose or search.is_exact(text, targets_of(variables)) {
-        every reason: Fault { not made.has_fault(reason, text, variables, keep, decisions) }
-      }
-    }
-  }
+  // --- The other failures ---
 
-  // The decision that's blamed is one of the caller's, and the reason is true.
-  claim if fails BadDecision(bad) {
-    decisions.has(bad.decision)
-      and bad.decision.has_fault(bad.reason, text, variables, keep, decisions)
-  }
-
-  // Bad variables are refused, and each refusal but ValuesTooLarge has its cause in the input.
+  // Bad variables are refused. Good ones only are if the syntax rules out one of their names.
   claim if succeeds { are_valid(variables) }
   claim if fails VariableError(_) {
     not are_valid(variables) or any variable in variables {
@@ -206,6 +222,7 @@ pub fn make_template(
     }
   }
 
+  // A character is only refused if it can be special, and has no escape.
   claim if fails CannotEscape(refusal) {
     text.get(refusal.place.start) is some(byte) and not syntax.can_write(byte)
   }
@@ -222,6 +239,8 @@ pub fn make_template(
   claim if fails CannotEscape(refusal) and syntax.listed is not none {
     syntax.starts_listed(text.bytes[refusal.place.start..])
   }
+
+  // --- The work itself ---
 
   values = values_by_name(variables)
   targets = targets_of(variables)
