@@ -15,7 +15,7 @@ pub fn Boundaries.has(self, at: Size) -> Bool {
   claim if result { not splits_ascii_word(@text, at) }
   claim if is_plain_gap(@text, at) { result }
 
-  @text.is_boundary(at) and not is_inside_word(@words, at) and not @is_inside_number(at)
+  @text.is_boundary(at) and not @words.is_inside_word(at) and not @is_inside_number(at)
 }
 
 pub spec fn is_between_boundaries(text: Str, start: Size, end: Size) -> Bool {
@@ -122,47 +122,6 @@ spec fn may_be_cut(text: [u8], at: Int) -> Bool {
 // word after it.
 fn counts_as_letter(char: Char) -> Bool {
   unicode.is_letter(char) or (is_attached(char) and not unicode.is_default_ignorable(char))
-}
-
-fn is_inside_word(words: Words, at: Size) -> Bool {
-  before = char_before(words.text, at) else return false
-  after = char_at(words.text, at) else return false
-  before_at = at - before.utf8_size()
-  (words.is_part(before, before_at) and words.is_part(after, at))
-    or is_attached(after)
-    or joins_letters(words, at, after)
-    or joins_letters(words, before_at, before)
-}
-
-// Whether `char`, which is at `at`, is within a word as in can't or col·legi, and not a quote as in
-// b'text' or -p'secret'.
-fn joins_letters(words: Words, at: Size, char: Char) -> Bool {
-  is_word_mark(char)
-    and char_before(words.text, at) is some(before)
-    and words.is_letter_or_accent(before, at - before.utf8_size())
-    and char_at(words.text, at + char.utf8_size()) is some(after)
-    and unicode.is_letter(after)
-    and not (char == '\'' and follows_quote_prefix(words, at))
-}
-
-// Punctuation that's part of a word when it's between letters: apostrophes, middle dots, and the
-// marks of Armenian and Hebrew.
-pub fn is_word_mark(char: Char) -> Bool {
-  char is '\'' | '‘' | '’' | '＇'
-    or char is '·' | '\u{387}' | '\u{2027}'
-    or char is '\u{55a}'..='\u{55c}' | '\u{55e}' | '\u{55f}' | '\u{5f3}' | '\u{5f4}'
-}
-
-const quote_prefixes: List<Text> = ["b", "f", "r", "u", "br", "rb", "fr", "rf"]
-
-// Whether the letter before this offset is an option, or ends a prefix that's a whole word.
-fn follows_quote_prefix(words: Words, at: Size) -> Bool {
-  text = words.text
-  is_option = text.get(at - 2) == '-' and (at == 2 or text[at - 3].is_space())
-  is_option
-    or quote_prefixes.any(
-      prefix => text[..at].ends_with(prefix) and not words.has_part_before(at - prefix.size)
-    )
 }
 
 // The ASCII character that does the same job in a number. Every digit is a 0, and each mark that

@@ -1,8 +1,8 @@
 // Judges whether a match could be a coincidence.
 
 import unicode
-import ./boundaries { is_word_mark, numerals_of }
-import ./words { Words, char_before }
+import ./boundaries { numerals_of }
+import ./words { Words, char_before, is_word_mark }
 
 // A reason why a place might hold a variable's value only by chance.
 pub table Doubt | description: Str {

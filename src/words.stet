@@ -1,4 +1,4 @@
-// Which of a text's characters are parts of words.
+// What makes a word: which characters are parts of one, and which marks join its letters.
 
 import unicode
 
@@ -55,6 +55,47 @@ pub fn is_attached(char: Char) -> Bool {
   if Int(char) < 128 { return false }
   unicode.category(char) is :nonspacing_mark | :spacing_mark | :enclosing_mark
     or char is '\u{ad}' | '\u{200c}' | '\u{200d}' | '\u{2060}'
+}
+
+// Whether a cut at this offset would split a word, or part an accent from what it follows.
+pub fn Words.is_inside_word(self, at: Size) -> Bool {
+  before = char_before(@text, at) else return false
+  after = char_at(@text, at) else return false
+  before_at = at - before.utf8_size()
+  (@is_part(before, before_at) and @is_part(after, at))
+    or is_attached(after)
+    or @joins_letters(at, after)
+    or @joins_letters(before_at, before)
+}
+
+// Whether `char`, which is at `at`, is within a word as in can't or col·legi, and not a quote as in
+// b'text' or -p'secret'.
+fn Words.joins_letters(self, at: Size, char: Char) -> Bool {
+  is_word_mark(char)
+    and char_before(@text, at) is some(before)
+    and @is_letter_or_accent(before, at - before.utf8_size())
+    and char_at(@text, at + char.utf8_size()) is some(after)
+    and unicode.is_letter(after)
+    and not (char == '\'' and @follows_quote_prefix(at))
+}
+
+// Punctuation that's part of a word when it's between letters: apostrophes, middle dots, and the
+// marks of Armenian and Hebrew.
+pub fn is_word_mark(char: Char) -> Bool {
+  char is '\'' | '‘' | '’' | '＇'
+    or char is '·' | '\u{387}' | '\u{2027}'
+    or char is '\u{55a}'..='\u{55c}' | '\u{55e}' | '\u{55f}' | '\u{5f3}' | '\u{5f4}'
+}
+
+const quote_prefixes: List<Text> = ["b", "f", "r", "u", "br", "rb", "fr", "rf"]
+
+// Whether the letter before this offset is an option, or ends a prefix that's a whole word.
+fn Words.follows_quote_prefix(self, at: Size) -> Bool {
+  is_option = @text.get(at - 2) == '-' and (at == 2 or @text[at - 3].is_space())
+  is_option
+    or quote_prefixes.any(
+      prefix => @text[..at].ends_with(prefix) and not @has_part_before(at - prefix.size)
+    )
 }
 
 pub fn char_before(text: Str, at: Int) -> Char? {
