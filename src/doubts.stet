@@ -1,7 +1,7 @@
 // Judges whether a match could be a coincidence.
 
 import unicode
-import ./boundaries { numerals_of }
+import ./numbers { numerals_of }
 import ./words { Words, char_before, is_word_mark }
 
 // A reason why a place might hold a variable's value only by chance.
