@@ -1,8 +1,7 @@
 // Where a match may start or end: anywhere but inside a word or a number.
 
-import unicode
 import ./numbers { Numbers }
-import ./words { Words, char_at, char_before, is_attached }
+import ./words { Words }
 
 pub type Boundaries { pub readonly text: Str, words: Words, numbers: Numbers }
   claim @words.text == @text and @numbers.text == @text
@@ -26,9 +25,9 @@ pub spec fn is_between_boundaries(text: Str, start: Size, end: Size) -> Bool {
   boundaries.has(start) and boundaries.has(end)
 }
 
-// The harm that boundaries have to prevent, stated without the rules below: a cut between letters,
-// digits or underscores, beside a point between digits or an exponent's sign, or after the sign of
-// a number that stands alone.
+// The harm that boundaries have to prevent, stated without the rules for words and numbers: a cut
+// between letters, digits or underscores, beside a point between digits or an exponent's sign, or
+// after the sign of a number that stands alone.
 pub spec fn splits_ascii_word(text: [u8], at: Int) -> Bool {
   text.get(at - 1) is some('a'..='z' | 'A'..='Z' | '0'..='9' | '_')
       and text.get(at) is some('a'..='z' | 'A'..='Z' | '0'..='9' | '_')
@@ -73,56 +72,4 @@ spec fn is_decimal_point(text: [u8], at: Int) -> Bool {
 
 pub spec fn is_whole(text: [u8], start: Int, end: Int) -> Bool {
   not splits_ascii_word(text, start) and not splits_ascii_word(text, end)
-}
-
-// A value with this many characters is unlikely to be in a text by chance.
-const long_length = 8
-
-// Whether a value at this span goes unreported, and so can't be decided either.
-pub fn is_hidden(text: Str, start: Size, end: Size) -> Bool {
-  claim result != is_reportable(text, start, end)
-
-  (cuts_letters_or_digits(text, start) or cuts_letters_or_digits(text, end))
-    and not is_long(text, start, end)
-}
-
-pub spec fn is_reportable(text: Str, start: Size, end: Size) -> Bool {
-  (not cuts_letters_or_digits(text, start) and not cuts_letters_or_digits(text, end))
-    or (text.slice(start, end) is some(value) and value.char_count() >= 8)
-}
-
-// Long values can overlap at every byte, so this only reads the front of one.
-fn is_long(text: Str, start: Size, end: Size) -> Bool {
-  end - start >= long_length
-    and text.slice(start, end) is some(value)
-    and value.first_chars(long_length).char_count() == long_length
-}
-
-// Whether this offset is between two letters or two digits. No boundary is such an offset.
-fn cuts_letters_or_digits(text: Str, at: Int) -> Bool {
-  // Beside an ASCII character, it takes a letter or a digit to hide a value.
-  claim if result { may_be_cut(text, at - 1) and may_be_cut(text, at) }
-  claim if text.get(at - 1) is some(before)
-      and text.get(at) is some(after)
-      and before < 128
-      and after < 128 {
-    result
-      == ((before.is_letter() and after.is_letter()) or (before.is_digit() and after.is_digit()))
-  }
-
-  if not text.is_boundary(at) { return false }
-  before = char_before(text, at) else return false
-  after = char_at(text, at) else return false
-  (counts_as_letter(before) and counts_as_letter(after))
-    or (unicode.is_digit(before) and unicode.is_digit(after))
-}
-
-spec fn may_be_cut(text: [u8], at: Int) -> Bool {
-  text.get(at) is some('a'..='z' | 'A'..='Z' | '0'..='9' | 128..=255)
-}
-
-// An accent does. An invisible character doesn't, or the selector that ends an emoji would hide the
-// word after it.
-fn counts_as_letter(char: Char) -> Bool {
-  unicode.is_letter(char) or (is_attached(char) and not unicode.is_default_ignorable(char))
 }

@@ -1,7 +1,7 @@
 // What the caller has decided about single places, and whether it can be followed.
 
-import ./boundaries { is_hidden, is_reportable }
 import ./places { Place, is_clear, is_exactly, overlaps }
+import ./reportable { can_report, is_reportable }
 import ./variables { Values, Variable, are_values_of }
 
 pub type DecisionKind = choose | turn_down
@@ -213,7 +213,7 @@ pub fn check_place(decision: Decision, text: Str, values: Values, variables: Pro
     fail BadDecision { decision, reason: :value_not_there }
   }
 
-  if is_hidden(text, start, end) {
+  if not can_report(text, start, end) {
     fail BadDecision { decision, reason: :cuts_letters_or_digits }
   }
 }

@@ -1,9 +1,9 @@
 // Finds the values that the replacements and the ties don't account for.
 
-import ./boundaries { is_reportable }
 import ./cover { Match }
 import ./decisions { Decision, holds_a_value, variables_at }
 import ./places { Locator, Place, is_exactly }
+import ./reportable { is_reportable }
 import ./search { are_the_occurrences, is_genuine }
 import ./template {
   Ambiguity, PassedOver, Replacement, are_in_order, are_ties_in_order, is_inside_any,

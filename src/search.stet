@@ -1,9 +1,10 @@
 // Finds every place where a value is written out.
 
 import extra/multi_search
-import ./boundaries { Boundaries, is_between_boundaries, is_hidden, is_reportable, is_whole }
+import ./boundaries { Boundaries, is_between_boundaries, is_whole }
 import ./cover { Match }
 import ./places { Place, is_clear }
+import ./reportable { can_report, is_reportable }
 import ./variables { Target }
 
 // The search's tables are limited to 4 GB, which it takes megabytes of values to fill.
@@ -34,7 +35,7 @@ pub fn find_occurrences(text: Str, targets: [Target]) -> List<Match> fails Value
     invariant every found in occurrences { is_reportable(text, found.start, found.end) }
 
     start = end - targets[target].value.size
-    if not is_hidden(text, start, end) { occurrences.push(Match { start, end, target }) }
+    if can_report(text, start, end) { occurrences.push(Match { start, end, target }) }
   })
 
   occurrences

@@ -1,11 +1,11 @@
 // Which variables are left at a place, once the caller has turned some down.
 
-import ./boundaries { is_reportable }
 import ./cover { Match }
 import ./decisions {
   BadDecision, Decision, check_place, holds_a_value, is_turned_down, variables_at,
 }
 import ./places { Place }
+import ./reportable { is_reportable }
 import ./search { is_genuine }
 import ./variables {
   Target, Values, Variable, are_targets_of, are_top_names, are_values_of, is_distinct,
