@@ -1,10 +1,10 @@
 // Picks the places that a template lists, and says in the caller's terms which those could be.
 
 import ./boundaries { is_between_boundaries, is_whole }
-import ./cover { Match, are_apart, covered }
+import ./cover { are_apart, covered }
 import ./decisions { Decision, are_choices_of, holds_a_value, overlaps_no_choice }
 import ./places { Place, is_clear, overlaps }
-import ./search { has_every_match, is_genuine }
+import ./search { Occurrence, has_every_match, is_genuine }
 import ./turned_down { dropped_unless_held, is_dropped }
 import ./variables { Target, Variable, are_targets_of }
 
@@ -12,12 +12,12 @@ import ./variables { Target, Variable, are_targets_of }
 pub fn pick(
   text: Str,
   targets: [Target],
-  occurrences: [Match],
+  occurrences: [Occurrence],
   keep: [Place],
   choices: [Decision],
   variables: ProofOnly<[Variable]>,
   decisions: ProofOnly<[Decision]>,
-) -> List<Match> {
+) -> List<Occurrence> {
   proved require are_targets_of(targets, variables) and are_choices_of(choices, decisions)
   proved require every found in occurrences { not is_dropped(found, targets, decisions) }
 
@@ -80,7 +80,7 @@ pub fn pick(
 }
 
 // Whether a span holds the value of a variable that's left there, starts and ends at boundaries,
-// and is clear of the places that are kept or chosen.
+// and is clear of the places that are kept or chosen. These are the places of README.md's matches.
 pub spec fn is_candidate(
   start: Size,
   end: Size,
@@ -108,9 +108,9 @@ pub spec fn is_rival(
   }) and every i in 1..places.size { places[i - 1].end <= places[i].start }
 }
 
-// Whether there's a match for each candidate.
+// Whether there's an occurrence for each candidate.
 pub spec fn has_every_candidate(
-  matches: [Match],
+  occurrences: [Occurrence],
   text: Str,
   variables: [Variable],
   keep: [Place],
@@ -118,15 +118,15 @@ pub spec fn has_every_candidate(
 ) -> Bool {
   every place: Place {
     if is_candidate(place.start, place.end, text, variables, keep, decisions) {
-      any found in matches { found.start == place.start and found.end == place.end }
+      any found in occurrences { found.start == place.start and found.end == place.end }
     }
   }
 }
 
 // Dropping what's turned down loses no candidate.
 pub proof fn no_candidate_is_dropped(
-  all: [Match],
-  left: [Match],
+  all: [Occurrence],
+  left: [Occurrence],
   text: Str,
   targets: [Target],
   variables: [Variable],
@@ -151,7 +151,7 @@ pub proof fn no_candidate_is_dropped(
 }
 
 // The matches at some places.
-spec fn matches_at(places: [Place], matches: [Match]) -> [Match] {
+spec fn matches_at(places: [Place], matches: [Occurrence]) -> [Occurrence] {
   require every place in places {
     any found in matches { found.start == place.start and found.end == place.end }
   }

@@ -2,16 +2,15 @@
 
 part cover_proofs
 
-// A span of the text that holds the value of the target with this index.
-pub data Match { start: Size, end: Size, target: Size } where start < end
+import ./search { Occurrence }
 
 // Returns the matches that cover the most bytes without overlapping, in order. Of choices that
 // cover as much, it takes one with the fewest matches.
-pub fn best_cover(matches: [Match]) -> List<Match> {
+pub fn best_cover(matches: [Occurrence]) -> List<Occurrence> {
   require every i in 1..matches.size { matches[i - 1].end <= matches[i].end }
 
   claim is_choice(result, matches) and are_apart(result)
-  claim every other: List<Match> {
+  claim every other: List<Occurrence> {
     if is_choice(other, matches) { covered(other) <= covered(result) }
   }
 
@@ -20,7 +19,7 @@ pub fn best_cover(matches: [Match]) -> List<Match> {
   }
 
   best = best_scores(matches)
-  var chosen = List<Match>(), left = matches.size
+  var chosen = List<Occurrence>(), left = matches.size
   while left > 0 {
     decreases left
     invariant covered(chosen) + best[left].bytes == best[matches.size].bytes
@@ -38,7 +37,7 @@ pub fn best_cover(matches: [Match]) -> List<Match> {
     }
   }
 
-  prove every other: List<Match> {
+  prove every other: List<Occurrence> {
     if is_choice(other, matches) { covered(other) <= best[matches.size].bytes }
   } by {
     if is_choice(other, matches) { no_choice_beats(other, matches, best, matches.size) }
@@ -55,18 +54,18 @@ pub fn best_cover(matches: [Match]) -> List<Match> {
 }
 
 // Some of the matches, in order and without overlaps.
-pub spec fn is_choice(choice: [Match], matches: [Match]) -> Bool {
+pub spec fn is_choice(choice: [Occurrence], matches: [Occurrence]) -> Bool {
   (every found in choice { matches.has(found) })
     and every i in 1..choice.size { choice[i - 1].end <= choice[i].start }
 }
 
-pub spec fn are_apart(choice: [Match]) -> Bool {
+pub spec fn are_apart(choice: [Occurrence]) -> Bool {
   every j in 0..choice.size {
     every i in 0..j { choice[i].end <= choice[j].start }
   }
 }
 
-pub spec fn covered(choice: [Match]) -> Int { choice.sum(found => found.end - found.start) }
+pub spec fn covered(choice: [Occurrence]) -> Int { choice.sum(found => found.end - found.start) }
 
 type Score { bytes: Int, count: Int }
 
@@ -75,7 +74,7 @@ fn Score.beats(self, other: Score) -> Bool {
 }
 
 // Item n of the result is the best score that the first n matches can make.
-fn best_scores(matches: [Match]) -> List<Score> {
+fn best_scores(matches: [Occurrence]) -> List<Score> {
   proved require is_by_end(matches)
 
   claim result.size == matches.size + 1 and are_best(result, matches)
@@ -90,7 +89,7 @@ fn best_scores(matches: [Match]) -> List<Score> {
   best
 }
 
-fn count_ending_by(matches: [Match], at: Size) -> Size {
+fn count_ending_by(matches: [Occurrence], at: Size) -> Size {
   proved require is_by_end(matches)
 
   claim result == ending_by(matches, at)

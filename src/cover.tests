@@ -1,5 +1,5 @@
 fn chosen(spans: [(Size, Size)]) -> List<(Size, Size)> {
-  matches = spans.map(((start, end)) => Match { start, end, target: 0 })
+  matches = spans.map(((start, end)) => Occurrence { start, end, target: 0 })
   best_cover(matches.sorted_by(found => found.end)).map(found => (found.start, found.end))
 }
 

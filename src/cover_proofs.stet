@@ -2,13 +2,13 @@
 
 part of cover
 
-spec fn is_by_end(matches: [Match]) -> Bool {
+spec fn is_by_end(matches: [Occurrence]) -> Bool {
   every j in 0..matches.size {
     every i in 0..j { matches[i].end <= matches[j].end }
   }
 }
 
-spec fn ending_by(matches: [Match], at: Int) -> Int {
+spec fn ending_by(matches: [Occurrence], at: Int) -> Int {
   claim 0 <= result <= matches.size
   claim every i in 0..result { matches[i].end <= at }
   claim result == matches.size or matches[result].end > at
@@ -17,7 +17,7 @@ spec fn ending_by(matches: [Match], at: Int) -> Int {
 }
 
 // Each score is the better of leaving a match out and taking it.
-spec fn are_best(best: [Score], matches: [Match]) -> Bool {
+spec fn are_best(best: [Score], matches: [Occurrence]) -> Bool {
   1 <= best.size <= matches.size + 1 and best[0].bytes == 0 and every i in 0..best.size - 1 {
     before = ending_by(matches, matches[i].start)
     before <= i
@@ -29,7 +29,7 @@ spec fn are_best(best: [Score], matches: [Match]) -> Bool {
 }
 
 // No choice from the first `count` matches covers more than the table says.
-proof fn no_choice_beats(choice: [Match], matches: [Match], best: [Score], count: Int) {
+proof fn no_choice_beats(choice: [Occurrence], matches: [Occurrence], best: [Score], count: Int) {
   require is_by_end(matches) and best.size == matches.size + 1 and are_best(best, matches)
   require is_choice(choice, matches) and 0 <= count <= matches.size
   require choice.size == 0 or matches[..count].has(choice[choice.size - 1])
@@ -47,7 +47,12 @@ proof fn no_choice_beats(choice: [Match], matches: [Match], best: [Score], count
 }
 
 // A best choice has no room for another match, since adding that one would cover more.
-proof fn leaves_no_room(chosen: [Match], matches: [Match], best: [Score], found: Match) {
+proof fn leaves_no_room(
+  chosen: [Occurrence],
+  matches: [Occurrence],
+  best: [Score],
+  found: Occurrence,
+) {
   require is_by_end(matches) and best.size == matches.size + 1 and are_best(best, matches)
   require is_choice(chosen, matches) and covered(chosen) == best[matches.size].bytes
   require matches.has(found)

@@ -1,10 +1,9 @@
 // Finds the values that the replacements and the ties don't account for.
 
-import ./cover { Match }
 import ./decisions { Decision, holds_a_value, variables_at }
 import ./places { Locator, Place, is_exactly }
 import ./reportable { is_reportable }
-import ./search { are_the_occurrences, is_genuine }
+import ./search { Occurrence, are_the_occurrences, is_genuine }
 import ./template {
   Ambiguity, PassedOver, Replacement, are_in_order, are_ties_in_order, is_inside_any,
 }
@@ -15,7 +14,7 @@ import ./variables { Target, Variable, are_targets_of, are_top_names }
 pub fn report_passed_over(
   text: Str,
   targets: [Target],
-  occurrences: [Match],
+  occurrences: [Occurrence],
   replacements: [Replacement],
   ties: [Ambiguity],
   keep: [Place],
@@ -57,7 +56,7 @@ pub fn report_passed_over(
 }
 
 fn entries_for(
-  passed: [Match],
+  passed: [Occurrence],
   text: Str,
   targets: [Target],
   turned_down: TurnedDown,
@@ -88,11 +87,11 @@ fn entries_for(
 // Returns the occurrences that are neither wholly inside a replacement or a tie nor exactly a kept
 // place, in order of their starts and then their ends.
 fn find_passed_over(
-  occurrences: [Match],
+  occurrences: [Occurrence],
   replacements: [Replacement],
   ties: [Ambiguity],
   keep: [Place],
-) -> List<Match> {
+) -> List<Occurrence> {
   require every i in 1..occurrences.size { occurrences[i - 1].end <= occurrences[i].end }
   proved require are_in_order(replacements) and are_ties_in_order(ties)
 
@@ -105,7 +104,7 @@ fn find_passed_over(
   }
 
   kept = Set.of(keep.map(place => (place.start, place.end)))
-  var passed = List<Match>(), next_replaced = 0, next_tie = 0
+  var passed = List<Occurrence>(), next_replaced = 0, next_tie = 0
   for index, found in occurrences {
     invariant every earlier in replacements[..next_replaced] {
       index > 0 and earlier.place.end < occurrences[index - 1].end
@@ -138,7 +137,7 @@ fn find_passed_over(
 }
 
 spec fn is_left(
-  found: Match,
+  found: Occurrence,
   replacements: [Replacement],
   ties: [Ambiguity],
   keep: [Place],
@@ -166,7 +165,7 @@ pub spec fn needs_report(
 
 // Whether these are just the reportable spans that hold the value of a variable that's left.
 pub spec fn are_those_left(
-  occurrences: [Match],
+  occurrences: [Occurrence],
   text: Str,
   targets: [Target],
   variables: [Variable],
@@ -189,8 +188,8 @@ pub spec fn are_those_left(
 
 // An exact search leaves those, once what's turned down is dropped.
 pub proof fn dropping_leaves_those(
-  all: [Match],
-  left: [Match],
+  all: [Occurrence],
+  left: [Occurrence],
   text: Str,
   targets: [Target],
   variables: [Variable],

@@ -1,10 +1,10 @@
 // Turns the picked matches and the caller's choices into a template's replacements and ties.
 
-import ./cover { Match, are_apart, covered }
+import ./cover { are_apart, covered }
 import ./decisions { Decision, variables_at }
 import ./doubts { Judge }
 import ./places { Locator, is_exactly, overlaps }
-import ./search { is_genuine }
+import ./search { Occurrence, is_genuine }
 import ./template { Ambiguity, Replacement, are_in_order, are_ties_in_order, picked_bytes }
 import ./turned_down { TurnedDown, are_names_at, is_dropped }
 import ./variables { Target, Variable, are_targets_of, has_priority, sole_name_has_priority }
@@ -12,7 +12,7 @@ import ./variables { Target, Variable, are_targets_of, has_priority, sole_name_h
 // Makes a replacement of each match that has one name, and a tie of each that has several.
 pub fn report_picked(
   text: Str,
-  picked: [Match],
+  picked: [Occurrence],
   targets: [Target],
   turned_down: TurnedDown,
   variables: ProofOnly<[Variable]>,
@@ -102,7 +102,11 @@ pub fn merged(
 }
 
 // Whether the replacements and the ties share out the matches' places between them.
-spec fn are_reports_of(replacements: [Replacement], ties: [Ambiguity], picked: [Match]) -> Bool {
+spec fn are_reports_of(
+  replacements: [Replacement],
+  ties: [Ambiguity],
+  picked: [Occurrence],
+) -> Bool {
   are_in_order(replacements)
     and are_ties_in_order(ties)
     and picked_bytes(replacements) + ties.sum(tie => tie.place.end - tie.place.start)

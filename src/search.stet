@@ -2,10 +2,13 @@
 
 import extra/multi_search
 import ./boundaries { Boundaries, is_between_boundaries, is_whole }
-import ./cover { Match }
 import ./places { Place, is_clear }
 import ./reportable { can_report, is_reportable }
 import ./variables { Target }
+
+// A span of the text that holds the value of the target with this index. It's only a match if it
+// also starts and ends at boundaries, and overlaps no kept or chosen place.
+pub data Occurrence { start: Size, end: Size, target: Size } where start < end
 
 // The search's tables are limited to 4 GB, which it takes megabytes of values to fill.
 pub data ValuesTooLarge {}
@@ -16,7 +19,7 @@ pub ValuesTooLarge is Shown {
 
 // Returns the spans that hold a value and can be reported, even those that overlap, in order of
 // their ends.
-pub fn find_occurrences(text: Str, targets: [Target]) -> List<Match> fails ValuesTooLarge {
+pub fn find_occurrences(text: Str, targets: [Target]) -> List<Occurrence> fails ValuesTooLarge {
   claim if succeeds {
     every found in result { is_reportable(text, found.start, found.end) }
   }
@@ -30,19 +33,19 @@ pub fn find_occurrences(text: Str, targets: [Target]) -> List<Match> fails Value
   searcher = multi_search.compile(needles, :overlapping, ignore_case: false)
     else fail ValuesTooLarge {}
 
-  var occurrences = List<Match>()
+  var occurrences = List<Occurrence>()
   searcher.each_end(text, (end, target) => {
     invariant every found in occurrences { is_reportable(text, found.start, found.end) }
 
     start = end - targets[target].value.size
-    if can_report(text, start, end) { occurrences.push(Match { start, end, target }) }
+    if can_report(text, start, end) { occurrences.push(Occurrence { start, end, target }) }
   })
 
   occurrences
 }
 
 // Returns the occurrences that start and end at boundaries.
-pub fn at_boundaries(occurrences: [Match], text: Str) -> List<Match> {
+pub fn at_boundaries(occurrences: [Occurrence], text: Str) -> List<Occurrence> {
   claim every found in result {
     occurrences.has(found)
       and is_whole(text, found.start, found.end)
@@ -54,17 +57,17 @@ pub fn at_boundaries(occurrences: [Match], text: Str) -> List<Match> {
   }
 
   boundaries = Boundaries(text)
-  var matches = List<Match>()
+  var whole = List<Occurrence>()
   for index, found in occurrences {
     // With a filter in place of this loop, the proof takes a long search.
     invariant every done in occurrences[..index] {
-      if is_between_boundaries(text, done.start, done.end) { matches.has(done) }
+      if is_between_boundaries(text, done.start, done.end) { whole.has(done) }
     }
 
-    if boundaries.has(found.start) and boundaries.has(found.end) { matches.push(found) }
+    if boundaries.has(found.start) and boundaries.has(found.end) { whole.push(found) }
   }
 
-  matches
+  whole
 }
 
 // What the claims about coverage assume of the search.
@@ -76,12 +79,12 @@ pub spec fn misses_nothing(text: Str, targets: [Target]) -> Bool {
   }
 }
 
-pub spec fn has_every_match(matches: [Match], text: Str, targets: [Target]) -> Bool {
+pub spec fn has_every_match(occurrences: [Occurrence], text: Str, targets: [Target]) -> Bool {
   every target in targets {
     every start in 0..text.size {
       end = start + target.value.size
       if text.slice(start, end) == target.value and is_between_boundaries(text, start, end) {
-        any found in matches {
+        any found in occurrences {
           found.start == start and found.end == end and is_genuine(found, text, targets)
         }
       }
@@ -99,7 +102,7 @@ pub spec fn is_exact(text: Str, targets: [Target]) -> Bool {
   }
 }
 
-pub spec fn are_the_occurrences(occurrences: [Match], text: Str, targets: [Target]) -> Bool {
+pub spec fn are_the_occurrences(occurrences: [Occurrence], text: Str, targets: [Target]) -> Bool {
   opaque
 
   (every found in occurrences { is_genuine(found, text, targets) }) and every target in targets {
@@ -114,38 +117,38 @@ pub spec fn are_the_occurrences(occurrences: [Match], text: Str, targets: [Targe
 
 // Whether the span really holds its target's value, which the library's search isn't proved to
 // give.
-pub fn is_genuine(found: Match, text: Str, targets: [Target]) -> Bool {
+pub fn is_genuine(found: Occurrence, text: Str, targets: [Target]) -> Bool {
   targets.get(found.target) is some(target) and text.slice(found.start, found.end) == target.value
 }
 
-// Drops the matches that overlap any of the places.
-pub fn avoiding(matches: [Match], avoided: [Place]) -> List<Match> {
-  require every i in 1..matches.size { matches[i - 1].end <= matches[i].end }
+// Drops the occurrences that overlap any of the places.
+pub fn avoiding(occurrences: [Occurrence], avoided: [Place]) -> List<Occurrence> {
+  require every i in 1..occurrences.size { occurrences[i - 1].end <= occurrences[i].end }
 
   claim every found in result {
-    matches.has(found) and is_clear(found.start, found.end, avoided)
+    occurrences.has(found) and is_clear(found.start, found.end, avoided)
   }
 
-  claim every found in matches {
+  claim every found in occurrences {
     if is_clear(found.start, found.end, avoided) { result.has(found) }
   }
 
   by_start = avoided.sorted_by(place => place.start)
-  var left = List<Match>(), passed = 0, avoided_until = 0
-  for found in matches {
-    invariant 0 <= passed <= by_start.size and is_furthest_end(avoided_until, by_start[..passed])
+  var clear = List<Occurrence>(), reached = 0, avoided_until = 0
+  for found in occurrences {
+    invariant 0 <= reached <= by_start.size and is_furthest_end(avoided_until, by_start[..reached])
 
-    while passed < by_start.size and by_start[passed].start < found.end {
-      invariant every place in by_start[..passed] { place.start < found.end }
+    while reached < by_start.size and by_start[reached].start < found.end {
+      invariant every place in by_start[..reached] { place.start < found.end }
 
-      avoided_until = max(avoided_until, by_start[passed].end)
-      passed += 1
+      avoided_until = max(avoided_until, by_start[reached].end)
+      reached += 1
     }
 
-    if found.start >= avoided_until { left.push(found) }
+    if found.start >= avoided_until { clear.push(found) }
   }
 
-  left
+  clear
 }
 
 spec fn is_furthest_end(end: Int, places: [Place]) -> Bool {

@@ -1,12 +1,11 @@
 // Which variables are left at a place, once the caller has turned some down.
 
-import ./cover { Match }
 import ./decisions {
   BadDecision, Decision, check_place, holds_a_value, is_turned_down, variables_at,
 }
 import ./places { Place }
 import ./reportable { is_reportable }
-import ./search { is_genuine }
+import ./search { Occurrence, is_genuine }
 import ./variables {
   Target, Values, Variable, are_targets_of, are_top_names, are_values_of, is_distinct,
 }
@@ -26,14 +25,14 @@ pub spec fn TurnedDown.is_from(self, decisions: [Decision]) -> Bool {
 }
 
 // Whether every variable that has the occurrence's value is turned down there.
-pub spec fn is_dropped(found: Match, targets: [Target], decisions: [Decision]) -> Bool {
+pub spec fn is_dropped(found: Occurrence, targets: [Target], decisions: [Decision]) -> Bool {
   targets.get(found.target) is some(target) and every holder in target.holders {
     is_turned_down(holder.name, found.start, found.end, decisions)
   }
 }
 
 pub proof fn dropped_unless_held(
-  found: Match,
+  found: Occurrence,
   text: Str,
   targets: [Target],
   variables: [Variable],
@@ -64,7 +63,7 @@ pub fn TurnedDown.checked(
   text: Str,
   values: Values,
   targets: [Target],
-  occurrences: [Match],
+  occurrences: [Occurrence],
   variables: ProofOnly<[Variable]>,
 ) -> TurnedDown fails BadDecision {
   proved require are_values_of(values, variables) and are_targets_of(targets, variables)
@@ -115,14 +114,14 @@ pub fn TurnedDown.checked(
   TurnedDown { entries }
 }
 
-fn TurnedDown.has(self, name: Str, found: Match) -> Bool {
+fn TurnedDown.has(self, name: Str, found: Occurrence) -> Bool {
   @entries.has((found.start, found.end, name))
 }
 
 // Drops the occurrences where no variable is left.
 pub fn TurnedDown.drop_from(
   self,
-  edit occurrences: List<Match>,
+  edit occurrences: List<Occurrence>,
   targets: [Target],
   decisions: ProofOnly<[Decision]>,
 ) {
@@ -146,7 +145,7 @@ pub fn TurnedDown.drop_from(
 // the value, so this reads no further than those.
 pub fn TurnedDown.top_names(
   self,
-  found: Match,
+  found: Occurrence,
   targets: [Target],
   variables: ProofOnly<[Variable]>,
   decisions: ProofOnly<[Decision]>,
@@ -193,9 +192,9 @@ pub fn TurnedDown.top_names(
 
 // What the search found at the decisions' places. To read those again would take quadratic time,
 // since long values can overlap at every byte, and each can be turned down.
-type Sightings { target_of: Map<Str, Size>, found: Set<Match> }
+type Sightings { target_of: Map<Str, Size>, found: Set<Occurrence> }
 
-fn Sightings.at(decisions: [Decision], targets: [Target], occurrences: [Match]) -> Sightings {
+fn Sightings.at(decisions: [Decision], targets: [Target], occurrences: [Occurrence]) -> Sightings {
   claim every found in result.found { occurrences.has(found) }
   claim every name, index in result.target_of {
     targets.get(index) is some(target) and any holder in target.holders { holder.name == name }
@@ -218,5 +217,5 @@ fn Sightings.confirm(self, decision: Decision) -> Bool {
   Place { start, end, .. } = decision.place
   start < end
     and @target_of.get(decision.name[..]) is some(target)
-    and @found.has(Match { start, end, target })
+    and @found.has(Occurrence { start, end, target })
 }
