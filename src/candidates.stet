@@ -73,7 +73,7 @@ pub fn pick(
       rival.sum(place => place.end - place.start) <= covered(picked)
     }
   } by {
-    prove cover.is_choice(matches_at(rival, matches), matches)
+    prove cover.is_cover(matches_at(rival, matches), matches)
   }
 
   picked

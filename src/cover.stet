@@ -1,17 +1,17 @@
-// Chooses among overlapping matches, by weighted interval scheduling.
+// Picks among overlapping matches, by weighted interval scheduling.
 
 part cover_proofs
 
 import ./search { Occurrence }
 
-// Returns the matches that cover the most bytes without overlapping, in order. Of choices that
-// cover as much, it takes one with the fewest matches.
+// Returns the matches that cover the most bytes without overlapping, in order. Of covers that
+// are as large, it takes one with the fewest matches.
 pub fn best_cover(matches: [Occurrence]) -> List<Occurrence> {
   require every i in 1..matches.size { matches[i - 1].end <= matches[i].end }
 
-  claim is_choice(result, matches) and are_apart(result)
+  claim is_cover(result, matches) and are_apart(result)
   claim every other: List<Occurrence> {
-    if is_choice(other, matches) { covered(other) <= covered(result) }
+    if is_cover(other, matches) { covered(other) <= covered(result) }
   }
 
   claim every found in matches {
@@ -19,31 +19,31 @@ pub fn best_cover(matches: [Occurrence]) -> List<Occurrence> {
   }
 
   best = best_scores(matches)
-  var chosen = List<Occurrence>(), left = matches.size
-  while left > 0 {
-    decreases left
-    invariant covered(chosen) + best[left].bytes == best[matches.size].bytes
-    invariant every found in chosen { matches.has(found) }
-    invariant every i in 1..chosen.size { chosen[i].end <= chosen[i - 1].start }
-    invariant if left > 0 and chosen.size > 0 {
-      matches[left - 1].end <= chosen[chosen.size - 1].start
+  var backward = List<Occurrence>(), unread = matches.size
+  while unread > 0 {
+    decreases unread
+    invariant covered(backward) + best[unread].bytes == best[matches.size].bytes
+    invariant every found in backward { matches.has(found) }
+    invariant every i in 1..backward.size { backward[i].end <= backward[i - 1].start }
+    invariant if unread > 0 and backward.size > 0 {
+      matches[unread - 1].end <= backward[backward.size - 1].start
     }
 
-    if best[left] == best[left - 1] {
-      left -= 1
+    if best[unread] == best[unread - 1] {
+      unread -= 1
     } else {
-      chosen.push(matches[left - 1])
-      left = count_ending_by(matches, matches[left - 1].start)
+      backward.push(matches[unread - 1])
+      unread = count_ending_by(matches, matches[unread - 1].start)
     }
   }
 
   prove every other: List<Occurrence> {
-    if is_choice(other, matches) { covered(other) <= best[matches.size].bytes }
+    if is_cover(other, matches) { covered(other) <= best[matches.size].bytes }
   } by {
-    if is_choice(other, matches) { no_choice_beats(other, matches, best, matches.size) }
+    if is_cover(other, matches) { no_cover_beats(other, matches, best, matches.size) }
   }
 
-  in_order = chosen.reversed()
+  in_order = backward.reversed()
   prove every found in matches {
     any taken in in_order { taken.start < found.end and found.start < taken.end }
   } by {
@@ -53,19 +53,19 @@ pub fn best_cover(matches: [Occurrence]) -> List<Occurrence> {
   in_order
 }
 
-// Some of the matches, in order and without overlaps.
-pub spec fn is_choice(choice: [Occurrence], matches: [Occurrence]) -> Bool {
-  (every found in choice { matches.has(found) })
-    and every i in 1..choice.size { choice[i - 1].end <= choice[i].start }
+// A cover is some of the matches, in order and without overlaps.
+pub spec fn is_cover(cover: [Occurrence], matches: [Occurrence]) -> Bool {
+  (every found in cover { matches.has(found) })
+    and every i in 1..cover.size { cover[i - 1].end <= cover[i].start }
 }
 
-pub spec fn are_apart(choice: [Occurrence]) -> Bool {
-  every j in 0..choice.size {
-    every i in 0..j { choice[i].end <= choice[j].start }
+pub spec fn are_apart(cover: [Occurrence]) -> Bool {
+  every j in 0..cover.size {
+    every i in 0..j { cover[i].end <= cover[j].start }
   }
 }
 
-pub spec fn covered(choice: [Occurrence]) -> Int { choice.sum(found => found.end - found.start) }
+pub spec fn covered(cover: [Occurrence]) -> Int { cover.sum(found => found.end - found.start) }
 
 type Score { bytes: Int, count: Int }
 

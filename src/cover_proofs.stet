@@ -1,4 +1,4 @@
-// Why the table of best scores bounds every choice of matches.
+// Why the table of best scores bounds every cover.
 
 part of cover
 
@@ -28,43 +28,43 @@ spec fn are_best(best: [Score], matches: [Occurrence]) -> Bool {
   }
 }
 
-// No choice from the first `count` matches covers more than the table says.
-proof fn no_choice_beats(choice: [Occurrence], matches: [Occurrence], best: [Score], count: Int) {
+// No cover from the first `count` matches covers more than the table says.
+proof fn no_cover_beats(cover: [Occurrence], matches: [Occurrence], best: [Score], count: Int) {
   require is_by_end(matches) and best.size == matches.size + 1 and are_best(best, matches)
-  require is_choice(choice, matches) and 0 <= count <= matches.size
-  require choice.size == 0 or matches[..count].has(choice[choice.size - 1])
+  require is_cover(cover, matches) and 0 <= count <= matches.size
+  require cover.size == 0 or matches[..count].has(cover[cover.size - 1])
   decreases count
 
-  claim covered(choice) <= best[count].bytes
+  claim covered(cover) <= best[count].bytes
 
   if count == 0 { return }
-  if choice.size > 0 and choice[choice.size - 1] == matches[count - 1] {
-    earlier = choice[..choice.size - 1]
-    no_choice_beats(earlier, matches, best, ending_by(matches, matches[count - 1].start))
+  if cover.size > 0 and cover[cover.size - 1] == matches[count - 1] {
+    earlier = cover[..cover.size - 1]
+    no_cover_beats(earlier, matches, best, ending_by(matches, matches[count - 1].start))
   } else {
-    no_choice_beats(choice, matches, best, count - 1)
+    no_cover_beats(cover, matches, best, count - 1)
   }
 }
 
-// A best choice has no room for another match, since adding that one would cover more.
+// A best cover has no room for another match, since adding that one would cover more.
 proof fn leaves_no_room(
-  chosen: [Occurrence],
+  cover: [Occurrence],
   matches: [Occurrence],
   best: [Score],
   found: Occurrence,
 ) {
   require is_by_end(matches) and best.size == matches.size + 1 and are_best(best, matches)
-  require is_choice(chosen, matches) and covered(chosen) == best[matches.size].bytes
+  require is_cover(cover, matches) and covered(cover) == best[matches.size].bytes
   require matches.has(found)
 
-  claim any taken in chosen { taken.start < found.end and found.start < taken.end }
+  claim any taken in cover { taken.start < found.end and found.start < taken.end }
 
-  at = ending_by(chosen, found.start)
-  if at == chosen.size or found.end <= chosen[at].start {
-    larger = chosen[..at] + [found] + chosen[at..]
+  at = ending_by(cover, found.start)
+  if at == cover.size or found.end <= cover[at].start {
+    larger = cover[..at] + [found] + cover[at..]
 
     // These two contradict each other, so there's no such gap.
-    prove covered(larger) > covered(chosen)
-    no_choice_beats(larger, matches, best, matches.size)
+    prove covered(larger) > covered(cover)
+    no_cover_beats(larger, matches, best, matches.size)
   }
 }

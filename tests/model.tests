@@ -210,21 +210,21 @@ test "each listed place is one that the model allows, with the right names" (see
 }
 
 // More bytes are better, then fewer matches, and then an earlier end.
-fn score(choice: [Candidate]) -> (Int, Int, Int) {
-  (choice.sum(found => found.end - found.start), -choice.size, -(choice.last()?.end else 0))
+fn score(cover: [Candidate]) -> (Int, Int, Int) {
+  (cover.sum(found => found.end - found.start), -cover.size, -(cover.last()?.end else 0))
 }
 
-test "no choice of places is better" (seed: Int) {
+test "no cover is better" (seed: Int) {
   for_samples(seed, (sample, template) => {
-    // For each candidate, the best choice that ends with it.
-    var choices: List<List<Candidate>> = [[]]
+    // For each candidate, the best cover that ends with it.
+    var covers: List<List<Candidate>> = [[]]
     for found in sample.candidates() {
-      earlier = choices.filter(choice => choice.all(other => other.end <= found.start))
-      choices.push((earlier.max_by(score) else panic("the empty choice fits")) + [found])
+      earlier = covers.filter(cover => cover.all(other => other.end <= found.start))
+      covers.push((earlier.max_by(score) else panic("the empty cover fits")) + [found])
     }
 
     undecided = listed_in(template).filter(found => not sample.choices().has(found))
-    expect score(undecided) == choices.map(score).max()
+    expect score(undecided) == covers.map(score).max()
   })
 }
 
