@@ -263,7 +263,7 @@ pub fn make_template(
   replacements = merged(settled, report_choices(text, choices))
 
   // This is what makes the template expand back.
-  prove every replaced in replacements { writer.is_true(replaced, text, values) }
+  prove every replaced in replacements { writer.holds_its_value(replaced, text, values) }
 
   entries = report_passed_over(
     text,

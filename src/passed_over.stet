@@ -26,7 +26,7 @@ pub fn report_passed_over(
   proved require are_targets_of(targets, variables) and turned_down.is_from(decisions)
   proved require every found in occurrences { not is_dropped(found, targets, decisions) }
 
-  claim if are_those_left(occurrences, text, targets, variables, decisions) {
+  claim if are_those_not_turned_down(occurrences, text, targets, variables, decisions) {
     every place: Place {
       if needs_report(place.start, place.end, text, variables, keep, decisions) {
         is_inside_any(place.start, place.end, replacements, ties)
@@ -35,7 +35,7 @@ pub fn report_passed_over(
     }
   }
 
-  claim if are_those_left(occurrences, text, targets, variables, decisions) {
+  claim if are_those_not_turned_down(occurrences, text, targets, variables, decisions) {
     every passed in result {
       needs_report(passed.place.start, passed.place.end, text, variables, keep, decisions)
         and not is_inside_any(passed.place.start, passed.place.end, replacements, ties)
@@ -96,11 +96,11 @@ fn find_passed_over(
   proved require are_in_order(replacements) and are_ties_in_order(ties)
 
   claim every found in result {
-    occurrences.has(found) and is_left(found, replacements, ties, keep)
+    occurrences.has(found) and is_unaccounted_for(found, replacements, ties, keep)
   }
 
   claim every found in occurrences {
-    if is_left(found, replacements, ties, keep) { result.has(found) }
+    if is_unaccounted_for(found, replacements, ties, keep) { result.has(found) }
   }
 
   kept = Set.of(keep.map(place => (place.start, place.end)))
@@ -115,7 +115,7 @@ fn find_passed_over(
     }
 
     invariant every done in occurrences[..index] {
-      if is_left(done, replacements, ties, keep) { passed.has(done) }
+      if is_unaccounted_for(done, replacements, ties, keep) { passed.has(done) }
     }
 
     // Of each list, only the first place that reaches its end can hold it.
@@ -136,7 +136,8 @@ fn find_passed_over(
   passed
 }
 
-spec fn is_left(
+// Whether an occurrence is neither inside a replacement or a tie nor exactly a kept place.
+spec fn is_unaccounted_for(
   found: Occurrence,
   replacements: [Replacement],
   ties: [Ambiguity],
@@ -164,7 +165,7 @@ pub spec fn needs_report(
 }
 
 // Whether these are just the reportable spans that hold the value of a variable that's left.
-pub spec fn are_those_left(
+pub spec fn are_those_not_turned_down(
   occurrences: [Occurrence],
   text: Str,
   targets: [Target],
@@ -201,7 +202,7 @@ pub proof fn dropping_leaves_those(
   require every found in left { all.has(found) and not is_dropped(found, targets, decisions) }
 
   claim if are_the_occurrences(all, text, targets) {
-    are_those_left(left, text, targets, variables, decisions)
+    are_those_not_turned_down(left, text, targets, variables, decisions)
   }
 
   // A real occurrence is dropped just if no variable is left for it.

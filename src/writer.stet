@@ -20,7 +20,7 @@ pub CannotEscape is Shown {
 }
 
 // Whether the place holds exactly the value of its variable.
-pub spec fn is_true(replaced: Replacement, text: Str, values: Values) -> Bool {
+pub spec fn holds_its_value(replaced: Replacement, text: Str, values: Values) -> Bool {
   is_name(replaced.name)
     and text.slice(replaced.place.start, replaced.place.end) is some(span)
     and values.get(replaced.name.bytes) == span
@@ -39,7 +39,7 @@ pub fn write(text: Str, replacements: [Replacement], values: Values, syntax: Syn
   require replacements.all(
     replaced => text.slice(replaced.place.start, replaced.place.end) is not none
   )
-  proved require every replaced in replacements { is_true(replaced, text, values) }
+  proved require every replaced in replacements { holds_its_value(replaced, text, values) }
   proved require every i in 1..replacements.size {
     replacements[i - 1].place.end <= replacements[i].place.start
   }
