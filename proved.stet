@@ -1,9 +1,9 @@
 // Laws that follow from the package's claims, which are here only to be proved.
 
+import ./src/assumptions { finds_all_at_boundaries, is_exact }
 import ./src/candidates { is_candidate }
 import ./src/decisions as decided { holds_a_value, variables_at }
 import ./src/places { is_exactly, overlaps }
-import ./src/search { is_exact, misses_nothing }
 import ./src/variables as variable_index { has_priority, targets_of }
 import ./unexpand { Decision, Place, Syntax, Variable }
 
@@ -50,7 +50,7 @@ pub proof fn tie_is_reported(
   }
 
   claim if unexpand.make_template(text, variables, syntax, keep, decisions) returns template
-      and misses_nothing(text, targets_of(variables)) {
+      and finds_all_at_boundaries(text, targets_of(variables)) {
     any tie in template.ambiguities {
       tie.place.start == place.start and tie.place.end == place.end
     }

@@ -6,6 +6,7 @@
 
 pub module
 
+import ./src/assumptions { finds_all_at_boundaries, is_exact }
 import ./src/boundaries { is_whole }
 import ./src/candidates { is_candidate, is_rival, pick }
 import ./src/decisions as decided { checked_choices, is_chosen, is_turned_down }
@@ -96,7 +97,7 @@ pub fn make_template(
   // A bad decision is refused. The place of one that turns down is checked by the search.
   claim if succeeds {
     every made in decisions {
-      if made.kind is :choose or search.is_exact(text, targets_of(variables)) {
+      if made.kind is :choose or is_exact(text, targets_of(variables)) {
         every reason: Fault { not made.has_fault(reason, text, variables, keep, decisions) }
       }
     }
@@ -166,7 +167,7 @@ pub fn make_template(
   // --- The best cover ---
 
   // No other set of places covers more of the text that the choices leave.
-  claim if succeeds and search.misses_nothing(text, targets_of(variables)) {
+  claim if succeeds and finds_all_at_boundaries(text, targets_of(variables)) {
     every rival: List<Place> {
       if is_rival(rival, text, variables, keep, decisions) {
         rival.sum(place => place.end - place.start) <= result.covered()
@@ -175,7 +176,7 @@ pub fn make_template(
   }
 
   // A match is only left out for another that overlaps it. proved.stet applies this to ties.
-  claim if succeeds and search.misses_nothing(text, targets_of(variables)) {
+  claim if succeeds and finds_all_at_boundaries(text, targets_of(variables)) {
     every place: Place {
       if is_candidate(place.start, place.end, text, variables, keep, decisions) {
         (any replaced in result.replacements {
@@ -188,7 +189,7 @@ pub fn make_template(
   // --- Places that are passed over ---
 
   // No value stays written out without a report.
-  claim if succeeds and search.is_exact(text, targets_of(variables)) {
+  claim if succeeds and is_exact(text, targets_of(variables)) {
     every place: Place {
       if needs_report(place.start, place.end, text, variables, keep, decisions) {
         result.accounts_for(place.start, place.end)
@@ -198,7 +199,7 @@ pub fn make_template(
   }
 
   // A place is only passed over if it needs a report, and has no other.
-  claim if succeeds and search.is_exact(text, targets_of(variables)) {
+  claim if succeeds and is_exact(text, targets_of(variables)) {
     every passed in result.passed_over {
       needs_report(passed.place.start, passed.place.end, text, variables, keep, decisions)
         and not result.accounts_for(passed.place.start, passed.place.end)
@@ -206,7 +207,7 @@ pub fn make_template(
   }
 
   // It really holds a value, and its names are exactly those that share the top priority for it.
-  claim if succeeds and search.is_exact(text, targets_of(variables)) {
+  claim if succeeds and is_exact(text, targets_of(variables)) {
     every passed in result.passed_over {
       are_names_at(passed.names, passed.place.start, passed.place.end, text, variables, decisions)
     }
@@ -251,10 +252,7 @@ pub fn make_template(
 
   spec all = occurrences
   turned_down.drop_from(edit occurrences, targets, proof_only(decisions))
-  proof candidates.no_candidate_is_dropped(
-    all, occurrences, text, targets, variables, keep, decisions,
-  )
-  proof passed_over.dropping_leaves_those(all, occurrences, text, targets, variables, decisions)
+  proof assumptions.hold_after_dropping(all, occurrences, text, targets, variables, keep, decisions)
 
   picked =
     pick(text, targets, occurrences, keep, choices, proof_only(variables), proof_only(decisions))

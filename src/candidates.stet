@@ -4,7 +4,7 @@ import ./boundaries { is_between_boundaries, is_whole }
 import ./cover { are_apart, covered }
 import ./decisions { Decision, are_choices_of, holds_a_value, overlaps_no_choice }
 import ./places { Place, is_clear, overlaps }
-import ./search { Occurrence, has_every_match, is_genuine }
+import ./search { Occurrence, is_genuine }
 import ./turned_down { dropped_unless_held, is_dropped }
 import ./variables { Target, Variable, are_targets_of }
 
@@ -120,33 +120,6 @@ pub spec fn has_every_candidate(
     if is_candidate(place.start, place.end, text, variables, keep, decisions) {
       any found in occurrences { found.start == place.start and found.end == place.end }
     }
-  }
-}
-
-// Dropping what's turned down loses no candidate.
-pub proof fn no_candidate_is_dropped(
-  all: [Occurrence],
-  left: [Occurrence],
-  text: Str,
-  targets: [Target],
-  variables: [Variable],
-  keep: [Place],
-  decisions: [Decision],
-) {
-  require are_targets_of(targets, variables)
-  require every found in all { is_dropped(found, targets, decisions) or left.has(found) }
-
-  claim if has_every_match(all, text, targets) {
-    has_every_candidate(left, text, variables, keep, decisions)
-  }
-
-  prove every found in all {
-    if is_genuine(found, text, targets)
-        and holds_a_value(found.start, found.end, text, variables, decisions) {
-      left.has(found)
-    }
-  } by {
-    dropped_unless_held(found, text, targets, variables, decisions)
   }
 }
 

@@ -3,11 +3,11 @@
 import ./decisions { Decision, holds_a_value, variables_at }
 import ./places { Locator, Place, is_exactly }
 import ./reportable { is_reportable }
-import ./search { Occurrence, are_the_occurrences, is_genuine }
+import ./search { Occurrence, is_genuine }
 import ./template {
   Ambiguity, PassedOver, Replacement, are_in_order, are_ties_in_order, is_inside_any,
 }
-import ./turned_down { TurnedDown, are_names_at, dropped_unless_held, is_dropped }
+import ./turned_down { TurnedDown, are_names_at, is_dropped }
 import ./variables { Target, Variable, are_targets_of, are_top_names }
 
 // Lists the places that need a report, and aren't inside a replacement or a tie.
@@ -185,33 +185,4 @@ pub spec fn are_those_not_turned_down(
         any found in occurrences { is_exactly(place, found.start, found.end) }
       }
     }
-}
-
-// An exact search leaves those, once what's turned down is dropped.
-pub proof fn dropping_leaves_those(
-  all: [Occurrence],
-  left: [Occurrence],
-  text: Str,
-  targets: [Target],
-  variables: [Variable],
-  decisions: [Decision],
-) {
-  require are_targets_of(targets, variables)
-  require every found in all { is_reportable(text, found.start, found.end) }
-  require every found in all { is_dropped(found, targets, decisions) or left.has(found) }
-  require every found in left { all.has(found) and not is_dropped(found, targets, decisions) }
-
-  claim if are_the_occurrences(all, text, targets) {
-    are_those_not_turned_down(left, text, targets, variables, decisions)
-  }
-
-  // A real occurrence is dropped just if no variable is left for it.
-  prove every found in all {
-    if is_genuine(found, text, targets) {
-      is_dropped(found, targets, decisions)
-        != holds_a_value(found.start, found.end, text, variables, decisions)
-    }
-  } by {
-    dropped_unless_held(found, text, targets, variables, decisions)
-  }
 }

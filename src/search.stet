@@ -24,9 +24,9 @@ pub fn find_occurrences(text: Str, targets: [Target]) -> List<Occurrence> fails 
     every found in result { is_reportable(text, found.start, found.end) }
   }
 
-  // The library doesn't prove that its overlapping search misses nothing, or invents nothing.
-  tested claim if succeeds { has_every_match(result, text, targets) }
-  tested claim if succeeds { are_the_occurrences(result, text, targets) }
+  // The library doesn't prove its search. assumptions.stet says what rests on each of these.
+  tested claim if succeeds { has_all_at_boundaries(result, text, targets) }
+  tested claim if succeeds { are_exact(result, text, targets) }
 
   var needles = List<[u8]>()
   for target in targets { needles.push(target.value.bytes) }
@@ -42,6 +42,40 @@ pub fn find_occurrences(text: Str, targets: [Target]) -> List<Occurrence> fails 
   })
 
   occurrences
+}
+
+// Whether each span that holds a value between boundaries is among them. There may be others.
+pub spec fn has_all_at_boundaries(occurrences: [Occurrence], text: Str, targets: [Target]) -> Bool {
+  every target in targets {
+    every start in 0..text.size {
+      end = start + target.value.size
+      if text.slice(start, end) == target.value and is_between_boundaries(text, start, end) {
+        any found in occurrences {
+          found.start == start and found.end == end and is_genuine(found, text, targets)
+        }
+      }
+    }
+  }
+}
+
+// Whether each of them holds its value, and each reportable span that holds a value is among them.
+pub spec fn are_exact(occurrences: [Occurrence], text: Str, targets: [Target]) -> Bool {
+  opaque
+
+  (every found in occurrences { is_genuine(found, text, targets) }) and every target in targets {
+    every start in 0..text.size {
+      end = start + target.value.size
+      if text.slice(start, end) == target.value and is_reportable(text, start, end) {
+        any found in occurrences { found.start == start and found.end == end }
+      }
+    }
+  }
+}
+
+// Whether the span really holds its target's value, which the library's search isn't proved to
+// give.
+pub fn is_genuine(found: Occurrence, text: Str, targets: [Target]) -> Bool {
+  targets.get(found.target) is some(target) and text.slice(found.start, found.end) == target.value
 }
 
 // Returns the occurrences that start and end at boundaries.
@@ -68,57 +102,6 @@ pub fn at_boundaries(occurrences: [Occurrence], text: Str) -> List<Occurrence> {
   }
 
   whole
-}
-
-// What the claims about coverage assume of the search.
-pub spec fn misses_nothing(text: Str, targets: [Target]) -> Bool {
-  if find_occurrences(text, targets) returns occurrences {
-    has_every_match(occurrences, text, targets)
-  } else {
-    true
-  }
-}
-
-pub spec fn has_every_match(occurrences: [Occurrence], text: Str, targets: [Target]) -> Bool {
-  every target in targets {
-    every start in 0..text.size {
-      end = start + target.value.size
-      if text.slice(start, end) == target.value and is_between_boundaries(text, start, end) {
-        any found in occurrences {
-          found.start == start and found.end == end and is_genuine(found, text, targets)
-        }
-      }
-    }
-  }
-}
-
-// What the claims about places that are passed over assume of the search. To check each of those as
-// a picked match is checked would take quadratic time, since long values can overlap at every byte.
-pub spec fn is_exact(text: Str, targets: [Target]) -> Bool {
-  if find_occurrences(text, targets) returns occurrences {
-    are_the_occurrences(occurrences, text, targets)
-  } else {
-    true
-  }
-}
-
-pub spec fn are_the_occurrences(occurrences: [Occurrence], text: Str, targets: [Target]) -> Bool {
-  opaque
-
-  (every found in occurrences { is_genuine(found, text, targets) }) and every target in targets {
-    every start in 0..text.size {
-      end = start + target.value.size
-      if text.slice(start, end) == target.value and is_reportable(text, start, end) {
-        any found in occurrences { found.start == start and found.end == end }
-      }
-    }
-  }
-}
-
-// Whether the span really holds its target's value, which the library's search isn't proved to
-// give.
-pub fn is_genuine(found: Occurrence, text: Str, targets: [Target]) -> Bool {
-  targets.get(found.target) is some(target) and text.slice(found.start, found.end) == target.value
 }
 
 // Drops the occurrences that overlap any of the places.
