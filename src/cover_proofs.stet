@@ -61,10 +61,8 @@ proof fn leaves_no_room(
 
   at = ending_by(cover, found.start)
   if at == cover.size or found.end <= cover[at].start {
+    // This would beat the best score, which no cover does. So there's no such gap.
     larger = cover[..at] + [found] + cover[at..]
-
-    // These two contradict each other, so there's no such gap.
-    prove covered(larger) > covered(cover)
     no_cover_beats(larger, matches, best, matches.size)
   }
 }

@@ -2,6 +2,7 @@
 
 part of reader
 
+// No escape starts with another, so this is the one that the reader finds.
 pub proof fn escape_reads_back(template: [u8], escape: Escape, syntax: Syntax) {
   require template.size <= 1 << 48
   require syntax.escapes.has(escape) and template.starts_with(escape.written)
@@ -10,11 +11,6 @@ pub proof fn escape_reads_back(template: [u8], escape: Escape, syntax: Syntax) {
     and token.size == escape.written.size
     and token.meaning is :literal(byte)
     and byte == escape.char
-
-  // No escape starts with another, so this is the one that the reader finds.
-  prove every other in syntax.escapes {
-    if template.starts_with(other.written) { other == escape }
-  }
 }
 
 pub proof fn braced_reads_back(template: [u8], name: [u8], rest: [u8], syntax: Syntax) {

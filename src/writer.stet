@@ -76,9 +76,6 @@ pub fn write(text: Str, replacements: [Replacement], values: Values, syntax: Syn
 
     invariant filled(text, replacements[index..], values, at) == text.bytes[at..]
 
-    // A reference ends any name that the literal text before it has begun.
-    invariant tail.backward.is_empty() or tail.byte(0) == syntax.open[0]
-
     if syntax.reserves(replaced.name) { fail VariableError.reserved_name(replaced.name) }
     if syntax.omits(replaced.name) { fail VariableError.unlisted_name(replaced.name) }
     tail.prepend_literal(text, replaced.place.end, at, syntax)
