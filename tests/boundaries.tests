@@ -2,16 +2,13 @@
 
 import /src/boundaries { Boundaries }
 import ./boundary_model { model_boundaries }
+import ./helpers { short_texts }
 
 fn expect_all_agree(fragments: [Str], length: Int) {
-  var texts: List<Text> = [""]
-  for _ in 0..length {
-    texts = texts.flat_map(text => fragments.map(fragment => text + fragment))
-    for text in texts {
-      boundaries = Boundaries(text)
-      found = List.filled_by(text.size + 1, at => at).filter(at => boundaries.has(at))
-      expect "{text}: {found}" == "{text}: {model_boundaries(text)}"
-    }
+  for text in short_texts(fragments, length) {
+    boundaries = Boundaries(text)
+    found = List.filled_by(text.size + 1, at => at).filter(at => boundaries.has(at))
+    expect "{text}: {found}" == "{text}: {model_boundaries(text)}"
   }
 }
 

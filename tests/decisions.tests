@@ -1,7 +1,5 @@
-import unexpand {
-  Ambiguity, BadDecision, Decision, Fault, PassedOver, Place, Replacement, Syntax, Template,
-}
-import ./helpers { choose, is_done, span, template_of, turn_down, variables_of }
+import unexpand { Ambiguity, BadDecision, Decision, Fault, Place, Replacement, Syntax, Template }
+import ./helpers { choose, is_done, passed, span, template_of, turn_down, variables_of }
 
 const folders: List<Str> = ["HOME=/home/ann", "APP=/home/ann/app"]
 
@@ -20,10 +18,6 @@ fn refusal(
   }
 
   panic("expected a refusal")
-}
-
-fn passed(names: [Text], start: Size, end: Size) -> PassedOver {
-  PassedOver { names, place: span(start, end) }
 }
 
 test "a tie is settled by choosing one variable, or by turning the other down" {

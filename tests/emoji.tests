@@ -1,7 +1,7 @@
 // A keyboard types many an emoji as a symbol and then the selector U+FE0F.
 
 import unexpand { Doubt }
-import ./helpers { choose, is_done, passed_in, template_of }
+import ./helpers { choose, is_done, passed_in, short_texts, template_of }
 
 test "a hyphen after an emoji is the number's sign" {
   template = template_of("❄\u{fe0f}-5000", ["N=5000"])
@@ -22,7 +22,7 @@ test "a selector is only parted from its symbol by choice" {
   expect template_of("❄\u{fe0f}", ["S=❄"], decisions: [choose("S", 0, 3)]).text == "$\{S}\u{fe0f}"
 }
 
-const fragments: List<Text> = ["@", "env", "b", "80", "/app", "-", ".", "'", " "]
+const fragments: List<Str> = ["@", "env", "b", "80", "/app", "-", ".", "'", " "]
 
 // The template without its selectors, each replacement's doubts, and the names passed over.
 fn outcome_of(text: Str) -> (Text, List<List<Doubt>>, List<Text>) {
@@ -36,12 +36,8 @@ fn outcome_of(text: Str) -> (Text, List<List<Doubt>>, List<Text>) {
 
 test "selectors after a symbol change nothing that's replaced, doubted or passed over" {
   emoji = each("❄\u{fe0f}", "❄\u{fe0f}\u{fe0f}")
-  var texts: List<Text> = [""]
-  for _ in 0..4 {
-    texts = texts.flat_map(text => fragments.map(fragment => text + fragment))
-    for text in texts.filter(text => text.has('@')) {
-      expect (text, outcome_of(text.replace("@", emoji)))
-        == (text, outcome_of(text.replace("@", "❄")))
-    }
+  for text in short_texts(fragments, 4).filter(text => text.has('@')) {
+    expect (text, outcome_of(text.replace("@", emoji)))
+      == (text, outcome_of(text.replace("@", "❄")))
   }
 }

@@ -1,4 +1,4 @@
-import unexpand { Decision, Place, Syntax, Template, Variable }
+import unexpand { Decision, PassedOver, Place, Syntax, Template, Variable }
 
 // Makes variables from settings such as "PORT=8080".
 pub fn variables_of(settings: [Str]) -> List<Variable> {
@@ -35,7 +35,25 @@ pub fn is_done(template: Template) -> Bool {
     and template.passed_over.is_empty()
 }
 
-// The names, the start and the end of each place that's passed over.
-pub fn passed_in(template: Template) -> List<(Text, Size, Size)> {
-  template.passed_over.map(passed => (passed.names.join(" "), passed.place.start, passed.place.end))
+// An entry to expect, with its line and column, on the first line of an ASCII text.
+pub fn passed(names: [Text], start: Size, end: Size) -> PassedOver {
+  PassedOver { names, place: span(start, end) }
 }
+
+// The names, the start and the end of each place that's passed over, in any text.
+pub fn passed_in(template: Template) -> List<(Text, Size, Size)> {
+  template.passed_over.map(entry => (entry.names.join(" "), entry.place.start, entry.place.end))
+}
+
+// Every text that's made of one to `most` fragments, shortest first.
+pub fn short_texts(fragments: [Str], most: Int) -> List<Text> {
+  var all = List<Text>(), longest: List<Text> = [""]
+  for _ in 0..most {
+    longest = longest.flat_map(text => fragments.map(fragment => text + fragment))
+    all.extend(longest)
+  }
+
+  all
+}
+
+expect short_texts(["a", "b"], 2) == ["a", "b", "aa", "ab", "ba", "bb"]

@@ -4,7 +4,7 @@ import unexpand { Doubt }
 import unicode
 import /src/boundaries { Boundaries }
 import ./boundary_model { model_boundaries }
-import ./helpers { passed_in, template_of }
+import ./helpers { passed_in, short_texts, template_of }
 
 // The boundaries, counted in characters.
 fn cuts(text: Str) -> List<Int> {
@@ -41,14 +41,10 @@ test "other digits, signs and points are cut just where ASCII ones are" {
     [("1", "１"), ("-", "－"), ("+", "＋"), (".", "．"), (",", "，")],
   )
 
-  var texts: List<Text> = [""]
-  for _ in 0..5 {
-    texts = texts.flat_map(text => ["1", ",111", ".", "-", "+", "e"].map(part => text + part))
-    for text in texts {
-      var respelled = text
-      for (ascii, other) in spelling { respelled = respelled.replace(ascii, other) }
-      expect (respelled, cuts(respelled)) == (respelled, model_boundaries(text))
-    }
+  for text in short_texts(["1", ",111", ".", "-", "+", "e"], 5) {
+    var respelled = text
+    for (ascii, other) in spelling { respelled = respelled.replace(ascii, other) }
+    expect (respelled, cuts(respelled)) == (respelled, model_boundaries(text))
   }
 }
 

@@ -1,9 +1,5 @@
-import unexpand { Ambiguity, PassedOver, Place }
-import ./helpers { choose, is_done, span, template_of, turn_down }
-
-fn passed(names: [Text], start: Size, end: Size) -> PassedOver {
-  PassedOver { names, place: span(start, end) }
-}
+import unexpand { Ambiguity }
+import ./helpers { choose, is_done, passed, span, template_of, turn_down }
 
 test "nothing is passed over where every value is replaced" {
   text = "db.host = localhost --db-port 5432 port = 8080"
