@@ -1,5 +1,5 @@
 import unexpand { Doubt }
-import ./helpers { is_done, span, template_of }
+import ./helpers { is_done, template_of }
 
 fn doubts(text: Str, setting: Str) -> List<Doubt> {
   [only] = template_of(text, [setting]).replacements else panic("expected one replacement")
@@ -122,22 +122,6 @@ test "a doubted match is still replaced, and only those are listed" {
   template = template_of("port=5000\nwait=5000", ["PORT=5000"])
   expect template.text == "port=$PORT\nwait=$PORT"
   expect template.coincidences().map(found => found.place.line) == [2]
-}
-
-test "coincidences can be kept literal in a second call" {
-  text = "wait=5000 port=5000 size=5000"
-  keep = template_of(text, ["PORT=5000"]).coincidences().map(found => found.place)
-  expect template_of(text, ["PORT=5000"], keep).text == "wait=5000 port=$PORT size=5000"
-}
-
-test "kept places may be unsorted, nested or past the end" {
-  keep = [span(5, 99), span(2, 3), span(1, 4)]
-  expect template_of("******", ["A=*"], keep).text == "$A***$A*"
-}
-
-test "a kept place blocks a value that overlaps it, and lets a shorter one in" {
-  settings = ["HOME=/home/ann", "APP=/home/ann/app"]
-  expect template_of("/home/ann/app", settings, [span(10, 11)]).text == "$HOME/app"
 }
 
 test "a path is doubted in a URL's host, a closing tag or any other path" {

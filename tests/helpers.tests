@@ -57,3 +57,23 @@ pub fn short_texts(fragments: [Str], most: Int) -> List<Text> {
 }
 
 expect short_texts(["a", "b"], 2) == ["a", "b", "aa", "ab", "ba", "bb"]
+
+// Characters to put beside a value. Each kind has several scripts and sizes.
+pub const letters: List<Text> = ["a", "Z", "é", "я", "端", "𐐀", "\u{301}", "\u{93e}", "\u{20dd}"]
+pub const digits: List<Text> = ["0", "9", "٨", "३", "１", "𝟗"]
+
+pub const others: List<Text> = [
+  "_",
+  "＿",
+  "'",
+  "·",
+  ".",
+  " ",
+  "²",
+  "Ⅷ",
+  "😀",
+  "\u{ad}",
+  "\u{200d}",
+  "\u{200e}",
+  "\u{fe0f}",
+]

@@ -1,7 +1,9 @@
 // A value of eight characters or more is reported even where it cuts through letters or digits.
 
 import unexpand { BadDecision }
-import ./helpers { choose, is_done, passed_in, span, template_of, turn_down }
+import ./helpers {
+  choose, digits, is_done, letters, others, passed_in, span, template_of, turn_down,
+}
 
 test "a password that's run into its option is passed over, and can be decided" {
   text = "mysql -uroot -phunter2x"
@@ -84,4 +86,26 @@ test "a value that overlaps itself is passed over at each place that isn't chose
 
   chosen = template_of(text, settings, decisions: [choose("Z", 1, 9)])
   expect chosen.text == `0${Z}0` and passed_in(chosen) == [("Z", 0, 8), ("Z", 2, 10)]
+}
+
+test "a value of eight characters can be found and decided beside any character" {
+  for first in letters + digits + others {
+    for second in letters + digits + others {
+      text = "#######{first}{second}#######"
+      middle = 7 + first.size
+      for (start, end) in [(0, middle), (middle, text.size)] {
+        setting = "A={text[start..end]}"
+        draft = template_of(text, [setting])
+        places = draft.replacements.map(found => found.place)
+          + draft.passed_over.map(passed => passed.place)
+        expect (text, places.map(place => (place.start, place.end))) == (text, [(start, end)])
+
+        chosen = template_of(text, [setting], decisions: [choose("A", start, end)])
+        expect chosen.replacements.size == 1 and is_done(chosen)
+
+        declined = template_of(text, [setting], decisions: [turn_down("A", start, end)])
+        expect declined.text == text and is_done(declined)
+      }
+    }
+  }
 }

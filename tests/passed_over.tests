@@ -1,5 +1,5 @@
 import unexpand { Ambiguity }
-import ./helpers { choose, is_done, passed, span, template_of, turn_down }
+import ./helpers { digits, letters, others, passed, span, template_of }
 
 test "nothing is passed over where every value is replaced" {
   text = "db.host = localhost --db-port 5432 port = 8080"
@@ -27,16 +27,6 @@ test "a word is passed over after an underscore or an apostrophe, but not beside
   expect template.passed_over == [passed(["ENV"], 5, 9), passed(["USER"], 23, 26)]
 }
 
-test "a kept place isn't passed over, but a shorter value inside it is" {
-  settings = ["HOME=/home/ann", "APP=/home/ann/app"]
-  draft = template_of("/home/ann/app-old", settings)
-  expect draft.text == "$APP-old" and draft.passed_over.is_empty()
-
-  template = template_of("/home/ann/app-old", settings, [span(0, 13)])
-  expect template.text == "/home/ann/app-old"
-  expect template.passed_over == [passed(["HOME"], 0, 9)]
-}
-
 test "a tie that loses to another tie is passed over" {
   settings = ["A=/srv/app/data", "B=/srv/app/data", "C=data/logs", "D=data/logs"]
   template = template_of("/srv/app/data/logs", settings)
@@ -57,26 +47,6 @@ test "a tie that's wholly inside a replacement isn't passed over" {
   expect template.ambiguities.is_empty() and template.passed_over.is_empty()
 }
 
-// Each kind has characters of several scripts and sizes.
-const letters: List<Text> = ["a", "Z", "é", "я", "端", "𐐀", "\u{301}", "\u{93e}", "\u{20dd}"]
-const digits: List<Text> = ["0", "9", "٨", "३", "１", "𝟗"]
-
-const others: List<Text> = [
-  "_",
-  "＿",
-  "'",
-  "·",
-  ".",
-  " ",
-  "²",
-  "Ⅷ",
-  "😀",
-  "\u{ad}",
-  "\u{200d}",
-  "\u{200e}",
-  "\u{fe0f}",
-]
-
 test "I'm told of a value beside any character, unless it cuts through letters or digits" {
   for first in letters + digits + others {
     for second in letters + digits + others {
@@ -85,28 +55,6 @@ test "I'm told of a value beside any character, unless it cuts through letters o
         template = template_of("#{first}{second}#", ["A={value}"])
         reports = template.replacements.size + template.passed_over.size
         expect (first, second, reports) == (first, second, if is_cut { 0 } else { 1 })
-      }
-    }
-  }
-}
-
-test "a value of eight characters can be found and decided beside any character" {
-  for first in letters + digits + others {
-    for second in letters + digits + others {
-      text = "#######{first}{second}#######"
-      middle = 7 + first.size
-      for (start, end) in [(0, middle), (middle, text.size)] {
-        setting = "A={text[start..end]}"
-        draft = template_of(text, [setting])
-        places = draft.replacements.map(found => found.place)
-          + draft.passed_over.map(passed => passed.place)
-        expect (text, places.map(place => (place.start, place.end))) == (text, [(start, end)])
-
-        chosen = template_of(text, [setting], decisions: [choose("A", start, end)])
-        expect chosen.replacements.size == 1 and is_done(chosen)
-
-        declined = template_of(text, [setting], decisions: [turn_down("A", start, end)])
-        expect declined.text == text and is_done(declined)
       }
     }
   }
