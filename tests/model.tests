@@ -19,7 +19,7 @@ fn listed_in(template: Template) -> List<Candidate> {
   tied = template.ambiguities.map(tie => Candidate {
     start: tie.place.start,
     end: tie.place.end,
-    names: tie.names.sorted(),
+    names: tie.names,
   })
 
   (replaced + tied).sorted_by(listed => listed.start)
@@ -31,7 +31,7 @@ fn places_in(template: Template) -> List<Place> {
     + template.passed_over.map(passed => passed.place)
 }
 
-fn expect_places_as_modeled(sample: Sample, template: Template) {
+pub fn expect_places_as_modeled(sample: Sample, template: Template) {
   candidates = sample.candidates() + sample.choices()
   listed = listed_in(template)
   for found in listed { expect candidates.has(found) }
@@ -41,7 +41,7 @@ fn expect_places_as_modeled(sample: Sample, template: Template) {
   expect template.ambiguities.map(tie => tie.place.start).is_sorted()
 }
 
-fn expect_best_cover(sample: Sample, template: Template) {
+pub fn expect_best_cover(sample: Sample, template: Template) {
   undecided = listed_in(template).filter(found => not sample.choices().has(found))
   expect score(undecided) == sample.best_score()
 }

@@ -70,7 +70,7 @@ fn Sample.top_names(self, start: Int, end: Int) -> List<Text> {
   Set.of(top.map(variable => variable.name)).keys()
 }
 
-// A span that holds a value, and the names that have the top priority for it, sorted.
+// A span that holds a value, and the names that have the top priority for it.
 pub data Candidate { start: Int, end: Int, names: List<Text> }
 
 pub fn Sample.candidates(self) -> List<Candidate> {
@@ -82,7 +82,7 @@ pub fn Sample.candidates(self) -> List<Candidate> {
       top = @top_names(start, end)
       if top.is_empty() or @keep.any(kept => kept.start < end and start < kept.end) { continue }
       if choices.any(choice => choice.start < end and start < choice.end) { continue }
-      candidates.push(Candidate { start, end, names: top.sorted() })
+      candidates.push(Candidate { start, end, names: top })
     }
   }
 
