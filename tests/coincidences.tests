@@ -1,4 +1,5 @@
 import unexpand { Doubt }
+import ./doubt_model { model_doubts }
 import ./helpers { is_done, template_of }
 
 fn doubts(text: Str, setting: Str) -> List<Doubt> {
@@ -138,6 +139,18 @@ test "a path is doubted in a URL's host, a closing tag or any other path" {
   text = before + value + after
   expect template_of(text, ["DIR={value}"]).text == "{before}$DIR{after}"
   expect doubts(text, "DIR={value}") == [:inside_path]
+}
+
+test "a path's doubts are the model's, whichever two characters come before it" {
+  value = each("/a/b", "../b", `\a\b`, "#a#b")
+  chars = List.filled_by(95, code => "{Char(u8(32 + code))}") + ["", "é", "😀", "\u{fe0f}"]
+  for first in chars {
+    for second in chars {
+      before = first + second
+      expect (before, doubts(before + value, "DIR={value}"))
+        == (before, model_doubts(before, value, "", "DIR"))
+    }
+  }
 }
 
 test "a path that stands alone isn't doubted, nor is a host after its slashes" {
