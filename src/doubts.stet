@@ -140,21 +140,31 @@ fn joins_words(words: Words, at: Int) -> Bool {
     and words.has_part_at(at + 1)
 }
 
+// Whether a value that has a slash or a backslash carries on from what's before it.
 fn is_inside_path(words: Words, start: Size, value: Str) -> Bool {
-  (value.starts_with("/") and continues_path(words, start))
-    or ((value.has('/') or value.has('\\')) and runs_on(words, start))
+  if not value.has('/') and not value.has('\\') { return false }
+  match lead_before(words, start) {
+    :name | :delimiter => true
+    :root => value.starts_with("/")
+    :quote => value.starts_with("/") and lead_before(words, start - 1) is :name | :root
+    :other => false
+  }
 }
 
-// Whether a path here would be run on from what's before it, as in /mnt/srv, ../build, http://app,
-// </config> or `pwd`/bin.
-fn runs_on(words: Words, at: Size) -> Bool {
-  words.has_part_before(at) or words.text.get(at - 1) is some('/' | '\\' | '.' | '<' | '`')
-}
+// What the character just before a path could be. No character is of two kinds.
+type Lead =
+  | name       // The end of a folder's name, as in /mnt/app or ../build.
+  | delimiter  // A mark that any path runs on from, as in http://app, </config> or `pwd`/bin.
+  | root       // The end of a folder if a slash follows, as in ~/app, ${ROOT}/app or %ROOT%/app.
+  | quote      // It may close a folder, as in "$ROOT"/app, so what's before it decides.
+  | other
 
-// Whether a slash here would carry on a path such as /mnt, .., ~, ${ROOT} or %ROOT%, even after a
-// closing quote or another slash.
-fn continues_path(words: Words, at: Size) -> Bool {
-  end = if words.text.get(at - 1) is some('"' | '\'' | '/') { at - 1 } else { at }
-  words.has_part_before(end)
-    or words.text.get(end - 1) is some('.' | '~' | '*' | '+' | '%' | ')' | '}')
+fn lead_before(words: Words, at: Int) -> Lead {
+  match words.text.get(at - 1) {
+    some('.') => :name
+    some('/' | '\\' | '<' | '`') => :delimiter
+    some('~' | '*' | '+' | '%' | ')' | '}') => :root
+    some('"' | '\'') => :quote
+    else => if words.has_part_before(at) { :name } else { :other }
+  }
 }
