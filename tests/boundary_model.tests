@@ -1,5 +1,5 @@
-// A slow model of where a text may be cut, written from NOTES.md. It shares nothing with
-// src/boundaries.stet: it marks whole words and numbers, where the code looks around one offset.
+// A slow model of where a text may be cut, written from README.md and NOTES.md. It shares nothing
+// with the code: it marks whole words and numbers, where the code looks around one offset.
 
 // Gives each character one byte for its kind. An ASCII letter is `a`, unless it could be in an
 // exponent or a quote's prefix, and any other letter is `L`. A digit is `0`, an accent is `^`, and
