@@ -213,7 +213,7 @@ PORT=9090 ROOT=/srv/blog envsubst '$PORT $ROOT' < site.conf.template > site.conf
 - No value is found where it's spelled another way, such as in another case, escaped, encoded or split across lines.
 - Hyphens, dots, symbols (even with the U+FE0F that makes one an emoji) and invisible direction marks don't join a word, and other commas don't join a number. So a piece of `ann-marie` or `3,14` can be replaced.
 - The Mongolian vowel separator, U+180E, doesn't join a word, so a piece of a word that has one can be replaced.
-- Marks after a symbol other than U+FE0F, such as U+FE0E or the keycap in `#️⃣`, count as part of a word. So a hyphen after one isn't a sign, and the 5000 of `-5000` is replaced there, and listed as a coincidence.
+- Apart from U+FE0F, a mark after a symbol counts as part of a word, as U+FE0E and the keycap in `#️⃣` do. So a hyphen after one isn't a sign, and the 5000 of `-5000` is replaced there, and listed as a coincidence.
 - `inside_path` only reads what's just before a value that has a slash or a backslash. So it misses `shop_v2` in `/srv/shop_v2`, `\Users\ann` in `D:\Users\ann` or `%ROOT%\Users\ann`, `srv/shop` in `${ROOT}srv/shop`, and `/home/ann` in `/home/ann@corp`.
 - A tie competes with overlapping values like any other match. If it wins, the shorter values inside it stay literal too, with no entries of their own.
 - Text that only begins like markup is refused if the syntax has no escape for it. `envsubst()` refuses `${A:-x}`, though `envsubst_only` doesn't, and an opening of `env(` refuses the word `open`.
